@@ -1,0 +1,3 @@
+// Assigns the words of a freely ordered line to a record's typed fields.
+
+pub module
