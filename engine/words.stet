@@ -1,0 +1,149 @@
+// Splits a line into words. A quotation is one word, however many spaces it holds.
+
+import unicode
+
+// A stretch of the line, in bytes, from `start` up to but not including `end`.
+pub data Span { start: Size, end: Size }
+
+// Returns this stretch of `line`, which has to be the line that the span came from.
+pub fn Span.of(self, line: Str) -> Str { line[@start..@end] }
+
+pub data Word {
+  span: Span,
+  // The word without the punctuation or the quotation marks around it.
+  core: Span,
+  is_quoted: Bool,
+}
+
+pub fn split(line: Str) -> List<Word> {
+  scanner = Scanner { line, last_single_quote: last_closing_single_quote(line) }
+  var words = List<Word>(), at = 0
+  while char_at(line, at) is some(char) {
+    decreases line.size - at
+
+    if char.is_space() {
+      at += char.utf8_size()
+    } else {
+      word = scanner.quotation_at(at) else scanner.plain_word_at(at)
+      words.push(word)
+      at = word.span.end
+    }
+  }
+
+  words
+}
+
+// Returns what phrases are compared by. It ignores case, the amount of space between words, and
+// how an accent was typed.
+pub fn key(phrase: Str) -> Text { unicode.name_key(unicode.words(phrase).join(" ")) }
+
+// Returns a phrase without the punctuation around it. One that's all punctuation, such as "!!",
+// loses only its separators.
+pub fn core_of(line: Str, phrase: Span) -> Span {
+  text = without_separators(phrase.of(line))
+  (opening, rest) = unicode.split_prefix_where(text, is_opening_punctuation)
+  (core, _) = unicode.split_suffix_where(rest, is_closing_punctuation)
+  if core.is_empty() {
+    return Span { start: phrase.start, end: phrase.start + text.size }
+  }
+
+  start = phrase.start + opening.size
+  Span { start, end: start + core.size }
+}
+
+pub fn without_separators(word: Str) -> Str { unicode.split_suffix_where(word, is_separator).0 }
+
+fn is_separator(char: Char) -> Bool { char is ',' | ';' }
+fn is_opening_punctuation(char: Char) -> Bool { char is '(' | '[' | '¿' | '¡' }
+
+fn is_closing_punctuation(char: Char) -> Bool { char is ')' | ']' | '.' | ':' | '!' | '?' | '…' }
+
+// Knowing where the last closing single quote is saves a search from each apostrophe.
+type Scanner { line: Str, last_single_quote: Size? }
+
+// A word runs to a space or a quotation, or to just after a separator that isn't inside a number.
+fn Scanner.plain_word_at(self, start: Size) -> Word {
+  var end = start
+  while char_at(@line, end) is some(char) {
+    decreases @line.size - end
+
+    if end > start and (char.is_space() or @opens_quotation(end, char)) { break }
+    ends_word = is_separator(char) and not is_between_digits(@line, end)
+    end += char.utf8_size()
+    if ends_word { break }
+  }
+
+  span = Span { start, end }
+  Word { span, core: core_of(@line, span), is_quoted: false }
+}
+
+// A quotation that isn't closed runs to the end of the line, since it's still being typed.
+fn Scanner.quotation_at(self, start: Size) -> Word? {
+  mark = try char_at(@line, start)
+  if not @opens_quotation(start, mark) { return none }
+
+  inside = start + mark.utf8_size()
+  var core = Span { start: inside, end: inside }, end = inside
+  while char_at(@line, end) is some(char) {
+    decreases @line.size - end
+
+    is_closed = closes_quotation(@line, end, char, mark)
+    end += char.utf8_size()
+    if is_closed { break }
+    core.end = end
+  }
+
+  Word { span: Span { start, end }, core, is_quoted: true }
+}
+
+fn Scanner.opens_quotation(self, at: Size, char: Char) -> Bool {
+  match char {
+    '“' | '„' | '«' => true
+    // After a digit it stands for inches.
+    '"' => not is_digit(char_before(@line, at))
+    // Inside a word, or with nothing to close it, it's an apostrophe.
+    '\'' | '‘' => {
+      not is_alphanumeric(char_before(@line, at)) and @last_single_quote is some(last) and last > at
+    }
+    else => false
+  }
+}
+
+fn closes_quotation(line: Str, at: Size, char: Char, opening_mark: Char) -> Bool {
+  match opening_mark {
+    '"' => char == '"'
+    '“' => char == '”'
+    '„' => char is '“' | '”'
+    '«' => char == '»'
+    else => is_closing_single_quote(line, at, char)
+  }
+}
+
+fn is_closing_single_quote(line: Str, at: Size, char: Char) -> Bool {
+  char is '\'' | '’' and not is_alphanumeric(char_at(line, at + char.utf8_size()))
+}
+
+fn last_closing_single_quote(line: Str) -> Size? {
+  var last: Size? = none
+  for (at, char) in unicode.char_indices(line) {
+    if is_closing_single_quote(line, at, char) { last = at }
+  }
+
+  last
+}
+
+fn is_between_digits(line: Str, separator_at: Size) -> Bool {
+  is_digit(char_before(line, separator_at)) and is_digit(char_at(line, separator_at + 1))
+}
+
+pub fn char_at(line: Str, at: Int) -> Char? { (try line.bytes.decode_char(at)).0 }
+pub fn char_before(line: Str, at: Size) -> Char? { line[..at].last_bytes(4).char_list().last() }
+
+pub fn is_digit(char: Char?) -> Bool { char is some(found) and found.is_digit() }
+
+// A combining accent counts as part of its letter.
+pub fn is_alphanumeric(char: Char?) -> Bool {
+  found = char else return false
+  unicode.is_letter(found)
+    or unicode.category(found) is :decimal_number | :nonspacing_mark | :spacing_mark
+}
