@@ -1,0 +1,75 @@
+// A path is a series of phrases that covers the start of a line. The search holds many that begin
+// alike, so they're kept as a tree in which each node adds one phrase to its parent.
+
+// An offer to give the words from `first` up to but not including `end` to a field.
+pub data Phrase { first: Size, end: Size, field: Size, score: Int } where first < end
+
+// The empty path.
+pub const root: Size = 0
+
+type Node {
+  parent: Size,
+  phrase: Size,
+  end: Size,
+  depth: Size,
+  // An ancestor whose depth depends only on this node's. These are skew-binary jump pointers, which
+  // reach any ancestor in a logarithmic number of steps.
+  jump: Size,
+}
+
+pub type Paths { pub readonly phrases: List<Phrase>, nodes: List<Node> }
+
+pub fn Paths.new(take phrases: List<Phrase>) -> Paths {
+  Paths { phrases, nodes: [Node { parent: root, phrase: 0, end: 0, depth: 0, jump: root }] }
+}
+
+// Returns how many words a path covers.
+pub fn Paths.end(self, path: Size) -> Size { @nodes[path].end }
+
+// Returns a new path, which is `path` and then the phrase with this index.
+pub fn Paths.extend(edit self, path: Size, phrase: Size) -> Size {
+  parent = @nodes[path]
+  above = @nodes[parent.jump]
+  jumps_are_equal = parent.depth - above.depth == above.depth - @nodes[above.jump].depth
+  jump = if jumps_are_equal { above.jump } else { path }
+  end = @phrases[phrase].end
+  @nodes.push(Node { parent: path, phrase, end, depth: parent.depth + 1, jump })
+  @nodes.size - 1
+}
+
+// Returns the indexes of a path's phrases, in the order of the line.
+pub fn Paths.choices(self, path: Size) -> List<Size> {
+  var backward = List<Size>(), at = path
+  while at != root {
+    backward.push(@nodes[at].phrase)
+    at = @nodes[at].parent
+  }
+
+  backward.reversed()
+}
+
+// Returns the path without its last phrase.
+pub fn Paths.parent(self, path: Size) -> Size { @nodes[path].parent }
+
+// Says whether `a` has the phrase with the lower index, where the two paths first differ.
+pub fn Paths.comes_first(self, a: Size, b: Size) -> Bool {
+  depth = min(@nodes[a].depth, @nodes[b].depth)
+  var left = @nodes[@ancestor(a, depth)], right = @nodes[@ancestor(b, depth)]
+  while left.parent != right.parent {
+    can_jump = left.jump != right.jump
+    left = @nodes[if can_jump { left.jump } else { left.parent }]
+    right = @nodes[if can_jump { right.jump } else { right.parent }]
+  }
+
+  left.phrase < right.phrase
+}
+
+fn Paths.ancestor(self, path: Size, depth: Size) -> Size {
+  var at = path
+  while @nodes[at].depth > depth {
+    node = @nodes[at]
+    at = if @nodes[node.jump].depth >= depth { node.jump } else { node.parent }
+  }
+
+  at
+}
