@@ -6,7 +6,11 @@ import unicode
 pub data Span { start: Size, end: Size }
 
 // Returns this stretch of `line`, which has to be the line that the span came from.
-pub fn Span.of(self, line: Str) -> Str { line[@start..@end] }
+pub fn Span.of(self, line: Str) -> Str {
+  require line.slice(@start, @end) is not none
+
+  line[@start..@end]
+}
 
 pub data Word {
   span: Span,
