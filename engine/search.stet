@@ -1,0 +1,120 @@
+// Lists the ways to cover a line with phrases, best first.
+//
+// It's an A* search from the left of the line. Paths that reach the same state have the same ways
+// to finish, so only the best of them, the leader, goes on. The others wait until a cover that
+// begins with the leader has been returned, since none of their covers can come before that one.
+// Nothing is thrown away, so a caller that rejects covers can keep asking for more.
+
+import ./outlook { Outlook, Quota, State }
+import ./paths { Paths, Phrase, root }
+
+// The indexes of phrases that cover the line from end to end, and their total score.
+pub data Cover { choices: List<Size>, score: Int }
+
+pub data OutOfSteps {}
+
+// A path that's yet to be extended. No cover that begins with it scores more than `bound`.
+type Entry { path: Size, score: Int, bound: Int }
+
+// The paths that have reached one state.
+type Junction { state: State, potential: Int, leader: Entry? = none, waiting: Heap<Entry> = Heap() }
+
+pub type Search {
+  paths: Paths,
+  // The indexes of the phrases that begin at each word.
+  starting_at: List<List<Size>>,
+  outlook: Outlook,
+  steps_left: Size,
+  queue: Heap<Entry> = Heap(),
+  junctions: List<Junction> = [],
+  junction_of_state: Map<State, Size> = Map(),
+  junction_of_path: List<Size> = [],
+}
+
+// Of two covers with the same score, the first is the one that has the earlier of `phrases` where
+// they first differ.
+pub fn Search.new(phrases: [Phrase], word_count: Size, quotas: [Quota], max_steps: Size) -> Search {
+  var starting_at = List.filled(word_count, List<Size>())
+  for index, phrase in phrases { starting_at[phrase.first].push(index) }
+
+  outlook = Outlook.new(phrases, starting_at, quotas)
+  var search = Search { paths: Paths.new(phrases), starting_at, outlook, steps_left: max_steps }
+  search.enqueue(root, 0, search.outlook.start())
+  search
+}
+
+// Returns the best cover that hasn't been returned yet.
+pub fn Search.next(edit self) -> Cover? fails OutOfSteps {
+  while @queue.pop((a, b) => is_better(@paths, a, b)) is some(entry) {
+    if @paths.end(entry.path) != @starting_at.size {
+      if @lead_or_wait(entry) { @expand(entry) }
+    } else if @outlook.is_satisfied(@junctions[@junction_of_path[entry.path]].state) {
+      choices = @paths.choices(entry.path)
+      @spend(choices.size)
+      @release_followers(entry.path)
+      return Cover { choices, score: entry.score }
+    }
+  }
+
+  none
+}
+
+fn is_better(paths: Paths, a: Entry, b: Entry) -> Bool {
+  if a.bound == b.bound { paths.comes_first(a.path, b.path) } else { a.bound > b.bound }
+}
+
+// Returns true if the entry becomes its junction's leader, and otherwise leaves it waiting there.
+fn Search.lead_or_wait(edit self, entry: Entry) -> Bool {
+  edit junction = @junctions[@junction_of_path[entry.path]]
+  if junction.leader is some(leader) and is_better(@paths, leader, entry) {
+    junction.waiting.push(entry, (a, b) => is_better(@paths, a, b))
+    return false
+  }
+
+  junction.leader = entry
+  true
+}
+
+fn Search.expand(edit self, entry: Entry) fails OutOfSteps {
+  junction = @junction_of_path[entry.path]
+  indexes = copy @starting_at[@paths.end(entry.path)]
+  @spend(indexes.size)
+  for index in indexes {
+    phrase = @paths.phrases[index]
+    state = @outlook.after(@junctions[junction].state, phrase) else continue
+    path = @paths.extend(entry.path, index)
+    @enqueue(path, entry.score + phrase.score, state)
+  }
+}
+
+// This is called once for each path, in the order that they're made.
+fn Search.enqueue(edit self, path: Size, score: Int, state: State) {
+  junction = @junction_of_state.get_or_insert(state, @junctions.size)
+  if junction == @junctions.size {
+    @junctions.push(Junction { state, potential: @outlook.potential(state) })
+  }
+
+  @junction_of_path.push(junction)
+  entry = Entry { path, score, bound: score + @junctions[junction].potential }
+  @queue.push(entry, (a, b) => is_better(@paths, a, b))
+}
+
+// Wherever the start of a finished path is the leader, lets the next best path go on.
+fn Search.release_followers(edit self, finished: Size) {
+  var path = finished
+  while path != root {
+    edit junction = @junctions[@junction_of_path[path]]
+    if junction.leader is some(leader) and leader.path == path {
+      junction.leader = none
+      if junction.waiting.pop((a, b) => is_better(@paths, a, b)) is some(follower) {
+        @queue.push(follower, (a, b) => is_better(@paths, a, b))
+      }
+    }
+
+    path = @paths.parent(path)
+  }
+}
+
+fn Search.spend(edit self, steps: Size) fails OutOfSteps {
+  @steps_left = Size.of(@steps_left - steps) else fail OutOfSteps {}
+}
