@@ -1,0 +1,84 @@
+// Describes the fields of a form.
+
+part of oneline
+
+// The ways to write a value of one field. Start with `vocabulary`, and refine it with its methods.
+pub type Field<Value: Owned + Copy + Equal> {
+  shape: Shape,
+  terms: Map<Text, List<Value>> = Map(),
+  // The first mistake in the description. It waits for `Form.add`, so that calls can be chained.
+  mistake: FormError? = none,
+}
+
+// Returns a field that takes these phrases, in any case. A phrase may have several words, and one
+// that's listed with several values gives a reading for each.
+pub fn vocabulary<Value: Owned + Copy + Equal>(name: Str, terms: [(Str, Value)]) -> Field<Value> {
+  Field<Value> { shape: Shape { name } }.or_vocabulary(terms)
+}
+
+// Adds more phrases, such as "a dozen" for a number.
+pub fn Field.or_vocabulary(take self, terms: [(Str, Value)]) -> Field<Value> {
+  for (phrase, value) in terms {
+    phrase_words = words.split(phrase)
+    if phrase_words.is_empty() or phrase_words.any(word => word.is_quoted) {
+      @note_mistake(:unusable_phrase(phrase))
+      continue
+    }
+
+    core = Span {
+      start: phrase_words[0].core.start,
+      end: phrase_words[phrase_words.size - 1].core.end,
+    }
+
+    @terms.get_or_insert(words.key(core.of(phrase)), []).push_unique(value)
+    @shape.max_words = max(@shape.max_words, phrase_words.size)
+  }
+
+  self
+}
+
+// Lets the field take any number of phrases. Its setter is called for each, in the line's order.
+pub fn Field.repeated(take self) -> Field<Value> {
+  @shape.quota.is_repeated = true
+  self
+}
+
+// Adds `points` to the score of each of the field's phrases. One plain word scores 10.
+pub fn Field.weighted(take self, points: i32) -> Field<Value> {
+  @shape.weight = points
+  self
+}
+
+pub fn Field.name(self) -> Str { @shape.name }
+
+fn Field.note_mistake(edit self, take mistake: FormError) {
+  if @mistake is none { @mistake = mistake }
+}
+
+fn Field.values_of(self, phrase: Str, _word_count: Size) -> List<Value> {
+  @terms.get(words.key(phrase)) else []
+}
+
+fn Field.into_slot<Value: Owned + Copy + Equal, Record>(
+  take self,
+  take set: fn(edit Record, Value),
+) -> Slot<Record> {
+  Slot { shape: @shape, fills_for: fills_for(Binding { field: self, set }, _, _) }
+}
+
+type Binding<Record, Value: Owned + Copy + Equal> {
+  field: Field<Value>,
+  set: fn(edit Record, Value),
+}
+
+fn fills_for<Record, Value: Owned + Copy + Equal>(
+  binding: Binding<Record, Value>,
+  phrase: Str,
+  word_count: Size,
+) -> List<fn(edit Record)> {
+  binding.field.values_of(phrase, word_count).map(value => set_value(_, binding.set, value))
+}
+
+fn set_value<Record, Value>(edit record: Record, set: fn(edit Record, Value), value: Value) {
+  set(edit record, value)
+}

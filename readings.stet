@@ -1,0 +1,46 @@
+// What a form makes of a line.
+
+part of oneline
+
+pub data Reading<Record> {
+  record: Record,
+  // Higher is better. It only compares readings of the same line by the same form.
+  score: Int,
+  // The whole line in order, with a part for each claimed phrase and each word of free text.
+  parts: List<Part>,
+}
+
+// A stretch of the line, and the field that it went to.
+pub data Part {
+  field: Text,
+  // The part's words, with their cues, punctuation and quotation marks.
+  span: Span,
+  // Just the text that gave the value.
+  value: Span,
+}
+
+// Returns the stretches of the line behind a field's value, in order.
+pub fn Reading.parts_of(self, field: Str) -> List<Part> {
+  @parts.filter(part => part.field == field)
+}
+
+// Joins the leftover words, with one space between those that didn't touch in the line.
+fn free_text(line: Str, leftover: [Part]) -> Text {
+  var text = "", owes_space = false
+  for index, part in leftover {
+    var word = part.value.of(line)
+
+    // In "boxes, blue" the comma only set off what a field has taken.
+    is_last_before_fields = index == leftover.size - 1 and unicode.trim(line[part.span.end..]) != ""
+    is_quoted = part.value != part.span
+    if is_last_before_fields and not is_quoted { word = words.without_separators(word) }
+
+    if index > 0 and leftover[index - 1].span.end < part.span.start { owes_space = true }
+    if word.is_empty() { continue }
+    if owes_space and not text.is_empty() { text.add(" ") }
+    text.add(word)
+    owes_space = false
+  }
+
+  text
+}
