@@ -2,18 +2,46 @@
 
 part of oneline
 
-// The ways to write a value of one field. Start with `vocabulary`, and refine it with its methods.
+// The ways to write a value of one field. Start with `vocabulary`, `integer`, `decimal` or
+// `recognizer`, and refine it with its methods.
 pub type Field<Value: Owned + Copy + Equal> {
   shape: Shape,
   terms: Map<Text, List<Value>> = Map(),
+  recognizers: List<Recognizer<Value>> = [],
   // The first mistake in the description. It waits for `Form.add`, so that calls can be chained.
   mistake: FormError? = none,
 }
+
+type Recognizer<Value> { max_words: Count, recognize: fn(Str) -> Value? }
 
 // Returns a field that takes these phrases, in any case. A phrase may have several words, and one
 // that's listed with several values gives a reading for each.
 pub fn vocabulary<Value: Owned + Copy + Equal>(name: Str, terms: [(Str, Value)]) -> Field<Value> {
   Field<Value> { shape: Shape { name } }.or_vocabulary(terms)
+}
+
+// Returns a field that takes a whole number from `low` to `high`, such as -3 or 1,200.
+pub fn integer(name: Str, low: Int, high: Int) -> Field<Int> {
+  var field = recognizer(name, numbers.read_integer(_, low, high))
+  if low > high { field.note_mistake(:empty_range(name)) }
+  field
+}
+
+// Returns a field that takes a decimal from `low` to `high`, if its type can hold it exactly.
+pub fn decimal<Value: Decimal>(name: Str, low: Value, high: Value) -> Field<Value> {
+  var field = recognizer(name, numbers.read_decimal(_, low, high))
+  if low > high { field.note_mistake(:empty_range(name)) }
+  field
+}
+
+// Returns a field whose values come from a function of yours. It's offered each unquoted phrase of
+// up to `max_words` words as it was typed, without its cues or the punctuation around it.
+pub fn recognizer<Value: Owned + Copy + Equal>(
+  name: Str,
+  take recognize: fn(Str) -> Value?,
+  max_words: Count = 1,
+) -> Field<Value> {
+  Field<Value> { shape: Shape { name } }.or_recognizer(recognize, max_words)
 }
 
 // Adds more phrases, such as "a dozen" for a number.
@@ -37,6 +65,17 @@ pub fn Field.or_vocabulary(take self, terms: [(Str, Value)]) -> Field<Value> {
   self
 }
 
+// Adds another recognizer. Where two disagree, as they might about 3/4, each gives a reading.
+pub fn Field.or_recognizer(
+  take self,
+  take recognize: fn(Str) -> Value?,
+  max_words: Count = 1,
+) -> Field<Value> {
+  @recognizers.push(Recognizer { max_words, recognize })
+  @shape.max_words = max(@shape.max_words, max_words)
+  self
+}
+
 // Lets the field take any number of phrases. Its setter is called for each, in the line's order.
 pub fn Field.repeated(take self) -> Field<Value> {
   @shape.quota.is_repeated = true
@@ -55,8 +94,13 @@ fn Field.note_mistake(edit self, take mistake: FormError) {
   if @mistake is none { @mistake = mistake }
 }
 
-fn Field.values_of(self, phrase: Str, _word_count: Size) -> List<Value> {
-  @terms.get(words.key(phrase)) else []
+fn Field.values_of(self, phrase: Str, word_count: Size) -> List<Value> {
+  var values: List<Value> = @terms.get(words.key(phrase)) else []
+  for Recognizer { max_words, recognize } in @recognizers {
+    if word_count <= max_words and recognize(phrase) is some(value) { values.push_unique(value) }
+  }
+
+  values
 }
 
 fn Field.into_slot<Value: Owned + Copy + Equal, Record>(

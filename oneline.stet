@@ -6,6 +6,7 @@ part fields, readings
 
 import unicode
 import ./engine/candidates { Candidate, Shape, Slot }
+import ./engine/numbers
 import ./engine/outlook { Quota }
 import ./engine/search { Cover, Search }
 import ./engine/words { Word }
@@ -14,7 +15,7 @@ import ./engine/words { Word }
 pub type Span = words.Span
 
 // A mistake in a form's description.
-pub type FormError = duplicate_field(Text) | unusable_phrase(Text)
+pub type FormError = duplicate_field(Text) | unusable_phrase(Text) | empty_range(Text)
 
 FormError is Shown {
   fn text(self) -> Text {
@@ -22,6 +23,7 @@ FormError is Shown {
       :duplicate_field(name) => "the form already has a field called {name}"
       :unusable_phrase(phrase) =>
         "the phrase <{phrase}> can never match, as it's blank or has a quotation"
+      :empty_range(name) => "the range of the field {name} has no numbers in it"
     }
   }
 }

@@ -49,6 +49,7 @@ fn Slot.candidates_at(
   var found = List<Candidate<Record>>()
   for last in first..min(first + @shape.max_words, words.size) {
     if words[last].is_quoted { break }
+    if words[first].is_only_separators() or words[last].is_only_separators() { continue }
 
     value = Span { start: words[first].core.start, end: words[last].core.end }
     score = first_word_score + further_word_score * (last - first) + @shape.weight

@@ -19,6 +19,8 @@ pub data Word {
   is_quoted: Bool,
 }
 
+pub fn Word.is_only_separators(self) -> Bool { not @is_quoted and @core.start == @core.end }
+
 pub fn split(line: Str) -> List<Word> {
   scanner = Scanner { line, last_single_quote: last_closing_single_quote(line) }
   var words = List<Word>(), at = 0
