@@ -76,6 +76,31 @@ pub fn Field.or_recognizer(
   self
 }
 
+// Adds cues that may come before a value, as in "by Friday", "due:Friday" and "#home". A cue is
+// claimed along with its value, and raises its score.
+pub fn Field.preceded_by(take self, cues: [Str]) -> Field<Value> {
+  for cue in cues {
+    if not @shape.leading.add(cue) { @note_mistake(:unusable_phrase(cue)) }
+  }
+
+  self
+}
+
+// Adds cues that may come after a value, as in "5 kg" and "5kg".
+pub fn Field.followed_by(take self, cues: [Str]) -> Field<Value> {
+  for cue in cues {
+    if not @shape.trailing.add(cue) { @note_mistake(:unusable_phrase(cue)) }
+  }
+
+  self
+}
+
+// Makes the field ignore a value that has no cue on either side.
+pub fn Field.only_with_cue(take self) -> Field<Value> {
+  @shape.needs_cue = true
+  self
+}
+
 // Lets the field take any number of phrases. Its setter is called for each, in the line's order.
 pub fn Field.repeated(take self) -> Field<Value> {
   @shape.quota.is_repeated = true

@@ -109,7 +109,7 @@ fn Form.reading(
   names = @field_names()
   var reading = Reading { record: @blank, score: cover.score, parts: [] }
   for choice in cover.choices {
-    Candidate { phrase, value, fill } = found[choice]
+    Candidate { phrase, value, fill, .. } = found[choice]
     if fill is some(put_value) { put_value(edit reading.record) }
     span = Span {
       start: line_words[phrase.first].span.start,

@@ -1,5 +1,6 @@
 // Finds every phrase of a line that a field could take.
 
+import ./cues { Cues }
 import ./outlook { Quota }
 import ./paths { Phrase }
 import ./words { Span, Word }
@@ -7,23 +8,39 @@ import ./words { Span, Word }
 // A phrase scores more than its words would apart, so that "New York" isn't a new thing in York.
 const first_word_score = 10
 const further_word_score = 12
+const cue_score = 5
 
 // What has to be known of a field to find its phrases, apart from its values.
-pub data Shape { name: Text, quota: Quota = Quota {}, max_words: Size = 0, weight: i32 = 0 }
+pub data Shape {
+  name: Text,
+  quota: Quota = Quota {},
+  max_words: Size = 0,
+  weight: i32 = 0,
+  leading: Cues = Cues.new(:leading),
+  trailing: Cues = Cues.new(:trailing),
+  needs_cue: Bool = false,
+}
 
 // A field whose type is hidden, so that a form can list fields of different types. Each value that
 // it finds comes as a function that puts it in the record.
 pub data Slot<Record> { shape: Shape, fills_for: fn(Str, Size) -> List<fn(edit Record)> }
 
 // `fill` is none for a word that's left to the free text.
-pub data Candidate<Record> { phrase: Phrase, value: Span, fill: (fn(edit Record))? }
+pub data Candidate<Record> {
+  phrase: Phrase,
+  value: Span,
+  cue_count: Size = 0,
+  fill: (fn(edit Record))?,
+}
 
 // The free text is numbered after the last slot, and can take any word. The order of the candidates
 // that begin at a word breaks ties between readings.
 pub fn find<Record>(slots: [Slot<Record>], line: Str, words: [Word]) -> List<Candidate<Record>> {
   var found = List<Candidate<Record>>()
   for field, slot in slots {
-    for first in 0..words.size { found.append(slot.candidates_at(field, line, words, first)) }
+    var of_field = slot.candidates(field, line, words)
+    of_field.retain(candidate => candidate.cue_count > 0 or not slot.shape.needs_cue)
+    found.append(without_repeats(of_field))
   }
 
   for first, word in words {
@@ -38,26 +55,89 @@ pub fn find<Record>(slots: [Slot<Record>], line: Str, words: [Word]) -> List<Can
   found
 }
 
-// Returns the candidates whose values begin in the word `first`.
-fn Slot.candidates_at(
+fn Slot.candidates(self, field: Size, line: Str, words: [Word]) -> List<Candidate<Record>> {
+  var found = List<Candidate<Record>>()
+  for first in 0..words.size {
+    for last in first..min(first + @shape.max_words, words.size) {
+      if words[last].is_quoted { break }
+      if words[first].is_only_separators() or words[last].is_only_separators() { continue }
+      for candidate in @values_in(field, line, words, first, last) {
+        found.append(candidate.with_cue_words(@shape, line, words))
+      }
+    }
+  }
+
+  found
+}
+
+// Returns the values that take up just these words, along with any cues that are attached to them.
+fn Slot.values_in(
   self,
   field: Size,
   line: Str,
   words: [Word],
   first: Size,
+  last: Size,
 ) -> List<Candidate<Record>> {
   var found = List<Candidate<Record>>()
-  for last in first..min(first + @shape.max_words, words.size) {
-    if words[last].is_quoted { break }
-    if words[first].is_only_separators() or words[last].is_only_separators() { continue }
+  for before in or_no_cue(@shape.leading.sizes_attached(words[first].core.of(line))) {
+    for after in or_no_cue(@shape.trailing.sizes_attached(words[last].core.of(line))) {
+      value = Span { start: words[first].core.start + before, end: words[last].core.end - after }
+      if value.start >= value.end { continue }
 
-    value = Span { start: words[first].core.start, end: words[last].core.end }
-    score = first_word_score + further_word_score * (last - first) + @shape.weight
-    phrase = Phrase { first, end: last + 1, field, score }
-    for fill in @fills_for(value.of(line), last + 1 - first) {
-      found.push(Candidate { phrase, value, fill })
+      cue_count = count_cues(before, after)
+      phrase = @shape.phrase(field, first, last + 1, cue_count)
+      for fill in @fills_for(value.of(line), last + 1 - first) {
+        found.push(Candidate { phrase, value, cue_count, fill })
+      }
     }
   }
 
   found
+}
+
+// Returns the candidate with each choice of the cues that stand beside it, including none.
+fn Candidate.with_cue_words(
+  self,
+  shape: Shape,
+  line: Str,
+  words: [Word],
+) -> List<Candidate<Record>> {
+  Phrase { first, end, field, .. } = @phrase
+  var found = List<Candidate<Record>>()
+  for before in or_no_cue(shape.leading.lengths_beside(line, words, first)) {
+    for after in or_no_cue(shape.trailing.lengths_beside(line, words, end - 1)) {
+      cue_count = @cue_count + count_cues(before, after)
+      phrase = shape.phrase(field, first - before, end + after, cue_count)
+      found.push(Candidate { ..self, phrase, cue_count })
+    }
+  }
+
+  found
+}
+
+// A cue of length 0 stands for having none on that side.
+fn or_no_cue(take lengths: List<Size>) -> List<Size> { lengths + [0] }
+
+fn count_cues(before: Size, after: Size) -> Size { [before, after].count(length => length > 0) }
+
+fn Shape.phrase(self, field: Size, first: Size, end: Size, cue_count: Size) -> Phrase {
+  words_score = first_word_score + further_word_score * (end - first - 1)
+  Phrase { first, end, field, score: words_score + cue_score * cue_count + @weight }
+}
+
+// Keeps only the best of a field's candidates that give the same words the same value, as when "$"
+// is a cue and a recognizer accepts "$5" too.
+fn without_repeats<Record>(candidates: [Candidate<Record>]) -> List<Candidate<Record>> {
+  var kept = List<Candidate<Record>>()
+  for _, rivals in candidates.group_by(
+    candidate => (candidate.phrase.first, candidate.phrase.end)
+  ) {
+    group_start = kept.size
+    for candidate in rivals.sorted_by(rival => -rival.phrase.score) {
+      if kept[group_start..].all(other => other.fill != candidate.fill) { kept.push(candidate) }
+    }
+  }
+
+  kept
 }

@@ -43,26 +43,34 @@ pub fn split(line: Str) -> List<Word> {
 // how an accent was typed.
 pub fn key(phrase: Str) -> Text { unicode.name_key(unicode.words(phrase).join(" ")) }
 
-// Returns a phrase without the punctuation around it. One that's all punctuation, such as "!!",
+// Returns a word without the punctuation around it. One that's all punctuation, such as "!!",
 // loses only its separators.
-pub fn core_of(line: Str, phrase: Span) -> Span {
-  text = without_separators(phrase.of(line))
-  (opening, rest) = unicode.split_prefix_where(text, is_opening_punctuation)
-  (core, _) = unicode.split_suffix_where(rest, is_closing_punctuation)
+fn core_of(line: Str, word: Span) -> Span {
+  text = without_separators(word.of(line))
+  rest = without_opening_punctuation(text)
+  core = without_closing_punctuation(rest)
   if core.is_empty() {
-    return Span { start: phrase.start, end: phrase.start + text.size }
+    return Span { start: word.start, end: word.start + text.size }
   }
 
-  start = phrase.start + opening.size
+  start = word.start + text.size - rest.size
   Span { start, end: start + core.size }
+}
+
+pub fn without_opening_punctuation(text: Str) -> Str {
+  unicode.split_prefix_where(text, char => char is '(' | '[' | '¿' | '¡').1
+}
+
+pub fn without_closing_punctuation(text: Str) -> Str {
+  unicode.split_suffix_where(
+    text,
+    char => is_separator(char) or char is ')' | ']' | '.' | ':' | '!' | '?' | '…',
+  ).0
 }
 
 pub fn without_separators(word: Str) -> Str { unicode.split_suffix_where(word, is_separator).0 }
 
 fn is_separator(char: Char) -> Bool { char is ',' | ';' }
-fn is_opening_punctuation(char: Char) -> Bool { char is '(' | '[' | '¿' | '¡' }
-
-fn is_closing_punctuation(char: Char) -> Bool { char is ')' | ']' | '.' | ':' | '!' | '?' | '…' }
 
 // Knowing where the last closing single quote is saves a search from each apostrophe.
 type Scanner { line: Str, last_single_quote: Size? }
@@ -142,10 +150,10 @@ fn is_between_digits(line: Str, separator_at: Size) -> Bool {
   is_digit(char_before(line, separator_at)) and is_digit(char_at(line, separator_at + 1))
 }
 
-pub fn char_at(line: Str, at: Int) -> Char? { (try line.bytes.decode_char(at)).0 }
-pub fn char_before(line: Str, at: Size) -> Char? { line[..at].last_bytes(4).char_list().last() }
+fn char_at(line: Str, at: Int) -> Char? { (try line.bytes.decode_char(at)).0 }
+fn char_before(line: Str, at: Size) -> Char? { line[..at].last_bytes(4).char_list().last() }
 
-pub fn is_digit(char: Char?) -> Bool { char is some(found) and found.is_digit() }
+fn is_digit(char: Char?) -> Bool { char is some(found) and found.is_digit() }
 
 // A combining accent counts as part of its letter.
 pub fn is_alphanumeric(char: Char?) -> Bool {

@@ -1,0 +1,89 @@
+import oneline { Form, integer, recognizer, vocabulary }
+import ./helpers { Calls, add, best, new_form, shown }
+
+fn as_typed(phrase: Str) -> Text? { phrase }
+
+fn parcels() -> Form<Calls> {
+  cities = [("Oslo", 1), ("New York", 2)]
+  var form = new_form()
+  add(edit form, vocabulary("from", cities).preceded_by(["from"]))
+  add(edit form, vocabulary("to", cities).preceded_by(["to", "à"]))
+  add(edit form, integer("count", 1, 99).preceded_by(["x", "no."]))
+  add(edit form, integer("kg", 1, 99).followed_by(["kg", "kilos or so"]))
+  add(edit form, integer("length", 1, 99).followed_by([`"`, "in."]).only_with_cue())
+  add(edit form, integer("price", 1, 99).preceded_by(["$", "no more than"]).only_with_cue())
+  add(edit form, recognizer("tag", as_typed).preceded_by(["#", "for"]).only_with_cue().repeated())
+  form
+}
+
+test "a cue decides between fields that take the same values" {
+  expect best(parcels(), "Oslo New York") == "from=1 to=2"
+  expect best(parcels(), "To Oslo New York") == "to=1 from=2"
+  expect best(parcels(), "5 kg 3") == "kg=5 count=3"
+}
+
+test "a cue without its value is an ordinary word" {
+  expect best(parcels(), "letter to Ann from Oslo") == "from=1 text=letter to Ann"
+}
+
+test "a reading that leaves the cue in the free text ranks lower" {
+  readings = parcels().read("to Oslo")
+  expect shown(readings) == ["to=1", "from=1 text=to", "to=1 text=to", "text=to Oslo"]
+  expect readings.map(reading => reading.score) == [27, 10, 10, 0]
+}
+
+test "a cue can have several words, or punctuation of its own" {
+  expect best(parcels(), "no more than 7, 5 kilos or so") == "price=7 kg=5"
+  expect best(parcels(), "12 in. no. 4") == "length=12 count=4"
+}
+
+test "a cue can be attached to its value" {
+  expect best(parcels(), `5KG (x3), $7 12" #a #b.`) == "kg=5 count=3 price=7 length=12 tag=a tag=b"
+  expect best(parcels(), each("to:Oslo", "to=Oslo", "to: Oslo", "a\u{300}:Oslo")) == "to=1"
+  expect best(parcels(), "to:New York no more than $7") == "to=2 price=7"
+}
+
+test "a cue isn't cut out of an ordinary word, and isn't a value by itself" {
+  word = each("format", "for-profit", "toOslo", "#")
+  expect shown(parcels().read(word)) == ["text={word}"]
+}
+
+test "a cue doesn't reach across punctuation or out of a quotation" {
+  expect best(parcels(), "things to see to, Oslo") == "from=1 text=things to see to"
+  expect best(parcels(), "5, kg") == "count=5 text=kg"
+  expect best(parcels(), `"to" Oslo 5 "kg" for "me"`) == "from=1 count=5 text=to kg for me"
+}
+
+test "a field that needs a cue never takes a bare value" {
+  expect shown(parcels().read("7", max_readings: 9)) == ["count=7", "kg=7", "text=7"]
+}
+
+test "two fields can't share a cue" {
+  var form = new_form()
+  add(edit form, integer("width", 1, 9).followed_by(["by"]).only_with_cue())
+  add(edit form, integer("height", 1, 9).preceded_by(["by"]).only_with_cue())
+  expect shown(form.read("3 by 4")) == ["width=3 text=4", "height=4 text=3", "text=3 by 4"]
+}
+
+test "a part's span has its cues, and its value doesn't" {
+  line = "to  Oslo, (5kg)"
+  parts = parcels().read(line)[0].parts
+  expect parts.map(part => "{part.span.of(line)}|{part.value.of(line)}")
+    == ["to  Oslo,|Oslo", "(5kg)|5"]
+}
+
+fn dollars(phrase: Str) -> Int? { phrase.trim_prefix("$").to_int() }
+
+test "a value that's recognized with and without its cue gives one reading" {
+  var form = new_form()
+  add(edit form, recognizer("price", dollars).preceded_by(["$"]))
+  expect form.read("$5").map(reading => reading.score) == [15, 0]
+}
+
+test "a cue that could never match is refused" {
+  var form = new_form()
+  expect add(edit form, integer("n", 1, 9)
+    .preceded_by([each(" ", "(", `"`)])) fails :unusable_phrase(_)
+  expect add(edit form, integer("n", 1, 9)
+    .followed_by([each("", "!", "«")])) fails :unusable_phrase(_)
+}
