@@ -101,6 +101,12 @@ pub fn Field.only_with_cue(take self) -> Field<Value> {
   self
 }
 
+// Makes every reading fill the field. A line that can't has no readings.
+pub fn Field.required(take self) -> Field<Value> {
+  @shape.quota.is_required = true
+  self
+}
+
 // Lets the field take any number of phrases. Its setter is called for each, in the line's order.
 pub fn Field.repeated(take self) -> Field<Value> {
   @shape.quota.is_repeated = true

@@ -29,11 +29,21 @@ FormError is Shown {
 }
 
 // Why a line has no readings.
-pub type ReadError = | out_of_steps(Size)
+pub type ReadError =
+  // The line has nothing for this required field.
+  | missing(Text)
+  // Each required field has a phrase, but they'd have to share words.
+  | required_fields_overlap
+  // Every reading breaks a rule, and the one that would have scored most breaks this one.
+  | broken_rule(Text)
+  | out_of_steps(Size)
 
 ReadError is Shown {
   fn text(self) -> Text {
     match self {
+      :missing(field) => "the line has no {field}"
+      :required_fields_overlap => "the required fields need the same words"
+      :broken_rule(name) => "the line breaks a rule: {name}"
       :out_of_steps(limit) => "ranking the readings takes more than max_steps, which is {limit}"
     }
   }
@@ -47,7 +57,12 @@ pub type Form<Record: Owned + Copy> {
   free_text_field: Text,
   set_free_text: fn(edit Record, Text),
   slots: List<Slot<Record>> = [],
+  rules: List<Rule<Record>> = [],
+  preferences: List<Preference<Record>> = [],
 }
+
+type Rule<Record> { name: Text, holds: fn(Record) -> Bool }
+type Preference<Record> { name: Text, holds: fn(Record) -> Bool, penalty: u32 }
 
 // Each reading starts as a copy of `blank`. If any words are left over, `set_free_text` gets them.
 pub fn Form.new(
@@ -70,6 +85,16 @@ pub fn Form.add<Record: Owned + Copy, Value: Owned + Copy + Equal>(
   @slots.push(field.into_slot(set))
 }
 
+// Rules out the readings whose records fail a test, such as that a trip ends after it starts.
+pub fn Form.add_rule(edit self, name: Str, take holds: fn(Record) -> Bool) {
+  @rules.push(Rule { name, holds })
+}
+
+// Takes `penalty` off the score of each reading whose record fails a test.
+pub fn Form.add_preference(edit self, name: Str, take holds: fn(Record) -> Bool, penalty: u32 = 1) {
+  @preferences.push(Preference { name, holds, penalty })
+}
+
 // Returns the best readings of a line, best first. There's always at least one.
 //
 // Choosing among overlapping phrases can take exponential time, so the search fails after
@@ -82,18 +107,57 @@ pub fn Form.read(
 ) -> List<Reading<Record>> fails ReadError {
   line_words = words.split(line)
   found = candidates.find(@slots, line, line_words)
-  quotas = @slots.map(slot => slot.shape.quota) + [Quota { is_repeated: true }]
-
-  var covers =
-    Search.new(found.map(candidate => candidate.phrase), line_words.size, quotas, max_steps)
-  var best = List<Reading<Record>>()
-  while best.size < max_readings {
-    next = covers.next() catch _ { fail :out_of_steps(max_steps) }
-    cover = next else break
-    best.push(@reading(line, line_words, found, cover))
+  for field, slot in @slots {
+    if slot.shape.quota.is_required
+        and not found.any(candidate => candidate.phrase.field == field) {
+      fail :missing(slot.shape.name)
+    }
   }
 
+  @best_readings(line, line_words, found, max_readings, max_steps)
+}
+
+fn Form.best_readings(
+  self,
+  line: Str,
+  line_words: [Word],
+  found: [Candidate<Record>],
+  max_readings: Count,
+  max_steps: Size,
+) -> List<Reading<Record>> fails ReadError {
+  phrases = found.map(candidate => candidate.phrase)
+  quotas = @slots.map(slot => slot.shape.quota) + [Quota { is_repeated: true }]
+  var covers = Search.new(phrases, line_words.size, quotas, max_steps)
+  var best = List<Reading<Record>>(), first_refusal: ReadError? = none
+  loop {
+    next = covers.next() catch _ { fail :out_of_steps(max_steps) }
+    cover = next else break
+
+    var reading = @reading(line, line_words, found, cover)
+    if @rules.first_where(rule => not rule.holds(reading.record)) is some(rule) {
+      if first_refusal is none { first_refusal = :broken_rule(rule.name) }
+    } else {
+      @apply_preferences(edit reading)
+      rank = best.partition_point(other => other.score >= reading.score)
+      best.insert(rank, reading)
+      best.truncate(max_readings)
+    }
+
+    // No later cover scores more than this one, and a preference can only lower a score.
+    if best.size == max_readings and best[max_readings - 1].score >= cover.score { break }
+  }
+
+  if best.is_empty() { fail first_refusal else :required_fields_overlap }
   best
+}
+
+fn Form.apply_preferences(self, edit reading: Reading<Record>) {
+  for preference in @preferences {
+    if not preference.holds(reading.record) {
+      reading.score -= preference.penalty
+      reading.unmet_preferences.push(preference.name)
+    }
+  }
 }
 
 // The free text comes last, as it does in the numbering of candidates.

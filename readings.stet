@@ -8,6 +8,8 @@ pub data Reading<Record> {
   score: Int,
   // The whole line in order, with a part for each claimed phrase and each word of free text.
   parts: List<Part>,
+  // The names of the form's preferences that the record doesn't meet.
+  unmet_preferences: List<Text> = [],
 }
 
 // A stretch of the line, and the field that it went to.
