@@ -95,7 +95,7 @@ pub fn Field.followed_by(take self, cues: [Str]) -> Field<Value> {
   self
 }
 
-// Makes the field ignore a value that has no cue on either side.
+// Makes the field ignore a value that has no cue on either side, unless it's pinned.
 pub fn Field.only_with_cue(take self) -> Field<Value> {
   @shape.needs_cue = true
   self

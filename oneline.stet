@@ -8,11 +8,16 @@ import unicode
 import ./engine/candidates { Candidate, Shape, Slot }
 import ./engine/numbers
 import ./engine/outlook { Quota }
+import ./engine/pins as pinning
 import ./engine/search { Cover, Search }
 import ./engine/words { Word }
 
 // A stretch of the line, in bytes. `span.of(line)` returns its text.
 pub type Span = words.Span
+
+// Fixes the words that `span` touches to the field called `field`, which may be the free text.
+pub type Pin = pinning.Pin
+pub type PinProblem = pinning.PinProblem
 
 // A mistake in a form's description.
 pub type FormError = duplicate_field(Text) | unusable_phrase(Text) | empty_range(Text)
@@ -36,6 +41,8 @@ pub type ReadError =
   | required_fields_overlap
   // Every reading breaks a rule, and the one that would have scored most breaks this one.
   | broken_rule(Text)
+  // The pin with this index can't be kept.
+  | bad_pin(Size, PinProblem)
   | out_of_steps(Size)
 
 ReadError is Shown {
@@ -44,6 +51,7 @@ ReadError is Shown {
       :missing(field) => "the line has no {field}"
       :required_fields_overlap => "the required fields need the same words"
       :broken_rule(name) => "the line breaks a rule: {name}"
+      :bad_pin(index, problem) => "pin {index} {problem.message}"
       :out_of_steps(limit) => "ranking the readings takes more than max_steps, which is {limit}"
     }
   }
@@ -102,11 +110,22 @@ pub fn Form.add_preference(edit self, name: Str, take holds: fn(Record) -> Bool,
 pub fn Form.read(
   self,
   line: Str,
+  pins: [Pin] = [],
   max_readings: Count = 5,
   max_steps: Size = 1_000_000,
 ) -> List<Reading<Record>> fails ReadError {
   line_words = words.split(line)
-  found = candidates.find(@slots, line, line_words)
+  anchors = pinning.anchor_all(pins, @field_names(), @quotas(), line, line_words) catch bad {
+    fail :bad_pin(bad.index, bad.problem)
+  }
+
+  found = candidates.find(@slots, line, line_words, anchors)
+  for index, anchor in anchors {
+    if not anchor.is_free_text and not found.any(candidate => anchor.is_exactly(candidate.phrase)) {
+      fail :bad_pin(index, :not_a_value)
+    }
+  }
+
   for field, slot in @slots {
     if slot.shape.quota.is_required
         and not found.any(candidate => candidate.phrase.field == field) {
@@ -126,8 +145,7 @@ fn Form.best_readings(
   max_steps: Size,
 ) -> List<Reading<Record>> fails ReadError {
   phrases = found.map(candidate => candidate.phrase)
-  quotas = @slots.map(slot => slot.shape.quota) + [Quota { is_repeated: true }]
-  var covers = Search.new(phrases, line_words.size, quotas, max_steps)
+  var covers = Search.new(phrases, line_words.size, @quotas(), max_steps)
   var best = List<Reading<Record>>(), first_refusal: ReadError? = none
   loop {
     next = covers.next() catch _ { fail :out_of_steps(max_steps) }
@@ -162,6 +180,10 @@ fn Form.apply_preferences(self, edit reading: Reading<Record>) {
 
 // The free text comes last, as it does in the numbering of candidates.
 fn Form.field_names(self) -> List<Text> { @slots.map(slot => slot.shape.name) + [@free_text_field] }
+
+fn Form.quotas(self) -> List<Quota> {
+  @slots.map(slot => slot.shape.quota) + [Quota { is_repeated: true }]
+}
 
 fn Form.reading(
   self,

@@ -21,6 +21,9 @@ pub data Part {
   value: Span,
 }
 
+// Returns the pin that keeps these words in this field.
+pub fn Part.pin(self) -> Pin { Pin { field: @field, span: @span } }
+
 // Returns the stretches of the line behind a field's value, in order.
 pub fn Reading.parts_of(self, field: Str) -> List<Part> {
   @parts.filter(part => part.field == field)

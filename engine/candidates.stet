@@ -3,6 +3,7 @@
 import ./cues { Cues }
 import ./outlook { Quota }
 import ./paths { Phrase }
+import ./pins { Anchor }
 import ./words { Span, Word }
 
 // A phrase scores more than its words would apart, so that "New York" isn't a new thing in York.
@@ -35,11 +36,23 @@ pub data Candidate<Record> {
 
 // The free text is numbered after the last slot, and can take any word. The order of the candidates
 // that begin at a word breaks ties between readings.
-pub fn find<Record>(slots: [Slot<Record>], line: Str, words: [Word]) -> List<Candidate<Record>> {
+pub fn find<Record>(
+  slots: [Slot<Record>],
+  line: Str,
+  words: [Word],
+  anchors: [Anchor],
+) -> List<Candidate<Record>> {
   var found = List<Candidate<Record>>()
   for field, slot in slots {
     var of_field = slot.candidates(field, line, words)
-    of_field.retain(candidate => candidate.cue_count > 0 or not slot.shape.needs_cue)
+    if slot.shape.needs_cue {
+      // A pin says what's meant as clearly as a cue does.
+      of_field.retain(
+        candidate => candidate.cue_count > 0
+          or anchors.any(anchor => anchor.touches(candidate.phrase))
+      )
+    }
+
     found.append(without_repeats(of_field))
   }
 
@@ -52,6 +65,7 @@ pub fn find<Record>(slots: [Slot<Record>], line: Str, words: [Word]) -> List<Can
     })
   }
 
+  found.retain(candidate => anchors.all(anchor => anchor.allows(candidate.phrase, candidate.value)))
   found
 }
 

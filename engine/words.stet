@@ -12,6 +12,9 @@ pub fn Span.of(self, line: Str) -> Str {
   line[@start..@end]
 }
 
+pub fn Span.overlaps(self, other: Span) -> Bool { max(@start, other.start) < min(@end, other.end) }
+pub fn Span.contains(self, other: Span) -> Bool { @start <= other.start and other.end <= @end }
+
 pub data Word {
   span: Span,
   // The word without the punctuation or the quotation marks around it.

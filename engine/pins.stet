@@ -1,0 +1,89 @@
+// Keeps pinned phrases in their fields. A reading has to cover every word, so it's enough to take
+// away each candidate that would use a pinned word in another way.
+
+import ./outlook { Quota }
+import ./paths { Phrase }
+import ./words { Span, Word }
+
+// Fixes the words that `span` touches to a field, which may be the free text.
+pub data Pin { field: Text, span: Span }
+
+pub table PinProblem | message: Str {
+  unknown_field      | "names no field of the form"
+  outside_line       | "isn't inside the line"
+  no_words           | "has no words"
+  quoted             | "has quoted text, which can only be free text"
+  conflict           | "contradicts an earlier pin"
+  not_a_value        | "isn't a value of its field"
+}
+
+pub data BadPin { index: Size, problem: PinProblem }
+
+// A pin in terms of the numbers of its field and its words. Its span is that of the whole words.
+pub data Anchor {
+  field: Size,
+  first: Size,
+  end: Size,
+  span: Span,
+  is_free_text: Bool,
+  is_repeated: Bool,
+}
+
+// The free text is the last of the fields.
+pub fn anchor_all(
+  pins: [Pin],
+  field_names: [Text],
+  quotas: [Quota],
+  line: Str,
+  words: [Word],
+) -> List<Anchor> fails BadPin {
+  var anchors = List<Anchor>()
+  for index, pin in pins {
+    if pin.span.end > line.size { fail BadPin { index, problem: :outside_line } }
+    anchor = pin.anchor(field_names, quotas, words) catch problem { fail BadPin { index, problem } }
+    if anchors.any(earlier => earlier.contradicts(anchor)) {
+      fail BadPin { index, problem: :conflict }
+    }
+
+    anchors.push(anchor)
+  }
+
+  anchors
+}
+
+fn Pin.anchor(self, field_names: [Text], quotas: [Quota], words: [Word]) -> Anchor
+    fails PinProblem {
+  field = field_names.find(@field) else fail :unknown_field
+  first = words.find_where(word => word.span.overlaps(@span)) else fail :no_words
+  last = words.find_last_where(word => word.span.overlaps(@span)) else panic("one word overlaps")
+
+  is_free_text = field == field_names.size - 1
+  if not is_free_text and words[first..last + 1].any(word => word.is_quoted) { fail :quoted }
+
+  span = Span { start: words[first].span.start, end: words[last].span.end }
+  Anchor { field, first, end: last + 1, span, is_free_text, is_repeated: quotas[field].is_repeated }
+}
+
+fn Anchor.contradicts(self, other: Anchor) -> Bool {
+  if @span.overlaps(other.span) {
+    self != other and not (@is_free_text and other.is_free_text)
+  } else {
+    @field == other.field and not @is_repeated
+  }
+}
+
+pub fn Anchor.touches(self, phrase: Phrase) -> Bool { phrase.first < @end and @first < phrase.end }
+
+// Says whether a phrase is the pinned words and no others.
+pub fn Anchor.is_exactly(self, phrase: Phrase) -> Bool {
+  phrase.first == @first and phrase.end == @end
+}
+
+// Says whether a reading can have this phrase and still keep the pin. The pinned words stay
+// together, and may gain a cue but no more of a value.
+pub fn Anchor.allows(self, phrase: Phrase, value: Span) -> Bool {
+  if not @touches(phrase) { return phrase.field != @field or @is_repeated }
+
+  keeps_together = phrase.first <= @first and @end <= phrase.end
+  phrase.field == @field and (@is_free_text or (keeps_together and @span.contains(value)))
+}
