@@ -1,5 +1,7 @@
 // Reads numbers as people type them in English, such as -3, 1,200 and 2.50.
 
+import decimal
+
 pub fn read_integer(text: Str, low: Int, high: Int) -> Int? {
   claim if result is some(value) { low <= value <= high }
 
@@ -10,7 +12,7 @@ pub fn read_integer(text: Str, low: Int, high: Int) -> Int? {
 pub fn read_decimal<Number: Decimal>(text: Str, low: Number, high: Number) -> Number? {
   claim if result is some(value) { low <= value <= high }
 
-  number = try Number.read(try ungrouped(text))
+  number = Number.units(try decimal.read(try ungrouped(text), Number.places))
   if low <= number <= high { number } else { none }
 }
 

@@ -30,7 +30,7 @@ pub fn Outlook.new(phrases: [Phrase], starting_at: [List<Size>], quotas: [Quota]
   nothing = Bounds { any_fields: 0, repeated_fields: 0, best_phrases: quotas.map(_ => none) }
   var bounds = List.filled(starting_at.size + 1, nothing)
   for position, indexes in reverse starting_at {
-    var here = bounds[position + 1]
+    var here = copy bounds[position + 1]
     for index in indexes {
       Phrase { end, field, score, .. } = phrases[index]
       here.any_fields = max(here.any_fields, score + bounds[end].any_fields)
