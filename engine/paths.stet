@@ -4,6 +4,19 @@
 // An offer to give the words from `first` up to but not including `end` to a field.
 pub data Phrase { first: Size, end: Size, field: Size, score: Int } where first < end
 
+// Whether the chosen phrases are in order, share no word, and hold each of the first `end` words.
+pub spec fn is_cover(phrases: [Phrase], choices: [Size], end: Int) -> Bool {
+  (every choice in choices { choice < phrases.size })
+    and (every j in 0..choices.size {
+      every i in 0..j { phrases[choices[i]].end <= phrases[choices[j]].first }
+    })
+    and every word in 0..end {
+      any choice in choices { phrases[choice].holds(word) }
+    }
+}
+
+pub spec fn Phrase.holds(self, word: Int) -> Bool { @first <= word < @end }
+
 // The empty path.
 pub const root: Size = 0
 
@@ -18,16 +31,35 @@ type Node {
 }
 
 pub type Paths { pub readonly phrases: List<Phrase>, nodes: List<Node> }
+  claim @nodes.size > root and @nodes[root].end == 0
+  // Each node's phrase begins where its parent's path ends.
+  claim every index in 1..@nodes.size { is_linked(@phrases, @nodes, index) }
+
+spec fn is_linked(phrases: [Phrase], nodes: [Node], index: Int) -> Bool {
+  node = nodes.get(index) else return false
+  node.parent < index
+    and node.phrase < phrases.size
+    and phrases[node.phrase].first == nodes[node.parent].end
+    and phrases[node.phrase].end == node.end
+}
 
 pub fn Paths.new(take phrases: List<Phrase>) -> Paths {
+  claim result.phrases == old phrases
+
   Paths { phrases, nodes: [Node { parent: root, phrase: 0, end: 0, depth: 0, jump: root }] }
 }
 
 // Returns how many words a path covers.
 pub fn Paths.end(self, path: Size) -> Size { @nodes[path].end }
 
+pub spec fn Paths.can_extend(self, path: Size, phrase: Size) -> Bool {
+  path < @nodes.size and phrase < @phrases.size and @phrases[phrase].first == @nodes[path].end
+}
+
 // Returns a new path, which is `path` and then the phrase with this index.
 pub fn Paths.extend(edit self, path: Size, phrase: Size) -> Size {
+  proved require @can_extend(path, phrase)
+
   parent = @nodes[path]
   above = @nodes[parent.jump]
   jumps_are_equal = parent.depth - above.depth == above.depth - @nodes[above.jump].depth
@@ -39,8 +71,25 @@ pub fn Paths.extend(edit self, path: Size, phrase: Size) -> Size {
 
 // Returns the indexes of a path's phrases, in the order of the line.
 pub fn Paths.choices(self, path: Size) -> List<Size> {
+  claim is_cover(@phrases, result, @end(path))
+
   var backward = List<Size>(), at = path
   while at != root {
+    invariant if path < @nodes.size { at < @nodes.size }
+    invariant every choice in backward {
+      choice < @phrases.size and at < @nodes.size and @nodes[at].end <= @phrases[choice].first
+    }
+
+    invariant every j in 0..backward.size {
+      every i in 0..j { @phrases[backward[j]].end <= @phrases[backward[i]].first }
+    }
+
+    invariant if path < @nodes.size {
+      every word in @nodes[at].end..@nodes[path].end {
+        any choice in backward { @phrases[choice].holds(word) }
+      }
+    }
+
     backward.push(@nodes[at].phrase)
     at = @nodes[at].parent
   }

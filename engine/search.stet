@@ -6,7 +6,7 @@
 // Nothing is thrown away, so a caller that rejects covers can keep asking for more.
 
 import ./outlook { Outlook, Quota, State }
-import ./paths { Paths, Phrase, root }
+import ./paths { Paths, Phrase, is_cover, root }
 
 // The indexes of phrases that cover the line from end to end, and their total score.
 pub data Cover { choices: List<Size>, score: Int }
@@ -20,9 +20,9 @@ type Entry { path: Size, score: Int, bound: Int }
 type Junction { state: State, potential: Int, leader: Entry? = none, waiting: Heap<Entry> = Heap() }
 
 pub type Search {
-  paths: Paths,
+  pub readonly paths: Paths,
   // The indexes of the phrases that begin at each word.
-  starting_at: List<List<Size>>,
+  pub readonly starting_at: List<List<Size>>,
   outlook: Outlook,
   steps_left: Size,
   queue: Heap<Entry> = Heap(),
@@ -30,10 +30,19 @@ pub type Search {
   junction_of_state: Map<State, Size> = Map(),
   junction_of_path: List<Size> = [],
 }
+  claim is_indexed(@paths.phrases, @starting_at)
+
+spec fn is_indexed(phrases: [Phrase], starting_at: [List<Size>]) -> Bool {
+  every position, indexes in starting_at {
+    every index in indexes { index < phrases.size and phrases[index].first == position }
+  }
+}
 
 // Of two covers with the same score, the first is the one that has the earlier of `phrases` where
 // they first differ.
 pub fn Search.new(phrases: [Phrase], word_count: Size, quotas: [Quota], max_steps: Size) -> Search {
+  claim result.paths.phrases == phrases and result.starting_at.size == word_count
+
   var starting_at = List.filled(word_count, List<Size>())
   for index, phrase in phrases { starting_at[phrase.first].push(index) }
 
@@ -45,6 +54,12 @@ pub fn Search.new(phrases: [Phrase], word_count: Size, quotas: [Quota], max_step
 
 // Returns the best cover that hasn't been returned yet.
 pub fn Search.next(edit self) -> Cover? fails OutOfSteps {
+  claim if succeeds and result is some(cover) {
+    is_cover(@paths.phrases, cover.choices, @starting_at.size)
+  }
+
+  claim @paths.phrases == old @paths.phrases and @starting_at == old @starting_at
+
   while @queue.pop((a, b) => is_better(@paths, a, b)) is some(entry) {
     if @paths.end(entry.path) != @starting_at.size {
       if @lead_or_wait(entry) { @expand(entry) }
