@@ -2,12 +2,13 @@
 
 pub module
 
-part fields, readings
+part fields, guarantees, readings
 
 import unicode
 import ./engine/candidates { Candidate, Shape, Slot }
 import ./engine/numbers
 import ./engine/outlook { Quota }
+import ./engine/paths { Phrase, is_cover }
 import ./engine/pins as pinning
 import ./engine/search { Cover, Search }
 import ./engine/words { Word }
@@ -114,6 +115,15 @@ pub fn Form.read(
   max_readings: Count = 5,
   max_steps: Size = 1_000_000,
 ) -> List<Reading<Record>> fails ReadError {
+  // No word is used twice, and none is lost.
+  claim if succeeds {
+    every reading in result { are_apart(reading.parts) }
+  }
+
+  claim if succeeds {
+    every reading in result { hold_every_word(reading.parts, words.split(line)) }
+  }
+
   line_words = words.split(line)
   anchors = pinning.anchor_all(pins, @field_names(), @quotas(), line, line_words) catch bad {
     fail :bad_pin(bad.index, bad.problem)
@@ -144,6 +154,13 @@ fn Form.best_readings(
   max_readings: Count,
   max_steps: Size,
 ) -> List<Reading<Record>> fails ReadError {
+  proved require words.are_in_order(line_words)
+  claim if succeeds {
+    every reading in result {
+      are_apart(reading.parts) and hold_every_word(reading.parts, line_words)
+    }
+  }
+
   phrases = found.map(candidate => candidate.phrase)
   var covers = Search.new(phrases, line_words.size, @quotas(), max_steps)
   var best = List<Reading<Record>>(), first_refusal: ReadError? = none
@@ -192,9 +209,18 @@ fn Form.reading(
   found: [Candidate<Record>],
   cover: Cover,
 ) -> Reading<Record> {
+  proved require words.are_in_order(line_words)
+  proved require is_cover(found.map(candidate => candidate.phrase), cover.choices, line_words.size)
+  claim are_apart(result.parts) and hold_every_word(result.parts, line_words)
+
   names = @field_names()
   var reading = Reading { record: @blank, score: cover.score, parts: [] }
-  for choice in cover.choices {
+  for index, choice in cover.choices {
+    invariant reading.parts.size == index
+    invariant every i, part in reading.parts {
+      stands_for(part, found[cover.choices[i]].phrase, names, line_words)
+    }
+
     Candidate { phrase, value, fill, .. } = found[choice]
     if fill is some(put_value) { put_value(edit reading.record) }
     span = Span {

@@ -24,7 +24,16 @@ pub data Word {
 
 pub fn Word.is_only_separators(self) -> Bool { not @is_quoted and @core.start == @core.end }
 
+// Whether the words are in the order of the line, and none is empty or overlaps another.
+pub spec fn are_in_order(words: [Word]) -> Bool {
+  every j, word in words {
+    word.span.start < word.span.end and every i in 0..j { words[i].span.end <= word.span.start }
+  }
+}
+
 pub fn split(line: Str) -> List<Word> {
+  claim are_in_order(result)
+
   scanner = Scanner { line, last_single_quote: last_closing_single_quote(line) }
   var words = List<Word>(), at = 0
   while char_at(line, at) is some(char) {

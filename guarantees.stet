@@ -1,0 +1,25 @@
+// The terms of the claims on `Form.read`. None of this is compiled.
+
+part of oneline
+
+// The parts are in the order of the line, and no two share any of it.
+spec fn are_apart(parts: [Part]) -> Bool {
+  every j in 0..parts.size {
+    every i in 0..j { parts[i].span.end <= parts[j].span.start }
+  }
+}
+
+spec fn hold_every_word(parts: [Part], line_words: [Word]) -> Bool {
+  every word in line_words {
+    any part in parts { part.span.contains(word.span) }
+  }
+}
+
+// Whether `part` is the stretch of the line and the field that `phrase` stands for.
+spec fn stands_for(part: Part, phrase: Phrase, names: [Text], line_words: [Word]) -> Bool {
+  phrase.field < names.size
+    and phrase.end <= line_words.size
+    and part.field == names[phrase.field]
+    and part.span.start == line_words[phrase.first].span.start
+    and part.span.end == line_words[phrase.end - 1].span.end
+}
