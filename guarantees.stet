@@ -15,6 +15,33 @@ spec fn hold_every_word(parts: [Part], line_words: [Word]) -> Bool {
   }
 }
 
+// Whether every part that has any of a word belongs to `field`.
+spec fn goes_only_to(field: Str, word: Word, parts: [Part]) -> Bool {
+  every part in parts {
+    if part.span.overlaps(word.span) { part.field == field }
+  }
+}
+
+spec fn keep_quotations(parts: [Part], line_words: [Word], free_text_field: Str) -> Bool {
+  every word in line_words {
+    if word.is_quoted { goes_only_to(free_text_field, word, parts) }
+  }
+}
+
+spec fn keep_pins(parts: [Part], line_words: [Word], pins: [Pin]) -> Bool {
+  every pin in pins {
+    every word in line_words {
+      if word.span.overlaps(pin.span) { goes_only_to(pin.field, word, parts) }
+    }
+  }
+}
+
+spec fn come_from(parts: [Part], phrases: [Phrase], names: [Text], line_words: [Word]) -> Bool {
+  every part in parts {
+    any phrase in phrases { stands_for(part, phrase, names, line_words) }
+  }
+}
+
 // Whether `part` is the stretch of the line and the field that `phrase` stands for.
 spec fn stands_for(part: Part, phrase: Phrase, names: [Text], line_words: [Word]) -> Bool {
   phrase.field < names.size

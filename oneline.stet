@@ -124,6 +124,17 @@ pub fn Form.read(
     every reading in result { hold_every_word(reading.parts, words.split(line)) }
   }
 
+  // Quoted text is only ever free text, and a pinned word is only ever in its field.
+  claim if succeeds {
+    every reading in result {
+      keep_quotations(reading.parts, words.split(line), @free_text_field)
+    }
+  }
+
+  claim if succeeds {
+    every reading in result { keep_pins(reading.parts, words.split(line), pins) }
+  }
+
   line_words = words.split(line)
   anchors = pinning.anchor_all(pins, @field_names(), @quotas(), line, line_words) catch bad {
     fail :bad_pin(bad.index, bad.problem)
@@ -158,6 +169,12 @@ fn Form.best_readings(
   claim if succeeds {
     every reading in result {
       are_apart(reading.parts) and hold_every_word(reading.parts, line_words)
+    }
+  }
+
+  claim if succeeds {
+    every reading in result {
+      come_from(reading.parts, found.map(candidate => candidate.phrase), @field_names(), line_words)
     }
   }
 
@@ -212,6 +229,12 @@ fn Form.reading(
   proved require words.are_in_order(line_words)
   proved require is_cover(found.map(candidate => candidate.phrase), cover.choices, line_words.size)
   claim are_apart(result.parts) and hold_every_word(result.parts, line_words)
+  claim come_from(
+    result.parts,
+    found.map(candidate => candidate.phrase),
+    @field_names(),
+    line_words,
+  )
 
   names = @field_names()
   var reading = Reading { record: @blank, score: cover.score, parts: [] }

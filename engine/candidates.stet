@@ -4,7 +4,7 @@ import ./cues { Cues }
 import ./outlook { Quota }
 import ./paths { Phrase }
 import ./pins { Anchor }
-import ./words { Span, Word }
+import ./words { Span, Word, is_unquoted }
 
 // A phrase scores more than its words would apart, so that "New York" isn't a new thing in York.
 const first_word_score = 10
@@ -20,7 +20,7 @@ pub data Shape {
   leading: Cues = Cues.new(:leading),
   trailing: Cues = Cues.new(:trailing),
   needs_cue: Bool = false,
-}
+} where leading.side is :leading and trailing.side is :trailing
 
 // A field whose type is hidden, so that a form can list fields of different types. Each value that
 // it finds comes as a function that puts it in the record.
@@ -42,6 +42,17 @@ pub fn find<Record>(
   words: [Word],
   anchors: [Anchor],
 ) -> List<Candidate<Record>> {
+  claim every candidate in result {
+    candidate.phrase.field == slots.size
+      or is_unquoted(words, candidate.phrase.first, candidate.phrase.end)
+  }
+
+  claim every candidate in result {
+    every anchor in anchors {
+      if anchor.touches(candidate.phrase) { candidate.phrase.field == anchor.field }
+    }
+  }
+
   var found = List<Candidate<Record>>()
   for field, slot in slots {
     var of_field = slot.candidates(field, line, words)
@@ -70,9 +81,15 @@ pub fn find<Record>(
 }
 
 fn Slot.candidates(self, field: Size, line: Str, words: [Word]) -> List<Candidate<Record>> {
+  claim every candidate in result {
+    is_unquoted(words, candidate.phrase.first, candidate.phrase.end)
+  }
+
   var found = List<Candidate<Record>>()
   for first in 0..words.size {
     for last in first..min(first + @shape.max_words, words.size) {
+      invariant is_unquoted(words, first, last)
+
       if words[last].is_quoted { break }
       if words[first].is_only_separators() or words[last].is_only_separators() { continue }
       for candidate in @values_in(field, line, words, first, last) {
@@ -93,6 +110,10 @@ fn Slot.values_in(
   first: Size,
   last: Size,
 ) -> List<Candidate<Record>> {
+  claim every candidate in result {
+    candidate.phrase.first == first and candidate.phrase.end == last + 1
+  }
+
   var found = List<Candidate<Record>>()
   for before in or_no_cue(@shape.leading.sizes_attached(words[first].core.of(line))) {
     for after in or_no_cue(@shape.trailing.sizes_attached(words[last].core.of(line))) {
@@ -117,6 +138,11 @@ fn Candidate.with_cue_words(
   line: Str,
   words: [Word],
 ) -> List<Candidate<Record>> {
+  proved require is_unquoted(words, @phrase.first, @phrase.end)
+  claim every candidate in result {
+    is_unquoted(words, candidate.phrase.first, candidate.phrase.end)
+  }
+
   Phrase { first, end, field, .. } = @phrase
   var found = List<Candidate<Record>>()
   for before in or_no_cue(shape.leading.lengths_beside(line, words, first)) {
@@ -143,12 +169,18 @@ fn Shape.phrase(self, field: Size, first: Size, end: Size, cue_count: Size) -> P
 // Keeps only the best of a field's candidates that give the same words the same value, as when "$"
 // is a cue and a recognizer accepts "$5" too.
 fn without_repeats<Record>(candidates: [Candidate<Record>]) -> List<Candidate<Record>> {
+  claim every one in result {
+    any candidate in candidates { candidate.phrase == one.phrase }
+  }
+
   var kept = List<Candidate<Record>>()
   for _, rivals in candidates.group_by(
     candidate => (candidate.phrase.first, candidate.phrase.end)
   ) {
     group_start = kept.size
     for candidate in rivals.sorted_by(rival => -rival.phrase.score) {
+      prove any rival in rivals { rival.phrase == candidate.phrase }
+      prove any given in candidates { given.phrase == candidate.phrase }
       if kept[group_start..].all(other => other.fill != candidate.fill) { kept.push(candidate) }
     }
   }

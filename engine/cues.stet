@@ -3,13 +3,19 @@
 
 import unicode
 import ./words {
-  Span, Word, is_alphanumeric, key, split, without_closing_punctuation, without_opening_punctuation,
+  Span, Word, is_alphanumeric, is_unquoted, key, split, without_closing_punctuation,
+  without_opening_punctuation,
 }
 
 pub type Side = leading | trailing
 
 // The cues for one side of a field's values.
-pub type Cues { side: Side, keys: Set<Text> = Set(), max_words: Size = 0, max_chars: Size = 0 }
+pub type Cues {
+  pub readonly side: Side,
+  keys: Set<Text> = Set(),
+  max_words: Size = 0,
+  max_chars: Size = 0,
+}
 
 pub fn Cues.new(side: Side) -> Cues { Cues { side } }
 
@@ -33,8 +39,12 @@ pub fn Cues.add(edit self, cue: Str) -> Bool {
 
 // Returns the length in words of each cue that stands next to the word with this index.
 pub fn Cues.lengths_beside(self, line: Str, words: [Word], index: Size) -> List<Size> {
+  claim every length in result { @side.is_unquoted_beside(words, index, length) }
+
   var lengths = List<Size>()
   for length in 1..=@max_words {
+    invariant @side.is_unquoted_beside(words, index, length - 1)
+
     farthest = words.get(if @side is :leading { index - length } else { index + length }) else break
     if farthest.is_quoted { break }
 
@@ -48,6 +58,13 @@ pub fn Cues.lengths_beside(self, line: Str, words: [Word], index: Size) -> List<
   }
 
   lengths
+}
+
+spec fn Side.is_unquoted_beside(self, words: [Word], index: Int, length: Int) -> Bool {
+  match self {
+    :leading => is_unquoted(words, index - length, index)
+    :trailing => is_unquoted(words, index + 1, index + 1 + length)
+  }
 }
 
 // Returns the size in bytes of each cue that's attached to this side of a word.

@@ -29,6 +29,13 @@ pub data Anchor {
   is_repeated: Bool,
 }
 
+// Whether the anchor has the pin's field, and every word that the pin touches.
+pub spec fn Anchor.is_for(self, pin: Pin, field_names: [Text], words: [Word]) -> Bool {
+  @field < field_names.size and field_names[@field] == pin.field and every index, word in words {
+    if word.span.overlaps(pin.span) { @first <= index < @end }
+  }
+}
+
 // The free text is the last of the fields.
 pub fn anchor_all(
   pins: [Pin],
@@ -37,6 +44,11 @@ pub fn anchor_all(
   line: Str,
   words: [Word],
 ) -> List<Anchor> fails BadPin {
+  claim if succeeds {
+    result.size == pins.size
+      and every index, pin in pins { result[index].is_for(pin, field_names, words) }
+  }
+
   var anchors = List<Anchor>()
   for index, pin in pins {
     if pin.span.end > line.size { fail BadPin { index, problem: :outside_line } }
@@ -53,6 +65,8 @@ pub fn anchor_all(
 
 fn Pin.anchor(self, field_names: [Text], quotas: [Quota], words: [Word]) -> Anchor
     fails PinProblem {
+  claim if succeeds { result.is_for(self, field_names, words) }
+
   field = field_names.find(@field) else fail :unknown_field
   first = words.find_where(word => word.span.overlaps(@span)) else fail :no_words
   last = words.find_last_where(word => word.span.overlaps(@span)) else panic("one word overlaps")

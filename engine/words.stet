@@ -31,6 +31,13 @@ pub spec fn are_in_order(words: [Word]) -> Bool {
   }
 }
 
+// Whether none of the words from `first` up to `end` is a quotation.
+pub spec fn is_unquoted(words: [Word], first: Int, end: Int) -> Bool {
+  every index, word in words {
+    if first <= index < end { not word.is_quoted }
+  }
+}
+
 pub fn split(line: Str) -> List<Word> {
   claim are_in_order(result)
 
