@@ -36,6 +36,16 @@ spec fn keep_pins(parts: [Part], line_words: [Word], pins: [Pin]) -> Bool {
   }
 }
 
+spec fn are_best_first<Record>(readings: [Reading<Record>]) -> Bool {
+  every j in 0..readings.size {
+    every i in 0..j { readings[i].score >= readings[j].score }
+  }
+}
+
+spec fn Form.obeys_rules(self, record: Record) -> Bool {
+  every rule in @rules { rule.holds(record) }
+}
+
 spec fn come_from(parts: [Part], phrases: [Phrase], names: [Text], line_words: [Word]) -> Bool {
   every part in parts {
     any phrase in phrases { stands_for(part, phrase, names, line_words) }

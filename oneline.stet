@@ -135,6 +135,11 @@ pub fn Form.read(
     every reading in result { keep_pins(reading.parts, words.split(line), pins) }
   }
 
+  claim if succeeds { 1 <= result.size <= max_readings and are_best_first(result) }
+  claim if succeeds {
+    every reading in result { @obeys_rules(reading.record) }
+  }
+
   line_words = words.split(line)
   anchors = pinning.anchor_all(pins, @field_names(), @quotas(), line, line_words) catch bad {
     fail :bad_pin(bad.index, bad.problem)
@@ -176,6 +181,11 @@ fn Form.best_readings(
     every reading in result {
       come_from(reading.parts, found.map(candidate => candidate.phrase), @field_names(), line_words)
     }
+  }
+
+  claim if succeeds { 1 <= result.size <= max_readings and are_best_first(result) }
+  claim if succeeds {
+    every reading in result { @obeys_rules(reading.record) }
   }
 
   phrases = found.map(candidate => candidate.phrase)
