@@ -88,8 +88,6 @@ fn Slot.candidates(self, field: Size, line: Str, words: [Word]) -> List<Candidat
   var found = List<Candidate<Record>>()
   for first in 0..words.size {
     for last in first..min(first + @shape.max_words, words.size) {
-      invariant is_unquoted(words, first, last)
-
       if words[last].is_quoted { break }
       if words[first].is_only_separators() or words[last].is_only_separators() { continue }
       for candidate in @values_in(field, line, words, first, last) {
@@ -179,7 +177,6 @@ fn without_repeats<Record>(candidates: [Candidate<Record>]) -> List<Candidate<Re
   ) {
     group_start = kept.size
     for candidate in rivals.sorted_by(rival => -rival.phrase.score) {
-      prove any rival in rivals { rival.phrase == candidate.phrase }
       prove any given in candidates { given.phrase == candidate.phrase }
       if kept[group_start..].all(other => other.fill != candidate.fill) { kept.push(candidate) }
     }

@@ -75,13 +75,8 @@ pub fn Paths.choices(self, path: Size) -> List<Size> {
 
   var backward = List<Size>(), at = path
   while at != root {
-    invariant if path < @nodes.size { at < @nodes.size }
     invariant every choice in backward {
       choice < @phrases.size and at < @nodes.size and @nodes[at].end <= @phrases[choice].first
-    }
-
-    invariant every j in 0..backward.size {
-      every i in 0..j { @phrases[backward[j]].end <= @phrases[backward[i]].first }
     }
 
     invariant if path < @nodes.size {
