@@ -48,7 +48,8 @@ pub fn recognizer<Value: Owned + Copy + Equal>(
 pub fn Field.or_vocabulary(take self, terms: [(Str, Value)]) -> Field<Value> {
   for (phrase, value) in terms {
     phrase_words = words.split(phrase)
-    if phrase_words.is_empty() or phrase_words.any(word => word.is_quoted) {
+    if phrase_words.all(word => word.is_only_separators())
+        or phrase_words.any(word => word.is_quoted) {
       @note_mistake(:unusable_phrase(phrase))
       continue
     }

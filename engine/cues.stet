@@ -47,6 +47,7 @@ pub fn Cues.lengths_beside(self, line: Str, words: [Word], index: Size) -> List<
 
     farthest = words.get(if @side is :leading { index - length } else { index + length }) else break
     if farthest.is_quoted { break }
+    if @side is :trailing and farthest.is_only_separators() { continue }
 
     // The stretch keeps any punctuation that parts it from the value, as in "stop by, Friday".
     stretch = match @side {

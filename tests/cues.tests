@@ -54,6 +54,10 @@ test "a cue doesn't reach across punctuation or out of a quotation" {
   expect best(parcels(), `"to" Oslo 5 "kg" for "me"`) == "from=1 count=5 text=to kg for me"
 }
 
+test "a separator that stands alone isn't part of a cue" {
+  expect parcels().read("5 kg , tea")[0].score == parcels().read("5 kg tea")[0].score
+}
+
 test "a field that needs a cue never takes a bare value" {
   expect shown(parcels().read("7", max_readings: 9)) == ["count=7", "kg=7", "text=7"]
 }

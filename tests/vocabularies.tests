@@ -89,6 +89,7 @@ test "a form refuses a name twice, and a phrase that could never match" {
   name = each("size", "text")
   expect add(edit form, vocabulary(name, [("a", 1)])) fails :duplicate_field(_)
   expect add(edit form, vocabulary("new", [(" ", 1)])) fails :unusable_phrase(" ")
+  expect add(edit form, vocabulary("new", [(",", 1)])) fails :unusable_phrase(",")
   expect add(edit form, vocabulary("new", [(`a "b"`, 1)])) fails :unusable_phrase(_)
   expect best(form, "a") == "text=a"
 }
