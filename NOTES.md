@@ -1,5 +1,10 @@
 # Notes
 
+## Open questions
+- **May quoted text fill a field other than the free text,** as in `for "Blue Moon Ltd"`? "Never interpreted" is taken strictly, so it can't, and a pin that would put it in another field is refused.
+- **Do single quotes quote?** They do when one opens a word and a later one closes a word, so `rock 'n' roll` has a quotation, and can't be in a vocabulary. A `"` just after a digit is an inch mark, and never opens one.
+- **May the search give up?** The spec gives no limit, but choosing phrases can take exponential time and memory. So `read` fails after `max_steps`, which its caller can raise.
+
 ## Rules that must always hold
 1. No word that I type is used by two fields.
 2. No word is lost: what no field claims is in the free text, in the order that I typed it.
@@ -8,3 +13,16 @@
 5. The readings come best first, and none that was left out is better than one that I was shown.
 6. No reading breaks a constraint of the form.
 7. Each value points at the stretch of my line that it came from.
+
+## Other rules
+- A quotation in double marks that isn't closed runs to the end of the line. There are no escapes, so a mark is quoted by using another kind.
+- The free text has one space wherever its words were apart. It drops a comma or semicolon at its end if claimed words came after that.
+- If no word is left over, the free text's setter isn't called.
+- Matching ignores case and how an accent was typed, but `cafe` isn't `café`.
+- A vocabulary's phrase or a cue doesn't cross punctuation that it lacks: `light, blue` isn't `light blue`.
+- A cue can be attached to its value if a symbol of the cue touches the value, or a letter of it touches a digit. Each side can have one attached cue and one that stands apart, as in `under $5`.
+- Numbers use a point for decimals and commas for thousands. `1,5` and `2e4` aren't numbers, and words such as `three` need a vocabulary.
+- Text without spaces, such as Chinese, isn't split into words.
+- Two readings can have the same record, if they took its values from different words.
+- A pinned phrase may gain a cue, but its value doesn't grow: with `blue` pinned, no reading has `light blue`.
+- Pins are refused if they overlap, unless they're the same or both for the free text, or if two name a field that isn't repeated.
