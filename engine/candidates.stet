@@ -64,20 +64,23 @@ pub fn find<Record>(
       )
     }
 
+    // Pins come first, or a candidate could be dropped for a rival that a pin then rules out.
+    of_field.retain(candidate => candidate.keeps(anchors))
     found.append(without_repeats(of_field))
   }
 
   for first, word in words {
     phrase = Phrase { first, end: first + 1, field: slots.size, score: 0 }
-    found.push(Candidate {
-      phrase,
-      value: if word.is_quoted { word.core } else { word.span },
-      fill: none,
-    })
+    value = if word.is_quoted { word.core } else { word.span }
+    candidate = Candidate<Record> { phrase, value, fill: none }
+    if candidate.keeps(anchors) { found.push(candidate) }
   }
 
-  found.retain(candidate => anchors.all(anchor => anchor.allows(candidate.phrase, candidate.value)))
   found
+}
+
+fn Candidate.keeps(self, anchors: [Anchor]) -> Bool {
+  anchors.all(anchor => anchor.allows(@phrase, @value))
 }
 
 fn Slot.candidates(self, field: Size, line: Str, words: [Word]) -> List<Candidate<Record>> {

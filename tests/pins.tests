@@ -44,6 +44,16 @@ test "a pinned value needs no cue, and may still claim one" {
   expect read("$5", [("5", "price")]) == ["price=5"]
 }
 
+test "a pinned value still claims a cue that could itself have been the value" {
+  speed = vocabulary("speed", [("rush", 1), ("express", 1)])
+  var form = new_form()
+  add(edit form, speed.preceded_by(["rush"]).followed_by(["express"]))
+  line = "rush express"
+  pinned = pin(line, each("rush", "express"), "speed")
+  best = form.read(line, [pinned])[0]
+  expect best.record == ["speed=1"] and best.parts[0].value == pinned.span
+}
+
 test "a pinned phrase neither grows nor splits" {
   expect read("light blue", [("blue", "color")]) == ["color=2 text=light"]
   expect read("light blue", [("light blue", "color")]) == ["color=3"]

@@ -1,0 +1,132 @@
+// Draws a form, a line and pins, and compares all that `read` returns with the plain version.
+
+import oneline { Form, Pin, Reading, Span, integer }
+import random { Rng }
+import ./helpers { Calls, add, new_form }
+import ./plain_form { Line, PlainField, PlainForm, Wish, meets }
+
+// There are few words, and terms and cues share them, so that phrases often compete.
+const terms: List<Text> = ["a", "a", "b", "b", "a b", "b a", "a, b"]
+const cues: List<Text> = ["a", "b", "#", "a b"]
+
+const typed_words: List<Text> = [
+  "a", "a", "a", "b", "b", "b", "A", "a,", "(b)", "1", "2", "#", "#a", "a2", "1b", "é", "«a  1,»",
+]
+
+fn pick(edit rng: Rng, choices: [Text]) -> Text { choices[rng.below(choices.size)] }
+
+fn draw_field(edit rng: Rng, name: Str) -> PlainField {
+  PlainField {
+    name,
+    terms: List.filled_by(1 + rng.below(3), _ => (pick(edit rng, terms), 1 + rng.below(3) / 2)),
+    highest: 1 + rng.below(2),
+    leading: List.filled_by(rng.below(3), _ => pick(edit rng, cues)),
+    trailing: List.filled_by(rng.below(3), _ => pick(edit rng, cues)),
+    needs_cue: rng.below(4) == 0,
+    is_required: rng.below(4) == 0,
+    is_repeated: rng.below(3) == 0,
+    weight: [i32(0), 0, 0, 2, -10, -13][rng.below(6)],
+  }
+}
+
+fn draw_wishes(edit rng: Rng) -> List<Wish> {
+  List.filled_by(max(0, rng.below(5) - 2), _ => Wish {
+    name: pick(edit rng, ["f0", "f0=1", "f1", "f1=2", "text", "text=a"]),
+    is_wanted: rng.below(3) == 0,
+    penalty: [u32(0), 1, 10, 17, 40][rng.below(5)],
+  })
+}
+
+fn draw_form(edit rng: Rng) -> PlainForm {
+  fields = List.filled_by(1 + rng.below(3), index => draw_field(edit rng, "f{index}"))
+  PlainForm { fields, rules: draw_wishes(edit rng), preferences: draw_wishes(edit rng) }
+}
+
+fn draw_line(edit rng: Rng) -> Line {
+  var line = Line {}
+  for _ in 0..rng.below(6) { line.add(pick(edit rng, typed_words)) }
+  line
+}
+
+// The span may be empty, backward or past the end, and may cut a word or a character.
+fn draw_pin(edit rng: Rng, line: Line) -> Pin {
+  start = rng.below(line.text.size + 1)
+  span = Span { start, end: max(0, start + rng.below(6) - 1) }
+  Pin { field: pick(edit rng, ["f0", "f0", "f1", "text"]), span }
+}
+
+fn real_form(plain: PlainForm) -> Form<Calls> {
+  var form = new_form()
+  for one in plain.fields {
+    var field = integer(one.name, 1, one.highest)
+      .or_vocabulary(one.terms.map(term => (term.0[..], term.1)))
+      .preceded_by(one.leading.map(cue => cue[..]))
+      .followed_by(one.trailing.map(cue => cue[..]))
+      .weighted(one.weight)
+    if one.needs_cue { field = field.only_with_cue() }
+    if one.is_required { field = field.required() }
+    if one.is_repeated { field = field.repeated() }
+    add(edit form, field)
+  }
+
+  for rule in plain.rules { form.add_rule(rule.name, meets(_, rule)) }
+  for wish in plain.preferences { form.add_preference(wish.name, meets(_, wish), wish.penalty) }
+  form
+}
+
+fn in_any_order(readings: [Reading<Calls>]) -> List<Text> {
+  readings.map(reading => "{reading}").sorted()
+}
+
+// Returns the readings, of which there are none if both versions refuse the line.
+fn compare(plain: PlainForm, line: Line, pins: [Pin]) -> List<Reading<Calls>> {
+  form = real_form(plain)
+  expected = plain.read(line, pins) catch refusal {
+    if refusal is :broken_rule(names) {
+      expect form.read(line.text, pins) fails :broken_rule(name) and names.split(' ').has(name)
+    } else {
+      expect form.read(line.text, pins) fails actual and actual == refusal
+    }
+
+    return []
+  }
+
+  readings = form.read(line.text, pins, max_readings: expected.size + 1)
+  expect in_any_order(readings) == in_any_order(expected)
+  expect readings.map(reading => -reading.score).is_sorted()
+  for few in [1, 3] {
+    expect form.read(line.text, pins, max_readings: few) == readings.first_items(few)
+  }
+
+  readings
+}
+
+test "any form gives the plain version's readings, as parts of them are pinned" (seed: u64) {
+  var rng = random.new(seed), pins = List<Pin>()
+  plain = draw_form(edit rng)
+  line = draw_line(edit rng)
+  readings = compare(plain, line, [])
+  chosen = rng.choice(readings) else return
+  for part in chosen.parts.filter(_ => rng.below(2) == 0) {
+    pins.insert(rng.below(pins.size + 1), part.pin())
+
+    // Pinning what I was shown is never refused, and never takes that reading away.
+    expect compare(plain, line, pins).has(chosen)
+  }
+}
+
+test "any form gives the plain version's readings, with each word pinned in turn" (seed: u64) {
+  var rng = random.new(seed)
+  plain = draw_form(edit rng)
+  line = draw_line(edit rng)
+  for span in line.words { _ = compare(plain, line, [Pin { field: "f0", span }]) }
+}
+
+test "stray pins are kept or refused just as the plain version says" (seed: u64) {
+  var rng = random.new(seed)
+  plain = draw_form(edit rng)
+  line = draw_line(edit rng)
+  for count in [1, 2, 2, 3] {
+    _ = compare(plain, line, List.filled_by(count, _ => draw_pin(edit rng, line)))
+  }
+}

@@ -1,0 +1,235 @@
+// A slow, plain version of a form, written from README.md and NOTES.md. It lists every way to spell
+// each value and every way to assign the words, and shares no code with the package.
+
+import oneline { Part, Pin, ReadError, Reading, Span }
+import ./helpers { Calls }
+
+pub data PlainField {
+  name: Text,
+  terms: List<(Text, Int)>,
+  // It takes the numbers from 1 to this.
+  highest: Int,
+  leading: List<Text>,
+  trailing: List<Text>,
+  needs_cue: Bool,
+  is_required: Bool,
+  is_repeated: Bool,
+  weight: i32,
+}
+
+// A rule or a preference is named after the start of a setter's call, which it wants or forbids.
+pub data Wish { name: Text, is_wanted: Bool, penalty: u32 }
+
+pub fn meets(calls: Calls, wish: Wish) -> Bool {
+  calls.any(call => call.starts_with(wish.name)) == wish.is_wanted
+}
+
+pub data PlainForm { fields: List<PlainField>, rules: List<Wish>, preferences: List<Wish> }
+
+// A line is built from its words, so nothing has to split it.
+pub data Line { text: Text = "", words: List<Span> = [] }
+
+pub fn Line.add(edit self, word: Str) {
+  @words.push(Span { start: @text.size, end: @text.size + word.size })
+  @text.add("{word} ")
+}
+
+fn Line.at(self, span: Span) -> Str { @text[span.start..span.end] }
+
+fn share_a_byte(a: Span, b: Span) -> Bool {
+  any at in a.start..a.end { b.start <= at < b.end }
+}
+
+fn is_inside(inner: Span, outer: Span) -> Bool {
+  every at in inner.start..inner.end { outer.start <= at < outer.end }
+}
+
+// One use of some words. `call` is what its setter logs, or none for a word of free text.
+data Use { part: Part, call: Text?, score: Int, has_cue: Bool }
+
+// Returns each text that can stand on one side of a value, with the number of cues in it.
+fn surroundings(cues: [Text], is_leading: Bool, is_number: Bool) -> List<(Text, Int)> {
+  var near: List<(Text, Int)> = [("", 0)]
+  for cue in cues {
+    if not cue.contains(" ") and (cue == "#" or is_number) { near.push((cue, 1)) }
+  }
+
+  var all = copy near
+  for (text, count) in near {
+    for cue in cues {
+      all.push((if is_leading { "{cue} {text}" } else { "{text} {cue}" }, count + 1))
+      if is_leading { all.push(("{cue} ({text}", count + 1)) }
+    }
+  }
+
+  all
+}
+
+data Spelling { before: Text, term: Text, after: Text, value: Int, cue_count: Int }
+
+fn PlainField.spellings(self) -> Map<Text, List<Spelling>> {
+  var all = List<Spelling>()
+  for (term, value) in @terms + List.filled_by(@highest, i => ("{i + 1}", i + 1)) {
+    is_number = term.to_int() is not none
+    for (before, leading_count) in surroundings(@leading, true, is_number) {
+      for (after, trailing_count) in surroundings(@trailing, false, is_number) {
+        all.push(Spelling { before, term, after, value, cue_count: leading_count + trailing_count })
+      }
+    }
+  }
+
+  all.sort_by(one => (-one.cue_count, one.before.size, one.term.size))
+  all.group_by(one => "{one.before}{one.term}{one.after}")
+}
+
+fn PlainField.uses_in(self, line: Line) -> List<Use> {
+  spellings = @spellings()
+  var found = List<Use>()
+  for first in 0..line.words.size {
+    for last in first..line.words.size {
+      span = Span { start: line.words[first].start, end: line.words[last].end }
+      opened = line.at(span).trim_prefix("(")
+      bare = opened.trim_suffix(",").trim_suffix(")").lower_ascii()
+      matching = spellings.get(bare) else continue
+      for Spelling { before, term, value, cue_count, .. } in matching {
+        start = span.end - opened.size + before.size
+        found.push(Use {
+          part: Part { field: @name, span, value: Span { start, end: start + term.size } },
+          call: "{@name}={value}",
+          score: 10 + 12 * (last - first) + 5 * cue_count + @weight,
+          has_cue: cue_count > 0,
+        })
+      }
+    }
+  }
+
+  found
+}
+
+// Returns the pins, each widened to whole words.
+fn PlainForm.widened(self, line: Line, pins: [Pin]) -> List<Pin> fails ReadError {
+  var wide = List<Pin>()
+  for index, Pin { field, span } in pins {
+    if span.end > line.text.size { fail :bad_pin(index, :outside_line) }
+    known = @fields.first_where(one => one.name == field)
+    if field != "text" and known is none { fail :bad_pin(index, :unknown_field) }
+    touched = line.words.filter(word => share_a_byte(word, span))
+    if touched.is_empty() { fail :bad_pin(index, :no_words) }
+
+    pin = Pin { field, span: Span { start: touched[0].start, end: touched[touched.size - 1].end } }
+    if field != "text" and line.at(pin.span).contains("«") { fail :bad_pin(index, :quoted) }
+    for earlier in wide {
+      if earlier == pin or (earlier.field == "text" and field == "text") { continue }
+      is_full = earlier.field == field and known?.is_repeated == false
+      if is_full or share_a_byte(earlier.span, pin.span) { fail :bad_pin(index, :conflict) }
+    }
+
+    wide.push(pin)
+  }
+
+  wide
+}
+
+fn keeps_pin(part: Part, is_repeated: Bool, pin: Pin) -> Bool {
+  if not share_a_byte(part.span, pin.span) { return part.field != pin.field or is_repeated }
+  if part.field != pin.field { return false }
+  part.field == "text" or (is_inside(pin.span, part.span) and is_inside(part.value, pin.span))
+}
+
+fn PlainForm.uses_in(self, line: Line, pins: [Pin]) -> List<Use> {
+  var found = List<Use>()
+  for field in @fields {
+    for one in field.uses_in(line) {
+      is_pinned = pins.any(pin => share_a_byte(pin.span, one.part.span))
+      is_cued = one.has_cue or is_pinned or not field.needs_cue
+      is_new = not found.any(other => other.part.span == one.part.span and other.call == one.call)
+      if is_cued and is_new and pins.all(pin => keeps_pin(one.part, field.is_repeated, pin)) {
+        found.push(one)
+      }
+    }
+  }
+
+  for span in line.words {
+    mark = if line.at(span).starts_with("«") { "«".size } else { 0 }
+    part = Part {
+      field: "text",
+      span,
+      value: Span { start: span.start + mark, end: span.end - mark },
+    }
+
+    if pins.all(pin => keeps_pin(part, true, pin)) {
+      found.push(Use { part, call: none, score: 0, has_cue: false })
+    }
+  }
+
+  found
+}
+
+// Returns every series of uses that takes each of these words once.
+fn assignments(found: [Use], words: [Span]) -> List<List<Use>> {
+  last = words.last() else return [[]]
+  var all = List<List<Use>>()
+  for one in found.filter(one => one.part.span.end == last.end) {
+    earlier_words = words.filter(word => word.start < one.part.span.start)
+    for earlier in assignments(found, earlier_words) { all.push(earlier + [one]) }
+  }
+
+  all
+}
+
+fn PlainField.accepts(self, chosen: [Use]) -> Bool {
+  count = chosen.count(one => one.part.field == @name)
+  (count >= 1 or not @is_required) and (count <= 1 or @is_repeated)
+}
+
+fn reading_of(chosen: [Use], line: Line) -> Reading<Calls> {
+  parts = chosen.map(one => one.part)
+  var calls = chosen.filter_map(one => one.call)
+  leftover = parts.filter(part => part.field == "text")
+  if leftover.last() is some(last) {
+    text = leftover.map(part => line.at(part.value)).join(" ")
+    has_hanging_comma = parts.last() != last and line.at(last.span).ends_with(",")
+    calls.push("text={if has_hanging_comma { text.trim_suffix(",") } else { text[..] }}")
+  }
+
+  Reading { record: calls, score: chosen.sum(one => one.score), parts }
+}
+
+// Returns every reading, in no order. If they all break rules, the failure lists each rule that
+// could be named, since several readings may tie for the best.
+pub fn PlainForm.read(self, line: Line, pins: [Pin]) -> List<Reading<Calls>> fails ReadError {
+  wide = @widened(line, pins)
+  found = @uses_in(line, wide)
+  for index, pin in wide {
+    if pin.field != "text" and not found.any(one => one.part.span == pin.span) {
+      fail :bad_pin(index, :not_a_value)
+    }
+  }
+
+  for field in @fields {
+    if field.is_required and not found.any(one => one.part.field == field.name) {
+      fail :missing(field.name)
+    }
+  }
+
+  all = assignments(found, line.words)
+    .filter(chosen => @fields.all(field => field.accepts(chosen)))
+    .map(chosen => reading_of(chosen, line))
+  top_score = all.map(reading => reading.score).max() else fail :required_fields_overlap
+  var allowed = all.filter(reading => @rules.all(rule => meets(reading.record, rule)))
+  if allowed.is_empty() {
+    names = all
+      .filter(reading => reading.score == top_score)
+      .map(reading => @rules.filter(rule => not meets(reading.record, rule))[0].name)
+    fail :broken_rule(names.join(" "))
+  }
+
+  for edit reading in allowed {
+    for preference in @preferences.filter(wish => not meets(reading.record, wish)) {
+      reading.score -= preference.penalty
+      reading.unmet_preferences.push(preference.name)
+    }
+  }
+
+  allowed
+}
