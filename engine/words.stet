@@ -1,5 +1,7 @@
 // Splits a line into words. A quotation is one word, however many spaces it holds.
 
+part word_rules
+
 import unicode
 
 // A stretch of the line, in bytes, from `start` up to but not including `end`.
@@ -24,28 +26,28 @@ pub data Word {
 
 pub fn Word.is_only_separators(self) -> Bool { not @is_quoted and @core.start == @core.end }
 
-// Whether the words are in the order of the line, and none is empty or overlaps another.
-pub spec fn are_in_order(words: [Word]) -> Bool {
-  every j, word in words {
-    word.span.start < word.span.end and every i in 0..j { words[i].span.end <= word.span.start }
-  }
-}
-
-// Whether none of the words from `first` up to `end` is a quotation.
-pub spec fn is_unquoted(words: [Word], first: Int, end: Int) -> Bool {
-  every index, word in words {
-    if first <= index < end { not word.is_quoted }
-  }
-}
-
 pub fn split(line: Str) -> List<Word> {
   claim are_in_order(result)
+  claim every word in result { word.is_inside(line) }
+
+  // Nothing is left out but the spaces outside quotations.
+  claim hold_text_before(result, line, line.size)
+
+  // The cores of the quoted words are the quoted text, and nothing else.
+  claim every word in result { word.marks_quoted_text(line) }
 
   scanner = Scanner { line, last_single_quote: last_closing_single_quote(line) }
   var words = List<Word>(), at = 0
   while char_at(line, at) is some(char) {
+    invariant line.is_boundary(at) and (at == line.size or open_mark(line, at) is none)
+    invariant are_in_order(words) and hold_text_before(words, line, at)
+    invariant every word in words {
+      word.span.end <= at and word.is_inside(line) and word.marks_quoted_text(line)
+    }
+
     decreases line.size - at
 
+    proof step_over_character(line, at)
     if char.is_space() {
       at += char.utf8_size()
     } else {
@@ -55,6 +57,7 @@ pub fn split(line: Str) -> List<Word> {
     }
   }
 
+  proof step_over_character(line, at)
   words
 }
 
@@ -65,6 +68,8 @@ pub fn key(phrase: Str) -> Text { unicode.name_key(unicode.words(phrase).join(" 
 // Returns a word without the punctuation around it. One that's all punctuation, such as "!!",
 // loses only its separators.
 fn core_of(line: Str, word: Span) -> Span {
+  claim word.start <= result.start <= result.end <= word.end
+
   text = without_separators(word.of(line))
   rest = without_opening_punctuation(text)
   core = without_closing_punctuation(rest)
@@ -93,13 +98,21 @@ fn is_separator(char: Char) -> Bool { char is ',' | ';' }
 
 // Knowing where the last closing single quote is saves a search from each apostrophe.
 type Scanner { line: Str, last_single_quote: Size? }
+  claim is_last_closing_single_quote(@line, @last_single_quote)
 
 // A word runs to a space or a quotation, or to just after a separator that isn't inside a number.
 fn Scanner.plain_word_at(self, start: Size) -> Word {
+  proved require character(@line, start) is not none
+  proved require open_mark(@line, start) is none and not can_open(@line, start)
+  claim result.span.start == start and result.is_whole(@line)
+
   var end = start
   while char_at(@line, end) is some(char) {
+    invariant start <= end and @line.is_boundary(end) and open_mark(@line, end) is none
+    invariant every at in start..end { not is_quoted_at(@line, at) }
     decreases @line.size - end
 
+    proof step_over_character(@line, end)
     if end > start and (char.is_space() or @opens_quotation(end, char)) { break }
     ends_word = is_separator(char) and not is_between_digits(@line, end)
     end += char.utf8_size()
@@ -112,24 +125,39 @@ fn Scanner.plain_word_at(self, start: Size) -> Word {
 
 // A quotation that isn't closed runs to the end of the line, since it's still being typed.
 fn Scanner.quotation_at(self, start: Size) -> Word? {
+  proved require open_mark(@line, start) is none
+  claim (result is not none) == can_open(@line, start)
+  claim if result is some(word) { word.span.start == start and word.is_whole(@line) }
+
   mark = try char_at(@line, start)
   if not @opens_quotation(start, mark) { return none }
 
+  proof step_over_character(@line, start)
   inside = start + mark.utf8_size()
   var core = Span { start: inside, end: inside }, end = inside
   while char_at(@line, end) is some(char) {
+    invariant core.start == inside and inside <= end and core.end == end
+    invariant @line.is_boundary(end) and open_mark(@line, end) == mark
+    invariant every at in start..end {
+      if character(@line, at) is not none { is_quoted_at(@line, at) == (at >= inside) }
+    }
+
     decreases @line.size - end
 
+    proof step_over_character(@line, end)
     is_closed = closes_quotation(@line, end, char, mark)
     end += char.utf8_size()
     if is_closed { break }
     core.end = end
   }
 
+  proof step_over_character(@line, end)
   Word { span: Span { start, end }, core, is_quoted: true }
 }
 
 fn Scanner.opens_quotation(self, at: Size, char: Char) -> Bool {
+  claim if character(@line, at) == char { result == can_open(@line, at) }
+
   match char {
     '“' | '„' | '«' => true
     // After a digit it stands for inches.
@@ -143,6 +171,8 @@ fn Scanner.opens_quotation(self, at: Size, char: Char) -> Bool {
 }
 
 fn closes_quotation(line: Str, at: Size, char: Char, opening_mark: Char) -> Bool {
+  claim if character(line, at) == char { result == can_close(line, at, opening_mark) }
+
   match opening_mark {
     '"' => char == '"'
     '“' => char == '”'
@@ -157,12 +187,13 @@ fn is_closing_single_quote(line: Str, at: Size, char: Char) -> Bool {
 }
 
 fn last_closing_single_quote(line: Str) -> Size? {
-  var last: Size? = none
-  for (at, char) in unicode.char_indices(line) {
-    if is_closing_single_quote(line, at, char) { last = at }
+  claim is_last_closing_single_quote(line, result)
+
+  for at in reverse 0..line.size {
+    if char_at(line, at) is some(char) and is_closing_single_quote(line, at, char) { return at }
   }
 
-  last
+  none
 }
 
 fn is_between_digits(line: Str, separator_at: Size) -> Bool {
@@ -170,7 +201,18 @@ fn is_between_digits(line: Str, separator_at: Size) -> Bool {
 }
 
 fn char_at(line: Str, at: Int) -> Char? { (try line.bytes.decode_char(at)).0 }
-fn char_before(line: Str, at: Size) -> Char? { line[..at].last_bytes(4).char_list().last() }
+
+fn char_before(line: Str, at: Size) -> Char? {
+  claim result == previous_character(line, at)
+
+  for start in reverse 0..at {
+    invariant previous_character(line, start) == previous_character(line, at)
+
+    if char_at(line, start) is some(char) { return char }
+  }
+
+  none
+}
 
 fn is_digit(char: Char?) -> Bool { char is some(found) and found.is_digit() }
 

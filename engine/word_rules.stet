@@ -1,0 +1,137 @@
+// The terms of the claims on `split`. None of this is compiled.
+
+part of words
+
+pub spec fn Span.has(self, at: Int) -> Bool { @start <= at < @end }
+
+// Whether the words are in the order of the line, and none is empty or overlaps another.
+pub spec fn are_in_order(words: [Word]) -> Bool {
+  every j, word in words {
+    word.span.start < word.span.end and every i in 0..j { words[i].span.end <= word.span.start }
+  }
+}
+
+// Whether none of the words from `first` up to `end` is a quotation.
+pub spec fn is_unquoted(words: [Word], first: Int, end: Int) -> Bool {
+  every index, word in words {
+    if first <= index < end { not word.is_quoted }
+  }
+}
+
+pub spec fn Word.is_inside(self, line: Str) -> Bool {
+  @span.start <= @core.start <= @core.end <= @span.end <= line.size
+}
+
+// Whether a character other than a space begins at this byte.
+pub spec fn is_visible(line: Str, at: Int) -> Bool {
+  character(line, at) is some(char) and not char.is_space()
+}
+
+spec fn character(line: Str, at: Int) -> Char? {
+  if 0 <= at < line.size and line.bytes.decode_char(at) is some((char, _)) { char } else { none }
+}
+
+spec fn previous_character(line: Str, at: Int) -> Char? {
+  if at <= 0 {
+    none
+  } else {
+    character(line, at - 1) else previous_character(line, at - 1)
+  }
+}
+
+// Whether a character that's between quotation marks begins at this byte.
+pub spec fn is_quoted_at(line: Str, at: Int) -> Bool {
+  character(line, at) is not none
+    and open_mark(line, at) is some(mark)
+    and not can_close(line, at, mark)
+}
+
+// The mark of the quotation that the characters before this byte leave open.
+spec fn open_mark(line: Str, at: Int) -> Char? {
+  if at <= 0 { return none }
+  match open_mark(line, at - 1) {
+    some(mark) => if can_close(line, at - 1, mark) { none } else { mark }
+    none => if can_open(line, at - 1) { character(line, at - 1) } else { none }
+  }
+}
+
+spec fn can_open(line: Str, at: Int) -> Bool {
+  opaque
+
+  claim if result { character(line, at) is some(mark) and not mark.is_space() }
+
+  char = character(line, at) else return false
+  previous = previous_character(line, at)
+  char is '“' | '„' | '«'
+    or (char == '"' and previous is not some('0'..='9'))
+    or (char is '\'' | '‘'
+      and not is_alphanumeric(previous)
+      and any later in at + 1..line.size { can_close(line, later, '\'') })
+}
+
+spec fn can_close(line: Str, at: Int, mark: Char) -> Bool {
+  opaque
+
+  claim if result { character(line, at) is not none }
+
+  char = character(line, at) else return false
+  if mark is '"' | '“' | '„' | '«' {
+    (mark, char) is ('"', '"') | ('“', '”') | ('„', '“' | '”') | ('«', '»')
+  } else {
+    char is '\'' | '’' and not is_alphanumeric(character(line, at + char.utf8_size()))
+  }
+}
+
+spec fn is_last_closing_single_quote(line: Str, found: Size?) -> Bool {
+  (if found is some(last) { last < line.size and can_close(line, last, '\'') })
+    and every at in 0..line.size {
+      if can_close(line, at, '\'') { found is some(last) and at <= last }
+    }
+}
+
+pub spec fn hold_text_before(words: [Word], line: Str, end: Int) -> Bool {
+  every at in 0..end {
+    if is_visible(line, at) or is_quoted_at(line, at) {
+      any word in words { word.span.has(at) }
+    }
+  }
+}
+
+pub spec fn Word.marks_quoted_text(self, line: Str) -> Bool {
+  every at in @span.start..@span.end {
+    if character(line, at) is not none { is_quoted_at(line, at) == (@is_quoted and @core.has(at)) }
+  }
+}
+
+// Whether a word is rightly marked, and doesn't end partway through a character or a quotation.
+spec fn Word.is_whole(self, line: Str) -> Bool {
+  @span.start < @span.end
+    and @is_inside(line)
+    and @marks_quoted_text(line)
+    and line.is_boundary(@span.end)
+    and (@span.end == line.size or open_mark(line, @span.end) is none)
+}
+
+// The code moves by characters, and the terms above by bytes.
+proof fn step_over_character(line: Str, at: Int) {
+  require line.is_boundary(at)
+  claim at == line.size or character(line, at) is not none
+  claim if character(line, at) is some(char) {
+    next = at + char.utf8_size()
+    line.is_boundary(next)
+      and open_mark(line, next) == open_mark(line, at + 1)
+      and every inner in at + 1..next { character(line, inner) is none }
+  }
+
+  if at < line.size {
+    utf8_chars_cut(line, at)
+    utf8_rest(line[at..])
+    prove utf8_whole(line, at)
+    prove character(line, at) is some(char) and char.utf8_size() == utf8_width(line[at])
+    width = utf8_width(line[at])
+    if at + width < line.size { utf8_rest(line[at..][width..]) }
+    prove line.is_boundary(at + width)
+    prove every inner in at + 1..at + width { character(line, inner) is none }
+    prove every inner in at + 1..at + width { open_mark(line, inner + 1) == open_mark(line, inner) }
+  }
+}
