@@ -36,6 +36,38 @@ spec fn keep_pins(parts: [Part], line_words: [Word], pins: [Pin]) -> Bool {
   }
 }
 
+spec fn hold_every_character(parts: [Part], line: Str) -> Bool {
+  every at in 0..line.size {
+    if words.is_visible(line, at) {
+      any part in parts { part.span.has(at) }
+    }
+  }
+}
+
+spec fn keep_quoted_characters(parts: [Part], line: Str, free_text_field: Str) -> Bool {
+  every at in 0..line.size {
+    if words.is_quoted_at(line, at) {
+      any part in parts { part.field == free_text_field and part.value.has(at) }
+    }
+  }
+}
+
+spec fn keep_pinned_characters(parts: [Part], line: Str, pins: [Pin]) -> Bool {
+  every pin in pins {
+    every at in pin.span.start..pin.span.end {
+      if words.is_visible(line, at) {
+        any part in parts { part.field == pin.field and part.span.has(at) }
+      }
+    }
+  }
+}
+
+spec fn hold_their_values(parts: [Part], line: Str) -> Bool {
+  every part in parts {
+    part.span.start <= part.value.start <= part.value.end <= part.span.end <= line.size
+  }
+}
+
 spec fn are_best_first<Record>(readings: [Reading<Record>]) -> Bool {
   every j in 0..readings.size {
     every i in 0..j { readings[i].score >= readings[j].score }
@@ -46,17 +78,29 @@ spec fn Form.obeys_rules(self, record: Record) -> Bool {
   every rule in @rules { rule.holds(record) }
 }
 
-spec fn come_from(parts: [Part], phrases: [Phrase], names: [Text], line_words: [Word]) -> Bool {
+spec fn come_from<Record>(
+  parts: [Part],
+  found: [Candidate<Record>],
+  names: [Text],
+  line_words: [Word],
+) -> Bool {
   every part in parts {
-    any phrase in phrases { stands_for(part, phrase, names, line_words) }
+    any candidate in found { stands_for(part, candidate, names, line_words) }
   }
 }
 
-// Whether `part` is the stretch of the line and the field that `phrase` stands for.
-spec fn stands_for(part: Part, phrase: Phrase, names: [Text], line_words: [Word]) -> Bool {
+// Whether `part` has the field, the stretch of the line and the value that `candidate` stands for.
+spec fn stands_for<Record>(
+  part: Part,
+  candidate: Candidate<Record>,
+  names: [Text],
+  line_words: [Word],
+) -> Bool {
+  phrase = candidate.phrase
   phrase.field < names.size
     and phrase.end <= line_words.size
     and part.field == names[phrase.field]
     and part.span.start == line_words[phrase.first].span.start
     and part.span.end == line_words[phrase.end - 1].span.end
+    and part.value == candidate.value
 }

@@ -135,6 +135,20 @@ pub fn Form.read(
     every reading in result { keep_pins(reading.parts, words.split(line), pins) }
   }
 
+  // The same rules hold of the line's characters, however it's split into words.
+  claim if succeeds {
+    every reading in result {
+      hold_every_character(reading.parts, line)
+        and keep_quoted_characters(reading.parts, line, @free_text_field)
+        and keep_pinned_characters(reading.parts, line, pins)
+    }
+  }
+
+  // Each value comes from its own part's stretch of the line.
+  claim if succeeds {
+    every reading in result { hold_their_values(reading.parts, line) }
+  }
+
   claim if succeeds { 1 <= result.size <= max_readings and are_best_first(result) }
   claim if succeeds {
     every reading in result { @obeys_rules(reading.record) }
@@ -178,9 +192,7 @@ fn Form.best_readings(
   }
 
   claim if succeeds {
-    every reading in result {
-      come_from(reading.parts, found.map(candidate => candidate.phrase), @field_names(), line_words)
-    }
+    every reading in result { come_from(reading.parts, found, @field_names(), line_words) }
   }
 
   claim if succeeds { 1 <= result.size <= max_readings and are_best_first(result) }
@@ -239,19 +251,14 @@ fn Form.reading(
   proved require words.are_in_order(line_words)
   proved require is_cover(found.map(candidate => candidate.phrase), cover.choices, line_words.size)
   claim are_apart(result.parts) and hold_every_word(result.parts, line_words)
-  claim come_from(
-    result.parts,
-    found.map(candidate => candidate.phrase),
-    @field_names(),
-    line_words,
-  )
+  claim come_from(result.parts, found, @field_names(), line_words)
 
   names = @field_names()
   var reading = Reading { record: @blank, score: cover.score, parts: [] }
   for index, choice in cover.choices {
     invariant reading.parts.size == index
     invariant every i, part in reading.parts {
-      stands_for(part, found[cover.choices[i]].phrase, names, line_words)
+      stands_for(part, found[cover.choices[i]], names, line_words)
     }
 
     Candidate { phrase, value, fill, .. } = found[choice]

@@ -4,7 +4,7 @@ import ./cues { Cues }
 import ./outlook { Quota }
 import ./paths { Phrase }
 import ./pins { Anchor }
-import ./words { Span, Word, is_unquoted }
+import ./words { Span, Word, are_laid_out, is_unquoted }
 
 // A phrase scores more than its words would apart, so that "New York" isn't a new thing in York.
 const first_word_score = 10
@@ -34,6 +34,26 @@ pub data Candidate<Record> {
   fill: (fn(edit Record))?,
 }
 
+// Whether the value is inside the phrase. A word of free text keeps all but its quotation marks.
+pub spec fn Candidate.holds_value(self, words: [Word], free_text: Int) -> Bool {
+  if @phrase.end > words.size { return false }
+  first = words[@phrase.first]
+  if @phrase.field == free_text {
+    @phrase.end == @phrase.first + 1
+      and @value == if first.is_quoted { first.core } else { first.span }
+  } else {
+    @surrounds_value(words)
+  }
+}
+
+spec fn Candidate.surrounds_value(self, words: [Word]) -> Bool {
+  @phrase.end <= words.size
+    and words[@phrase.first].span.start
+      <= @value.start
+      < @value.end
+      <= words[@phrase.end - 1].span.end
+}
+
 // The free text is numbered after the last slot, and can take any word. The order of the candidates
 // that begin at a word breaks ties between readings.
 pub fn find<Record>(
@@ -42,6 +62,8 @@ pub fn find<Record>(
   words: [Word],
   anchors: [Anchor],
 ) -> List<Candidate<Record>> {
+  proved require are_laid_out(words, line)
+  claim every candidate in result { candidate.holds_value(words, slots.size) }
   claim every candidate in result {
     candidate.phrase.field == slots.size
       or is_unquoted(words, candidate.phrase.first, candidate.phrase.end)
@@ -84,6 +106,11 @@ fn Candidate.keeps(self, anchors: [Anchor]) -> Bool {
 }
 
 fn Slot.candidates(self, field: Size, line: Str, words: [Word]) -> List<Candidate<Record>> {
+  proved require are_laid_out(words, line)
+  claim every candidate in result {
+    candidate.phrase.field == field and candidate.surrounds_value(words)
+  }
+
   claim every candidate in result {
     is_unquoted(words, candidate.phrase.first, candidate.phrase.end)
   }
@@ -111,6 +138,11 @@ fn Slot.values_in(
   first: Size,
   last: Size,
 ) -> List<Candidate<Record>> {
+  proved require are_laid_out(words, line)
+  claim every candidate in result {
+    candidate.phrase.field == field and candidate.surrounds_value(words)
+  }
+
   claim every candidate in result {
     candidate.phrase.first == first and candidate.phrase.end == last + 1
   }
@@ -140,6 +172,11 @@ fn Candidate.with_cue_words(
   words: [Word],
 ) -> List<Candidate<Record>> {
   proved require is_unquoted(words, @phrase.first, @phrase.end)
+  proved require are_laid_out(words, line) and @surrounds_value(words)
+  claim every candidate in result {
+    candidate.phrase.field == @phrase.field and candidate.surrounds_value(words)
+  }
+
   claim every candidate in result {
     is_unquoted(words, candidate.phrase.first, candidate.phrase.end)
   }
@@ -150,6 +187,9 @@ fn Candidate.with_cue_words(
     for after in or_no_cue(shape.trailing.lengths_beside(line, words, end - 1)) {
       cue_count = @cue_count + count_cues(before, after)
       phrase = shape.phrase(field, first - before, end + after, cue_count)
+      prove phrase.end <= words.size
+      prove words[phrase.first].span.start <= words[first].span.start
+      prove words[end - 1].span.end <= words[phrase.end - 1].span.end
       found.push(Candidate { ..self, phrase, cue_count })
     }
   }
@@ -171,7 +211,7 @@ fn Shape.phrase(self, field: Size, first: Size, end: Size, cue_count: Size) -> P
 // is a cue and a recognizer accepts "$5" too.
 fn without_repeats<Record>(candidates: [Candidate<Record>]) -> List<Candidate<Record>> {
   claim every one in result {
-    any candidate in candidates { candidate.phrase == one.phrase }
+    any candidate in candidates { identical(candidate, one) }
   }
 
   var kept = List<Candidate<Record>>()
@@ -180,7 +220,7 @@ fn without_repeats<Record>(candidates: [Candidate<Record>]) -> List<Candidate<Re
   ) {
     group_start = kept.size
     for candidate in rivals.sorted_by(rival => -rival.phrase.score) {
-      prove any given in candidates { given.phrase == candidate.phrase }
+      prove any given in candidates { identical(given, candidate) }
       if kept[group_start..].all(other => other.fill != candidate.fill) { kept.push(candidate) }
     }
   }

@@ -40,6 +40,9 @@ pub fn Cues.add(edit self, cue: Str) -> Bool {
 // Returns the length in words of each cue that stands next to the word with this index.
 pub fn Cues.lengths_beside(self, line: Str, words: [Word], index: Size) -> List<Size> {
   claim every length in result { @side.is_unquoted_beside(words, index, length) }
+  claim every length in result {
+    if @side is :leading { length <= index } else { index + length < words.size }
+  }
 
   var lengths = List<Size>()
   for length in 1..=@max_words {

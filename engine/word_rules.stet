@@ -22,6 +22,10 @@ pub spec fn Word.is_inside(self, line: Str) -> Bool {
   @span.start <= @core.start <= @core.end <= @span.end <= line.size
 }
 
+pub spec fn are_laid_out(words: [Word], line: Str) -> Bool {
+  are_in_order(words) and every word in words { word.is_inside(line) }
+}
+
 // Whether a character other than a space begins at this byte.
 pub spec fn is_visible(line: Str, at: Int) -> Bool {
   character(line, at) is some(char) and not char.is_space()

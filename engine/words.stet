@@ -27,8 +27,7 @@ pub data Word {
 pub fn Word.is_only_separators(self) -> Bool { not @is_quoted and @core.start == @core.end }
 
 pub fn split(line: Str) -> List<Word> {
-  claim are_in_order(result)
-  claim every word in result { word.is_inside(line) }
+  claim are_laid_out(result, line)
 
   // Nothing is left out but the spaces outside quotations.
   claim hold_text_before(result, line, line.size)
