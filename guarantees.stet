@@ -78,6 +78,25 @@ spec fn Form.obeys_rules(self, record: Record) -> Bool {
   every rule in @rules { rule.holds(record) }
 }
 
+spec fn Form.fills_required_fields(self, parts: [Part]) -> Bool {
+  every slot in @slots {
+    if slot.shape.quota.is_required {
+      any part in parts { part.field == slot.shape.name }
+    }
+  }
+}
+
+// A field that isn't repeated has one part at most.
+spec fn Form.overfills_no_field(self, parts: [Part]) -> Bool {
+  every slot in @slots {
+    slot.shape.quota.is_repeated or every j in 0..parts.size {
+      every i in 0..j {
+        parts[i].field != slot.shape.name or parts[j].field != slot.shape.name
+      }
+    }
+  }
+}
+
 spec fn come_from<Record>(
   parts: [Part],
   found: [Candidate<Record>],

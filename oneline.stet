@@ -7,7 +7,7 @@ part fields, guarantees, readings
 import unicode
 import ./engine/candidates { Candidate, Shape, Slot }
 import ./engine/numbers
-import ./engine/outlook { Quota }
+import ./engine/outlook { Quota, meet_quotas }
 import ./engine/paths { Phrase, is_cover }
 import ./engine/pins as pinning
 import ./engine/search { Cover, Search }
@@ -69,6 +69,11 @@ pub type Form<Record: Owned + Copy> {
   rules: List<Rule<Record>> = [],
   preferences: List<Preference<Record>> = [],
 }
+  // No two fields have the same name, so a part or a pin names just one.
+  claim every j, slot in @slots {
+    slot.shape.name != @free_text_field
+      and every i in 0..j { @slots[i].shape.name != slot.shape.name }
+  }
 
 type Rule<Record> { name: Text, holds: fn(Record) -> Bool }
 type Preference<Record> { name: Text, holds: fn(Record) -> Bool, penalty: u32 }
@@ -154,6 +159,12 @@ pub fn Form.read(
     every reading in result { @obeys_rules(reading.record) }
   }
 
+  claim if succeeds {
+    every reading in result {
+      @fills_required_fields(reading.parts) and @overfills_no_field(reading.parts)
+    }
+  }
+
   line_words = words.split(line)
   anchors = pinning.anchor_all(pins, @field_names(), @quotas(), line, line_words) catch bad {
     fail :bad_pin(bad.index, bad.problem)
@@ -198,6 +209,12 @@ fn Form.best_readings(
   claim if succeeds { 1 <= result.size <= max_readings and are_best_first(result) }
   claim if succeeds {
     every reading in result { @obeys_rules(reading.record) }
+  }
+
+  claim if succeeds {
+    every reading in result {
+      @fills_required_fields(reading.parts) and @overfills_no_field(reading.parts)
+    }
   }
 
   phrases = found.map(candidate => candidate.phrase)
@@ -250,6 +267,8 @@ fn Form.reading(
 ) -> Reading<Record> {
   proved require words.are_in_order(line_words)
   proved require is_cover(found.map(candidate => candidate.phrase), cover.choices, line_words.size)
+  proved require meet_quotas(found.map(candidate => candidate.phrase), cover.choices, @quotas())
+  claim @fills_required_fields(result.parts) and @overfills_no_field(result.parts)
   claim are_apart(result.parts) and hold_every_word(result.parts, line_words)
   claim come_from(result.parts, found, @field_names(), line_words)
 

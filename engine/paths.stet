@@ -15,6 +15,12 @@ pub spec fn is_cover(phrases: [Phrase], choices: [Size], end: Int) -> Bool {
     }
 }
 
+pub spec fn have_fields(phrases: [Phrase], choices: [Size], fields: [Size]) -> Bool {
+  choices.size == fields.size and every index, choice in choices {
+    choice < phrases.size and phrases[choice].field == fields[index]
+  }
+}
+
 pub spec fn Phrase.holds(self, word: Int) -> Bool { @first <= word < @end }
 
 // The empty path.
@@ -28,10 +34,12 @@ type Node {
   // An ancestor whose depth depends only on this node's. These are skew-binary jump pointers, which
   // reach any ancestor in a logarithmic number of steps.
   jump: Size,
+  // The field of each phrase in the path.
+  fields: ProofOnly<List<Size>> = proof_only([]),
 }
 
 pub type Paths { pub readonly phrases: List<Phrase>, nodes: List<Node> }
-  claim @nodes.size > root and @nodes[root].end == 0
+  claim @nodes.size > root and @nodes[root].end == 0 and @nodes[root].fields == []
   // Each node's phrase begins where its parent's path ends.
   claim every index in 1..@nodes.size { is_linked(@phrases, @nodes, index) }
 
@@ -41,16 +49,23 @@ spec fn is_linked(phrases: [Phrase], nodes: [Node], index: Int) -> Bool {
     and node.phrase < phrases.size
     and phrases[node.phrase].first == nodes[node.parent].end
     and phrases[node.phrase].end == node.end
+    and node.fields == nodes[node.parent].fields + [phrases[node.phrase].field]
 }
 
 pub fn Paths.new(take phrases: List<Phrase>) -> Paths {
-  claim result.phrases == old phrases
+  claim result.phrases == old phrases and result.count() == 1
 
   Paths { phrases, nodes: [Node { parent: root, phrase: 0, end: 0, depth: 0, jump: root }] }
 }
 
 // Returns how many words a path covers.
 pub fn Paths.end(self, path: Size) -> Size { @nodes[path].end }
+
+pub spec fn Paths.count(self) -> Int { @nodes.size }
+
+pub spec fn Paths.fields(self, path: Int) -> [Size] {
+  if @nodes.get(path) is some(node) { node.fields } else { [] }
+}
 
 pub spec fn Paths.can_extend(self, path: Size, phrase: Size) -> Bool {
   path < @nodes.size and phrase < @phrases.size and @phrases[phrase].first == @nodes[path].end
@@ -59,19 +74,31 @@ pub spec fn Paths.can_extend(self, path: Size, phrase: Size) -> Bool {
 // Returns a new path, which is `path` and then the phrase with this index.
 pub fn Paths.extend(edit self, path: Size, phrase: Size) -> Size {
   proved require @can_extend(path, phrase)
+  claim result == (old self).count() and @count() == result + 1
+  claim @fields(result) == @fields(path) + [@phrases[phrase].field]
+  claim every other in 0..result { @fields(other) == (old self).fields(other) }
 
   parent = @nodes[path]
   above = @nodes[parent.jump]
   jumps_are_equal = parent.depth - above.depth == above.depth - @nodes[above.jump].depth
   jump = if jumps_are_equal { above.jump } else { path }
   end = @phrases[phrase].end
-  @nodes.push(Node { parent: path, phrase, end, depth: parent.depth + 1, jump })
+  @nodes.push(Node {
+    parent: path,
+    phrase,
+    end,
+    depth: parent.depth + 1,
+    jump,
+    fields: proof_only(parent.fields + [@phrases[phrase].field]),
+  })
+
   @nodes.size - 1
 }
 
 // Returns the indexes of a path's phrases, in the order of the line.
 pub fn Paths.choices(self, path: Size) -> List<Size> {
   claim is_cover(@phrases, result, @end(path))
+  claim have_fields(@phrases, result, @fields(path))
 
   var backward = List<Size>(), at = path
   while at != root {
@@ -83,6 +110,12 @@ pub fn Paths.choices(self, path: Size) -> List<Size> {
       every word in @nodes[at].end..@nodes[path].end {
         any choice in backward { @phrases[choice].holds(word) }
       }
+    }
+
+    invariant @fields(at).is_prefix_of(@fields(path))
+    invariant @fields(at).size + backward.size == @fields(path).size
+    invariant every index, choice in backward {
+      @phrases[choice].field == @fields(path)[@fields(path).size - 1 - index]
     }
 
     backward.push(@nodes[at].phrase)

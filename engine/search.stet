@@ -5,7 +5,7 @@
 // begins with the leader has been returned, since none of their covers can come before that one.
 // Nothing is thrown away, so a caller that rejects covers can keep asking for more.
 
-import ./outlook { Outlook, Quota, State }
+import ./outlook { Outlook, Quota, State, meet_quotas }
 import ./paths { Paths, Phrase, is_cover, root }
 
 // The indexes of phrases that cover the line from end to end, and their total score.
@@ -23,14 +23,23 @@ pub type Search {
   pub readonly paths: Paths,
   // The indexes of the phrases that begin at each word.
   pub readonly starting_at: List<List<Size>>,
-  outlook: Outlook,
+  pub readonly outlook: Outlook,
   steps_left: Size,
   queue: Heap<Entry> = Heap(),
-  junctions: List<Junction> = [],
-  junction_of_state: Map<State, Size> = Map(),
-  junction_of_path: List<Size> = [],
+  junctions: List<Junction>,
+  junction_of_state: Map<State, Size>,
+  junction_of_path: List<Size>,
 }
   claim is_indexed(@paths.phrases, @starting_at)
+  claim every state, junction in @junction_of_state {
+    junction < @junctions.size and @junctions[junction].state == state
+  }
+  // Each path's state agrees with the fields that it has filled.
+  claim @junction_of_path.size == @paths.count()
+  claim every path, junction in @junction_of_path {
+    junction < @junctions.size
+      and @junctions[junction].state.follows(@paths.fields(path), @outlook.quotas)
+  }
 
 spec fn is_indexed(phrases: [Phrase], starting_at: [List<Size>]) -> Bool {
   every position, indexes in starting_at {
@@ -42,13 +51,24 @@ spec fn is_indexed(phrases: [Phrase], starting_at: [List<Size>]) -> Bool {
 // they first differ.
 pub fn Search.new(phrases: [Phrase], word_count: Size, quotas: [Quota], max_steps: Size) -> Search {
   claim result.paths.phrases == phrases and result.starting_at.size == word_count
+  claim result.outlook.quotas == quotas
 
   var starting_at = List.filled(word_count, List<Size>())
   for index, phrase in phrases { starting_at[phrase.first].push(index) }
 
   outlook = Outlook.new(phrases, starting_at, quotas)
-  var search = Search { paths: Paths.new(phrases), starting_at, outlook, steps_left: max_steps }
-  search.enqueue(root, 0, search.outlook.start())
+  start = outlook.start()
+  var search = Search {
+    paths: Paths.new(phrases),
+    starting_at,
+    junctions: [Junction { state: start, potential: outlook.potential(start) }],
+    junction_of_state: Map.of_pairs([(start, Size(0))]),
+    junction_of_path: [0],
+    outlook,
+    steps_left: max_steps,
+  }
+
+  search.enqueue(root, 0)
   search
 }
 
@@ -56,6 +76,10 @@ pub fn Search.new(phrases: [Phrase], word_count: Size, quotas: [Quota], max_step
 pub fn Search.next(edit self) -> Cover? fails OutOfSteps {
   claim if succeeds and result is some(cover) {
     is_cover(@paths.phrases, cover.choices, @starting_at.size)
+  }
+
+  claim if succeeds and result is some(cover) {
+    meet_quotas(@paths.phrases, cover.choices, @outlook.quotas)
   }
 
   claim @paths.phrases == old @paths.phrases and @starting_at == old @starting_at
@@ -97,19 +121,28 @@ fn Search.expand(edit self, entry: Entry) fails OutOfSteps {
   for index in indexes {
     phrase = @paths.phrases[index]
     state = @outlook.after(@junctions[junction].state, phrase) else continue
+    next_junction = @junction_for(state)
     path = @paths.extend(entry.path, index)
-    @enqueue(path, entry.score + phrase.score, state)
+    @junction_of_path.push(next_junction)
+    @enqueue(path, entry.score + phrase.score)
   }
 }
 
-// This is called once for each path, in the order that they're made.
-fn Search.enqueue(edit self, path: Size, score: Int, state: State) {
+// Returns the index of a state's junction, which it adds if the state is new.
+fn Search.junction_for(edit self, state: State) -> Size {
+  claim result < @junctions.size and @junctions[result].state == state
+  claim every index, junction in old @junctions { identical(@junctions.get(index), junction) }
+
   junction = @junction_of_state.get_or_insert(state, @junctions.size)
   if junction == @junctions.size {
     @junctions.push(Junction { state, potential: @outlook.potential(state) })
   }
 
-  @junction_of_path.push(junction)
+  junction
+}
+
+fn Search.enqueue(edit self, path: Size, score: Int) {
+  junction = @junction_of_path[path]
   entry = Entry { path, score, bound: score + @junctions[junction].potential }
   @queue.push(entry, (a, b) => is_better(@paths, a, b))
 }
