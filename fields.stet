@@ -127,6 +127,11 @@ fn Field.note_mistake(edit self, take mistake: FormError) {
 }
 
 fn Field.values_of(self, phrase: Str, word_count: Size) -> List<Value> {
+  claim every value in result {
+    (@terms.get(words.key(phrase)) is some(listed) and listed.has(value))
+      or any one in @recognizers { one.recognize(phrase) == value }
+  }
+
   var values: List<Value> = @terms.get(words.key(phrase)) else []
   for Recognizer { max_words, recognize } in @recognizers {
     if word_count <= max_words and recognize(phrase) is some(value) { values.push_unique(value) }
@@ -135,24 +140,38 @@ fn Field.values_of(self, phrase: Str, word_count: Size) -> List<Value> {
   values
 }
 
-fn Field.into_slot<Value: Owned + Copy + Equal, Record>(
+fn Field.into_slot<Value: Owned + Copy + Equal, Record: Owned + Copy>(
   take self,
   take set: fn(edit Record, Value),
 ) -> Slot<Record> {
   Slot { shape: @shape, fills_for: fills_for(Binding { field: self, set }, _, _) }
 }
 
-type Binding<Record, Value: Owned + Copy + Equal> {
+type Binding<Record: Owned + Copy, Value: Owned + Copy + Equal> {
   field: Field<Value>,
   set: fn(edit Record, Value),
 }
 
-fn fills_for<Record, Value: Owned + Copy + Equal>(
+fn fills_for<Record: Owned + Copy, Value: Owned + Copy + Equal>(
   binding: Binding<Record, Value>,
   phrase: Str,
   word_count: Size,
 ) -> List<fn(edit Record)> {
-  binding.field.values_of(phrase, word_count).map(value => set_value(_, binding.set, value))
+  claim set_values(result, binding, binding.field.values_of(phrase, word_count))
+
+  binding.field.values_of(phrase, word_count).map(value => binding.fill(value))
+}
+
+fn Binding.fill(self, value: Value) -> fn(edit Record) {
+  // It does to any record just what the setter does, given this value.
+  claim every record: Record {
+    if after_fill(record, result) is some(filled)
+        and after_setter(record, @set, value) is some(expected) {
+      identical(filled, expected)
+    }
+  }
+
+  set_value(_, @set, value)
 }
 
 fn set_value<Record, Value>(edit record: Record, set: fn(edit Record, Value), value: Value) {

@@ -123,3 +123,7 @@ spec fn stands_for<Record>(
     and part.span.end == line_words[phrase.end - 1].span.end
     and part.value == candidate.value
 }
+
+spec fn Form.has_field(self, name: Str) -> Bool {
+  name == @free_text_field or any slot in @slots { slot.shape.name == name }
+}

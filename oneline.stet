@@ -2,9 +2,8 @@
 
 pub module
 
-part fields, guarantees, readings
+part fields, guarantees, readings, record_rules
 
-import unicode
 import ./engine/candidates { Candidate, Shape, Slot }
 import ./engine/numbers
 import ./engine/outlook { Quota, meet_quotas }
@@ -94,6 +93,14 @@ pub fn Form.add<Record: Owned + Copy, Value: Owned + Copy + Equal>(
   take field: Field<Value>,
   take set: fn(edit Record, Value),
 ) fails FormError {
+  claim fails == (field.mistake is not none or (old self).has_field(field.shape.name))
+  claim if fails { identical(self, old self) }
+  claim if succeeds {
+    @slots.last() is some(slot)
+      and identical(@slots, old @slots + [slot])
+      and is_slot_of(slot, Binding { field, set })
+  }
+
   if field.mistake is some(mistake) { fail mistake }
   if @field_names().has(field.shape.name) { fail :duplicate_field(field.shape.name) }
   @slots.push(field.into_slot(set))
@@ -154,6 +161,11 @@ pub fn Form.read(
     every reading in result { hold_their_values(reading.parts, line) }
   }
 
+  // Each part's value reaches its setter, and the free text is the leftover words in order.
+  claim if succeeds {
+    every reading in result { @record_matches_parts(reading.record, reading.parts, line) }
+  }
+
   claim if succeeds { 1 <= result.size <= max_readings and are_best_first(result) }
   claim if succeeds {
     every reading in result { @obeys_rules(reading.record) }
@@ -171,6 +183,7 @@ pub fn Form.read(
   }
 
   found = candidates.find(@slots, line, line_words, anchors)
+  proof name_the_fills(self, found, @field_names(), line)
   for index, anchor in anchors {
     if not anchor.is_free_text and not found.any(candidate => anchor.is_exactly(candidate.phrase)) {
       fail :bad_pin(index, :not_a_value)
@@ -195,7 +208,7 @@ fn Form.best_readings(
   max_readings: Count,
   max_steps: Size,
 ) -> List<Reading<Record>> fails ReadError {
-  proved require words.are_in_order(line_words)
+  proved require words.are_in_order(line_words) and @offers_all(found, @field_names(), line)
   claim if succeeds {
     every reading in result {
       are_apart(reading.parts) and hold_every_word(reading.parts, line_words)
@@ -204,6 +217,10 @@ fn Form.best_readings(
 
   claim if succeeds {
     every reading in result { come_from(reading.parts, found, @field_names(), line_words) }
+  }
+
+  claim if succeeds {
+    every reading in result { @record_matches_parts(reading.record, reading.parts, line) }
   }
 
   claim if succeeds { 1 <= result.size <= max_readings and are_best_first(result) }
@@ -243,6 +260,8 @@ fn Form.best_readings(
 }
 
 fn Form.apply_preferences(self, edit reading: Reading<Record>) {
+  claim identical(reading.record, old reading.record) and reading.parts == old reading.parts
+
   for preference in @preferences {
     if not preference.holds(reading.record) {
       reading.score -= preference.penalty
@@ -265,16 +284,20 @@ fn Form.reading(
   found: [Candidate<Record>],
   cover: Cover,
 ) -> Reading<Record> {
-  proved require words.are_in_order(line_words)
+  proved require words.are_in_order(line_words) and @offers_all(found, @field_names(), line)
   proved require is_cover(found.map(candidate => candidate.phrase), cover.choices, line_words.size)
   proved require meet_quotas(found.map(candidate => candidate.phrase), cover.choices, @quotas())
   claim @fills_required_fields(result.parts) and @overfills_no_field(result.parts)
+  claim @record_matches_parts(result.record, result.parts, line)
   claim are_apart(result.parts) and hold_every_word(result.parts, line_words)
   claim come_from(result.parts, found, @field_names(), line_words)
 
   names = @field_names()
   var reading = Reading { record: @blank, score: cover.score, parts: [] }
+  spec fills = cover.choices.map(choice => found[choice].fill)
   for index, choice in cover.choices {
+    invariant after_fills(@blank, fills[..index]) is some(record)
+      and identical(record, reading.record)
     invariant reading.parts.size == index
     invariant every i, part in reading.parts {
       stands_for(part, found[cover.choices[i]], names, line_words)
@@ -292,8 +315,12 @@ fn Form.reading(
 
   leftover = reading.parts_of(@free_text_field)
   if not leftover.is_empty() {
-    @set_free_text(edit reading.record, free_text(line, leftover))
+    ends_in_field = reading.parts.last() != leftover.last()
+    @set_free_text(edit reading.record, free_text(line, leftover, ends_in_field))
   }
 
+  prove @are_fills_of(fills, reading.parts, line)
+  prove @built_record(fills, reading.parts, line) is some(built)
+    and identical(built, reading.record)
   reading
 }

@@ -30,15 +30,24 @@ pub fn Reading.parts_of(self, field: Str) -> List<Part> {
 }
 
 // Joins the leftover words, with one space between those that didn't touch in the line.
-fn free_text(line: Str, leftover: [Part]) -> Text {
+fn free_text(line: Str, leftover: [Part], ends_in_field: Bool) -> Text {
+  claim result.bytes == joined(line, leftover, ends_in_field, leftover.size)
+
   var text = "", owes_space = false
   for index, part in leftover {
+    invariant text.bytes == joined(line, leftover, ends_in_field, index)
+    invariant owes_space
+      == (index > 0
+        and kept_text(line, leftover, ends_in_field, index - 1).size == 0
+        and follows_gap(line, leftover, ends_in_field, index - 1))
+
     var word = part.value.of(line)
 
     // In "boxes, blue" the comma only set off what a field has taken.
-    is_last_before_fields = index == leftover.size - 1 and unicode.trim(line[part.span.end..]) != ""
+    is_last_before_fields = index == leftover.size - 1 and ends_in_field
     is_quoted = part.value != part.span
     if is_last_before_fields and not is_quoted { word = words.without_separators(word) }
+    prove word.bytes == kept_text(line, leftover, ends_in_field, index)
 
     if index > 0 and leftover[index - 1].span.end < part.span.start { owes_space = true }
     if word.is_empty() { continue }

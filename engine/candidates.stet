@@ -26,12 +26,46 @@ pub data Shape {
 // it finds comes as a function that puts it in the record.
 pub data Slot<Record> { shape: Shape, fills_for: fn(Str, Size) -> List<fn(edit Record)> }
 
+// Whether `fill` sets a value that the field finds in this stretch of the line.
+pub spec fn Slot.offers(self, line: Str, value: Span, fill: (fn(edit Record))?) -> Bool {
+  opaque
+
+  any word_count: Size { @offers_for(line, value, word_count, fill) }
+}
+
+spec fn Slot.offers_for(
+  self,
+  line: Str,
+  value: Span,
+  word_count: Size,
+  fill: (fn(edit Record))?,
+) -> Bool {
+  opaque
+
+  fill is some(given)
+    and @fills_at(line, value, word_count) is some(fills)
+    and any one in fills { identical(one, given) }
+}
+
+// Only claims call this. It's optional so that they needn't assume that a recognizer returns.
+pub fn Slot.fills_at(self, line: Str, value: Span, word_count: Size) -> List<fn(edit Record)>? {
+  @fills_for(try line.slice(value.start, value.end), word_count)
+}
+
 // `fill` is none for a word that's left to the free text.
 pub data Candidate<Record> {
   phrase: Phrase,
   value: Span,
   cue_count: Size = 0,
   fill: (fn(edit Record))?,
+}
+
+pub spec fn Candidate.is_offered(self, slots: [Slot<Record>], line: Str) -> Bool {
+  if slots.get(@phrase.field) is some(slot) {
+    slot.offers(line, @value, @fill)
+  } else {
+    @phrase.field == slots.size and @fill is none
+  }
 }
 
 // Whether the value is inside the phrase. A word of free text keeps all but its quotation marks.
@@ -64,6 +98,7 @@ pub fn find<Record>(
 ) -> List<Candidate<Record>> {
   proved require are_laid_out(words, line)
   claim every candidate in result { candidate.holds_value(words, slots.size) }
+  claim every candidate in result { candidate.is_offered(slots, line) }
   claim every candidate in result {
     candidate.phrase.field == slots.size
       or is_unquoted(words, candidate.phrase.first, candidate.phrase.end)
@@ -107,6 +142,7 @@ fn Candidate.keeps(self, anchors: [Anchor]) -> Bool {
 
 fn Slot.candidates(self, field: Size, line: Str, words: [Word]) -> List<Candidate<Record>> {
   proved require are_laid_out(words, line)
+  claim every candidate in result { @offers(line, candidate.value, candidate.fill) }
   claim every candidate in result {
     candidate.phrase.field == field and candidate.surrounds_value(words)
   }
@@ -139,6 +175,7 @@ fn Slot.values_in(
   last: Size,
 ) -> List<Candidate<Record>> {
   proved require are_laid_out(words, line)
+  claim every candidate in result { @offers(line, candidate.value, candidate.fill) }
   claim every candidate in result {
     candidate.phrase.field == field and candidate.surrounds_value(words)
   }
@@ -156,6 +193,7 @@ fn Slot.values_in(
       cue_count = count_cues(before, after)
       phrase = @shape.phrase(field, first, last + 1, cue_count)
       for fill in @fills_for(value.of(line), last + 1 - first) {
+        proof is_offered_for(self, line, value, last + 1 - first, fill)
         found.push(Candidate { phrase, value, cue_count, fill })
       }
     }
@@ -173,6 +211,10 @@ fn Candidate.with_cue_words(
 ) -> List<Candidate<Record>> {
   proved require is_unquoted(words, @phrase.first, @phrase.end)
   proved require are_laid_out(words, line) and @surrounds_value(words)
+  claim every candidate in result {
+    candidate.value == @value and identical(candidate.fill, @fill)
+  }
+
   claim every candidate in result {
     candidate.phrase.field == @phrase.field and candidate.surrounds_value(words)
   }
@@ -226,4 +268,15 @@ fn without_repeats<Record>(candidates: [Candidate<Record>]) -> List<Candidate<Re
   }
 
   kept
+}
+
+proof fn is_offered_for<Record>(
+  slot: Slot<Record>,
+  line: Str,
+  value: Span,
+  word_count: Size,
+  fill: (fn(edit Record))?,
+) {
+  require slot.offers_for(line, value, word_count, fill)
+  claim slot.offers(line, value, fill)
 }

@@ -91,7 +91,19 @@ pub fn without_closing_punctuation(text: Str) -> Str {
   ).0
 }
 
-pub fn without_separators(word: Str) -> Str { unicode.split_suffix_where(word, is_separator).0 }
+pub fn without_separators(word: Str) -> Str {
+  claim result.bytes == before_separators(word)
+
+  var end = word.size
+  while end > 0 and is_separator(Char(word[end - 1])) {
+    invariant 0 <= end <= word.size
+      and before_separators(word.bytes[..end]) == before_separators(word)
+
+    end -= 1
+  }
+
+  word[..end]
+}
 
 fn is_separator(char: Char) -> Bool { char is ',' | ';' }
 
