@@ -36,6 +36,30 @@ spec fn keep_pins(parts: [Part], line_words: [Word], pins: [Pin]) -> Bool {
   }
 }
 
+// Whether a part that has any of the pinned words has them all, and takes its value from among
+// them.
+spec fn keep_phrase(parts: [Part], line_words: [Word], pin: Pin) -> Bool {
+  every part in parts {
+    if any word in line_words {
+      word.span.overlaps(pin.span) and word.span.overlaps(part.span)
+    } {
+      is_pinned_phrase(part, line_words, pin)
+    }
+  }
+}
+
+spec fn is_pinned_phrase(part: Part, line_words: [Word], pin: Pin) -> Bool {
+  (every word in line_words {
+    if word.span.overlaps(pin.span) { part.span.contains(word.span) }
+  })
+    and (any word in line_words {
+      word.span.overlaps(pin.span) and word.span.start <= part.value.start
+    })
+    and any word in line_words {
+      word.span.overlaps(pin.span) and part.value.end <= word.span.end
+    }
+}
+
 spec fn hold_every_character(parts: [Part], line: Str) -> Bool {
   every at in 0..line.size {
     if words.is_visible(line, at) {

@@ -2,7 +2,7 @@
 
 pub module
 
-part fields, guarantees, readings, record_rules
+part fields, guarantees, readings, record_rules, proofs/read
 
 import ./engine/candidates { Candidate, Shape, Slot }
 import ./engine/numbers
@@ -177,6 +177,31 @@ pub fn Form.read(
     }
   }
 
+  // A pinned phrase isn't split, and its value comes from the pinned words.
+  claim if succeeds {
+    every reading in result {
+      every pin in pins {
+        pin.field == @free_text_field or keep_phrase(reading.parts, words.split(line), pin)
+      }
+    }
+  }
+
+  // A pin is only refused for a problem that it has. Which words are values is only tested.
+  claim if fails :bad_pin(index, problem) {
+    if problem is :not_a_value {
+      pins.get(index) is some(pin) and any slot in @slots { slot.shape.name == pin.field }
+    } else {
+      pinning.has_problem(
+        pinning.BadPin { index, problem },
+        pins,
+        @field_names(),
+        @quotas(),
+        line,
+        words.split(line),
+      )
+    }
+  }
+
   line_words = words.split(line)
   anchors = pinning.anchor_all(pins, @field_names(), @quotas(), line, line_words) catch bad {
     fail :bad_pin(bad.index, bad.problem)
@@ -197,7 +222,29 @@ pub fn Form.read(
     }
   }
 
-  @best_readings(line, line_words, found, max_readings, max_steps)
+  readings = @best_readings(line, line_words, found, max_readings, max_steps)
+  prove every reading in readings { keep_pins(reading.parts, line_words, pins) }
+  prove every reading in readings {
+    hold_every_character(reading.parts, line) and keep_pinned_characters(reading.parts, line, pins)
+  } by {
+    from_words_to_characters(reading.parts, line, line_words, pins)
+  }
+
+  prove every reading in readings {
+    keep_quoted_characters(reading.parts, line, @free_text_field)
+  } by {
+    quoted_text_is_kept(reading.parts, line, line_words, found, @field_names())
+  }
+
+  prove every reading in readings {
+    every index, pin in pins {
+      if pin.field != @free_text_field { keep_phrase(reading.parts, line_words, pin) }
+    }
+  } by {
+    pinned_phrase_is_kept(reading.parts, line_words, found, @field_names(), pin, anchors[index])
+  }
+
+  readings
 }
 
 fn Form.best_readings(
@@ -233,6 +280,8 @@ fn Form.best_readings(
       @fills_required_fields(reading.parts) and @overfills_no_field(reading.parts)
     }
   }
+
+  claim if fails refusal { refusal is not (:bad_pin(_, _) | :missing(_)) }
 
   phrases = found.map(candidate => candidate.phrase)
   var covers = Search.new(phrases, line_words.size, @quotas(), max_steps)

@@ -122,14 +122,3 @@ spec fn set_values<Record: Owned + Copy, Value: Owned + Copy + Equal>(
   fills.size == values.size
     and every index, value in values { identical(fills[index], binding.fill(value)) }
 }
-
-proof fn name_the_fills<Record: Owned + Copy>(
-  form: Form<Record>,
-  found: [Candidate<Record>],
-  names: [Text],
-  line: Str,
-) {
-  require names == form.slots.map(slot => slot.shape.name) + [form.free_text_field]
-  require every candidate in found { candidate.is_offered(form.slots, line) }
-  claim form.offers_all(found, names, line)
-}

@@ -105,9 +105,7 @@ pub fn find<Record>(
   }
 
   claim every candidate in result {
-    every anchor in anchors {
-      if anchor.touches(candidate.phrase) { candidate.phrase.field == anchor.field }
-    }
+    every anchor in anchors { anchor.allows(candidate.phrase, candidate.value) }
   }
 
   var found = List<Candidate<Record>>()

@@ -3,7 +3,7 @@
 
 import ./outlook { Quota }
 import ./paths { Phrase }
-import ./words { Span, Word }
+import ./words { Span, Word, are_in_order }
 
 // Fixes the words that `span` touches to a field, which may be the free text.
 pub data Pin { field: Text, span: Span }
@@ -29,10 +29,65 @@ pub data Anchor {
   is_repeated: Bool,
 }
 
-// Whether the anchor has the pin's field, and every word that the pin touches.
-pub spec fn Anchor.is_for(self, pin: Pin, field_names: [Text], words: [Word]) -> Bool {
-  @field < field_names.size and field_names[@field] == pin.field and every index, word in words {
-    if word.span.overlaps(pin.span) { @first <= index < @end }
+// Whether the anchor has the pin's field, and just the words that the pin touches.
+pub spec fn Anchor.is_for(
+  self,
+  pin: Pin,
+  field_names: [Text],
+  quotas: [Quota],
+  words: [Word],
+) -> Bool {
+  field_names.get(@field) == pin.field
+    and @is_free_text == (@field == field_names.size - 1)
+    and quotas.get(@field)?.is_repeated == @is_repeated
+    and @fits(words)
+    and every index, word in words { word.span.overlaps(pin.span) == (@first <= index < @end) }
+}
+
+pub spec fn Anchor.fits(self, words: [Word]) -> Bool {
+  @first < @end <= words.size
+    and @span.start == words[@first].span.start
+    and @span.end == words[@end - 1].span.end
+}
+
+// Whether a pin really has a problem that can be seen without looking for values.
+pub spec fn has_problem(
+  bad: BadPin,
+  pins: [Pin],
+  field_names: [Text],
+  quotas: [Quota],
+  line: Str,
+  words: [Word],
+) -> Bool {
+  pin = pins.get(bad.index) else return false
+  match bad.problem {
+    :unknown_field => not field_names.has(pin.field)
+    :outside_line => pin.span.end > line.size
+    :no_words => every word in words { not word.span.overlaps(pin.span) }
+    :quoted => field_names.last() != pin.field
+      and any word in words { word.is_quoted and word.span.overlaps(pin.span) }
+    :conflict => any earlier in 0..bad.index {
+      clash(pins[earlier], pin, field_names, quotas, words)
+    }
+    :not_a_value => false
+  }
+}
+
+// Pins clash if they put a word in two fields or two phrases, or two phrases in a single field.
+spec fn clash(a: Pin, b: Pin, field_names: [Text], quotas: [Quota], words: [Word]) -> Bool {
+  if any word in words { word.span.overlaps(a.span) and word.span.overlaps(b.span) } {
+    a.field != b.field
+      or (field_names.last() != a.field
+        and any word in words { word.span.overlaps(a.span) != word.span.overlaps(b.span) })
+  } else {
+    a.field == b.field
+      and any field, quota in quotas { field_names.get(field) == a.field and not quota.is_repeated }
+  }
+}
+
+pub spec fn are_distinct(names: [Text]) -> Bool {
+  every j, name in names {
+    every i in 0..j { names[i] != name }
   }
 }
 
@@ -44,9 +99,11 @@ pub fn anchor_all(
   line: Str,
   words: [Word],
 ) -> List<Anchor> fails BadPin {
+  proved require are_in_order(words) and are_distinct(field_names)
+  claim if fails bad { has_problem(bad, pins, field_names, quotas, line, words) }
   claim if succeeds {
     result.size == pins.size
-      and every index, pin in pins { result[index].is_for(pin, field_names, words) }
+      and every index, pin in pins { result[index].is_for(pin, field_names, quotas, words) }
   }
 
   var anchors = List<Anchor>()
@@ -54,6 +111,12 @@ pub fn anchor_all(
     if pin.span.end > line.size { fail BadPin { index, problem: :outside_line } }
     anchor = pin.anchor(field_names, quotas, words) catch problem { fail BadPin { index, problem } }
     if anchors.any(earlier => earlier.contradicts(anchor)) {
+      prove every at, earlier in anchors {
+        if earlier.contradicts(anchor) { clash(pins[at], pin, field_names, quotas, words) }
+      } by {
+        contradiction_is_clash(earlier, anchor, pins[at], pin, field_names, quotas, words)
+      }
+
       fail BadPin { index, problem: :conflict }
     }
 
@@ -65,7 +128,8 @@ pub fn anchor_all(
 
 fn Pin.anchor(self, field_names: [Text], quotas: [Quota], words: [Word]) -> Anchor
     fails PinProblem {
-  claim if succeeds { result.is_for(self, field_names, words) }
+  proved require are_in_order(words)
+  claim if succeeds { result.is_for(self, field_names, quotas, words) }
 
   field = field_names.find(@field) else fail :unknown_field
   first = words.find_where(word => word.span.overlaps(@span)) else fail :no_words
@@ -100,4 +164,25 @@ pub fn Anchor.allows(self, phrase: Phrase, value: Span) -> Bool {
 
   keeps_together = phrase.first <= @first and @end <= phrase.end
   phrase.field == @field and (@is_free_text or (keeps_together and @span.contains(value)))
+}
+
+proof fn overlap_by_words(a: Anchor, b: Anchor, words: [Word]) {
+  require are_in_order(words), a.fits(words), b.fits(words)
+  claim a.span.overlaps(b.span) == (a.first < b.end and b.first < a.end)
+}
+
+proof fn contradiction_is_clash(
+  a: Anchor,
+  b: Anchor,
+  a_pin: Pin,
+  b_pin: Pin,
+  field_names: [Text],
+  quotas: [Quota],
+  words: [Word],
+) {
+  require are_in_order(words), are_distinct(field_names)
+  require a.is_for(a_pin, field_names, quotas, words), b.is_for(b_pin, field_names, quotas, words)
+  claim if a.contradicts(b) { clash(a_pin, b_pin, field_names, quotas, words) }
+
+  overlap_by_words(a, b, words)
 }
