@@ -151,3 +151,9 @@ spec fn stands_for<Record>(
 spec fn Form.has_field(self, name: Str) -> Bool {
   name == @free_text_field or any slot in @slots { slot.shape.name == name }
 }
+
+spec fn Form.can_break_rule(self, name: Str) -> Bool {
+  any rule in @rules {
+    rule.name == name and any record: Record { not rule.holds(record) }
+  }
+}

@@ -10,6 +10,7 @@ import ./engine/outlook { Quota, meet_quotas }
 import ./engine/paths { Phrase, is_cover }
 import ./engine/pins as pinning
 import ./engine/search { Cover, Search }
+import ./engine/solutions { Puzzle }
 import ./engine/words { Word }
 
 // A stretch of the line, in bytes. `span.of(line)` returns its text.
@@ -202,6 +203,18 @@ pub fn Form.read(
     }
   }
 
+  // Otherwise only a required field, a rule or the limit on steps can get a line refused.
+  claim if fails :missing(name) {
+    any slot in @slots { slot.shape.name == name and slot.shape.quota.is_required }
+  }
+
+  claim if fails :required_fields_overlap {
+    any slot in @slots { slot.shape.quota.is_required }
+  }
+
+  claim if fails :broken_rule(name) { @can_break_rule(name) }
+  claim if fails :out_of_steps(limit) { limit == max_steps }
+
   line_words = words.split(line)
   anchors = pinning.anchor_all(pins, @field_names(), @quotas(), line, line_words) catch bad {
     fail :bad_pin(bad.index, bad.problem)
@@ -222,6 +235,7 @@ pub fn Form.read(
     }
   }
 
+  proof pins_leave_a_solution(found, line_words, anchors, @quotas())
   readings = @best_readings(line, line_words, found, max_readings, max_steps)
   prove every reading in readings { keep_pins(reading.parts, line_words, pins) }
   prove every reading in readings {
@@ -283,10 +297,27 @@ fn Form.best_readings(
 
   claim if fails refusal { refusal is not (:bad_pin(_, _) | :missing(_)) }
 
+  claim if fails :required_fields_overlap {
+    not puzzle_of(found, line_words, @quotas()).is_solvable()
+  }
+
+  claim if fails :broken_rule(name) { @can_break_rule(name) }
+  claim if fails :out_of_steps(limit) { limit == max_steps }
+
   phrases = found.map(candidate => candidate.phrase)
   var covers = Search.new(phrases, line_words.size, @quotas(), max_steps)
   var best = List<Reading<Record>>(), first_refusal: ReadError? = none
   loop {
+    invariant if first_refusal is some(refusal) {
+      refusal is :broken_rule(name) and @can_break_rule(name)
+    }
+
+    invariant if best.is_empty()
+        and first_refusal is none
+        and puzzle_of(found, line_words, @quotas()).is_solvable() {
+      covers.is_on_course()
+    }
+
     next = covers.next() catch _ { fail :out_of_steps(max_steps) }
     cover = next else break
 

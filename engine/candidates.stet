@@ -3,7 +3,7 @@
 import ./cues { Cues }
 import ./outlook { Quota }
 import ./paths { Phrase }
-import ./pins { Anchor }
+import ./pins { Anchor, leave_free }
 import ./words { Span, Word, are_laid_out, is_unquoted }
 
 // A phrase scores more than its words would apart, so that "New York" isn't a new thing in York.
@@ -88,6 +88,24 @@ spec fn Candidate.surrounds_value(self, words: [Word]) -> Bool {
       <= words[@phrase.end - 1].span.end
 }
 
+// Whether the free text can have each word that isn't pinned to another field.
+pub spec fn offer_free_words<Record>(
+  found: [Candidate<Record>],
+  word_count: Int,
+  anchors: [Anchor],
+  free_text: Int,
+) -> Bool {
+  every word in 0..word_count {
+    if leave_free(anchors, word) {
+      any candidate in found {
+        candidate.phrase.field == free_text
+          and candidate.phrase.first == word
+          and candidate.phrase.end == word + 1
+      }
+    }
+  }
+}
+
 // The free text is numbered after the last slot, and can take any word. The order of the candidates
 // that begin at a word breaks ties between readings.
 pub fn find<Record>(
@@ -98,6 +116,13 @@ pub fn find<Record>(
 ) -> List<Candidate<Record>> {
   proved require are_laid_out(words, line)
   claim every candidate in result { candidate.holds_value(words, slots.size) }
+  claim if every anchor in anchors {
+    anchor.is_free_text == (anchor.field == slots.size)
+      and (anchor.is_repeated or not anchor.is_free_text)
+  } {
+    offer_free_words(result, words.size, anchors, slots.size)
+  }
+
   claim every candidate in result { candidate.is_offered(slots, line) }
   claim every candidate in result {
     candidate.phrase.field == slots.size

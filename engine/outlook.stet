@@ -1,6 +1,7 @@
 // Says what the rest of a line can still give a path, so that the search tries the best ones first.
 
 import ./paths { Phrase }
+import ./solutions { Puzzle }
 
 // How many phrases a field takes. If neither is set, it takes one or none.
 pub data Quota { is_required: Bool = false, is_repeated: Bool = false }
@@ -48,17 +49,52 @@ type Bounds {
   best_phrases: List<Int?>,
 }
 
-pub type Outlook { pub readonly quotas: List<Quota>, bounds: List<Bounds> }
+pub type Outlook {
+  pub readonly quotas: List<Quota>,
+  bounds: List<Bounds>,
+  pub readonly puzzle: ProofOnly<Puzzle>,
+}
+  claim @puzzle.quotas == @quotas and @puzzle.word_count == @bounds.size - 1 and @bounds.size > 0
+  // No field is written off while it still has a phrase ahead.
+  claim every position, bound in @bounds {
+    position == @bounds.size - 1 or bound.knows_of(@puzzle.phrases, position)
+  }
+  claim every phrase in @puzzle.phrases { phrase.first < @puzzle.word_count }
+
+spec fn Bounds.knows_of(self, phrases: [Phrase], position: Int) -> Bool {
+  every phrase in phrases {
+    if position <= phrase.first { @has_phrase_for(phrase.field) }
+  }
+}
+
+spec fn Bounds.has_phrase_for(self, field: Int) -> Bool {
+  0 <= field < @best_phrases.size and @best_phrases[field] is not none
+}
+
+pub spec fn lists_every_phrase(starting_at: [List<Size>], phrases: [Phrase]) -> Bool {
+  every index, phrase in phrases {
+    phrase.first < starting_at.size and starting_at[phrase.first].has(index)
+  }
+}
 
 // `starting_at` has the indexes of the phrases that begin at each word.
 pub fn Outlook.new(phrases: [Phrase], starting_at: [List<Size>], quotas: [Quota]) -> Outlook {
-  claim result.quotas == quotas
+  proved require lists_every_phrase(starting_at, phrases)
+  claim result.puzzle == Puzzle { phrases, word_count: starting_at.size, quotas }
 
   nothing = Bounds { any_fields: 0, repeated_fields: 0, best_phrases: quotas.map(_ => none) }
   var bounds = List.filled(starting_at.size + 1, nothing)
   for position, indexes in reverse starting_at {
+    invariant bounds.size == starting_at.size + 1
+    invariant every later in position..bounds.size { bounds[later].knows_of(phrases, later) }
+
     var here = copy bounds[position + 1]
-    for index in indexes {
+    for done, index in indexes {
+      invariant here.knows_of(phrases, position + 1)
+      invariant every earlier in indexes[..done] {
+        earlier < phrases.size and here.has_phrase_for(phrases[earlier].field)
+      }
+
       Phrase { end, field, score, .. } = phrases[index]
       here.any_fields = max(here.any_fields, score + bounds[end].any_fields)
       here.best_phrases[field] = max(score, here.best_phrases[field] else score)
@@ -70,12 +106,19 @@ pub fn Outlook.new(phrases: [Phrase], starting_at: [List<Size>], quotas: [Quota]
     bounds[position] = here
   }
 
-  Outlook { quotas, bounds }
+  Outlook {
+    quotas,
+    bounds,
+    puzzle: proof_only(Puzzle { phrases, word_count: starting_at.size, quotas }),
+  }
 }
 
 // Returns the state of the empty path.
 pub fn Outlook.start(self) -> State {
-  claim result.follows([], @quotas)
+  claim result.follows([], @quotas) and result.position == 0
+  claim if @puzzle.is_solvable() { @puzzle.can_finish(result) } by {
+    solutions.start_can_finish(@puzzle, result)
+  }
 
   var unfilled = List<Size>()
   for field, quota in @quotas {
@@ -89,6 +132,15 @@ pub fn Outlook.start(self) -> State {
 // has then lost its last chance.
 pub fn Outlook.after(self, state: State, phrase: Phrase) -> State? {
   claim if result is some(next) { @is_step(state, phrase, next) }
+  claim if @puzzle.can_finish_through(state, phrase) { result is not none } by {
+    solutions.way_on_is_open(@puzzle, state, phrase)
+  }
+
+  claim if @puzzle.can_finish_through(state, phrase) and result is some(next) {
+    @puzzle.can_finish(next)
+  } by {
+    if result is some(next) { solutions.way_on_can_finish(@puzzle, state, phrase, next) }
+  }
 
   if not @quotas[phrase.field].is_repeated and not state.unfilled.has(phrase.field) { return none }
 
@@ -107,6 +159,7 @@ pub fn Outlook.after(self, state: State, phrase: Phrase) -> State? {
 
 pub spec fn Outlook.is_step(self, state: State, phrase: Phrase, next: State) -> Bool {
   phrase.field < @quotas.size
+    and next.position == phrase.end
     and (@quotas[phrase.field].is_repeated or state.unfilled.has(phrase.field))
     and (every field in next.unfilled { field != phrase.field and state.unfilled.has(field) })
     and every field in state.unfilled {

@@ -63,6 +63,8 @@ pub fn Paths.end(self, path: Size) -> Size { @nodes[path].end }
 
 pub spec fn Paths.count(self) -> Int { @nodes.size }
 
+pub spec fn Paths.length(self, path: Int) -> Int { @nodes.get(path)?.end else 0 }
+
 pub spec fn Paths.fields(self, path: Int) -> [Size] {
   if @nodes.get(path) is some(node) { node.fields } else { [] }
 }
@@ -77,6 +79,8 @@ pub fn Paths.extend(edit self, path: Size, phrase: Size) -> Size {
   claim result == (old self).count() and @count() == result + 1
   claim @fields(result) == @fields(path) + [@phrases[phrase].field]
   claim every other in 0..result { @fields(other) == (old self).fields(other) }
+  claim every other in 0..result { @length(other) == (old self).length(other) }
+  claim @length(result) == @phrases[phrase].end
 
   parent = @nodes[path]
   above = @nodes[parent.jump]

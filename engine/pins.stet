@@ -85,6 +85,25 @@ spec fn clash(a: Pin, b: Pin, field_names: [Text], quotas: [Quota], words: [Word
   }
 }
 
+// Whether no pin keeps this word out of the free text.
+pub spec fn leave_free(anchors: [Anchor], word: Int) -> Bool {
+  every anchor in anchors { anchor.is_free_text or not anchor.first <= word < anchor.end }
+}
+
+pub spec fn are_compatible(anchors: [Anchor]) -> Bool {
+  every a in anchors {
+    every b in anchors { a.is_compatible_with(b) }
+  }
+}
+
+spec fn Anchor.is_compatible_with(self, other: Anchor) -> Bool {
+  if @first < other.end and other.first < @end {
+    self == other or (@is_free_text and other.is_free_text)
+  } else {
+    @field != other.field or @is_repeated or other.is_repeated
+  }
+}
+
 pub spec fn are_distinct(names: [Text]) -> Bool {
   every j, name in names {
     every i in 0..j { names[i] != name }
@@ -106,6 +125,8 @@ pub fn anchor_all(
       and every index, pin in pins { result[index].is_for(pin, field_names, quotas, words) }
   }
 
+  claim if succeeds { are_compatible(result) }
+
   var anchors = List<Anchor>()
   for index, pin in pins {
     if pin.span.end > line.size { fail BadPin { index, problem: :outside_line } }
@@ -118,6 +139,10 @@ pub fn anchor_all(
       }
 
       fail BadPin { index, problem: :conflict }
+    }
+
+    prove every earlier in anchors { earlier.is_compatible_with(anchor) } by {
+      overlap_by_words(earlier, anchor, words)
     }
 
     anchors.push(anchor)

@@ -5,8 +5,9 @@
 // begins with the leader has been returned, since none of their covers can come before that one.
 // Nothing is thrown away, so a caller that rejects covers can keep asking for more.
 
-import ./outlook { Outlook, Quota, State, meet_quotas }
+import ./outlook { Outlook, Quota, State, lists_every_phrase, meet_quotas }
 import ./paths { Paths, Phrase, is_cover, root }
+import ./solutions { Puzzle }
 
 // The indexes of phrases that cover the line from end to end, and their total score.
 pub data Cover { choices: List<Size>, score: Int }
@@ -40,6 +41,59 @@ pub type Search {
     junction < @junctions.size
       and @junctions[junction].state.follows(@paths.fields(path), @outlook.quotas)
   }
+  claim @outlook.puzzle.phrases == @paths.phrases
+    and @outlook.puzzle.word_count == @starting_at.size
+  claim lists_every_phrase(@starting_at, @paths.phrases)
+  claim every path, junction in @junction_of_path {
+    junction < @junctions.size and @junctions[junction].state.position == @paths.length(path)
+  }
+
+spec fn Search.state_of(self, path: Int) -> State? {
+  (try @junctions.get(try @junction_of_path.get(path))).state
+}
+
+// Whether some queued path can still become a cover, and won't be made to wait for a leader.
+pub spec fn Search.is_on_course(self) -> Bool {
+  opaque
+
+  any entry in @queue.items() { @has_clear_way(entry) }
+}
+
+spec fn Search.has_clear_way(self, entry: Entry) -> Bool {
+  @state_of(entry.path) is some(state)
+    and @outlook.puzzle.can_finish(state)
+    and @is_past_leaders(state.position)
+}
+
+spec fn Search.is_past_leaders(self, position: Int) -> Bool {
+  every junction in @junctions {
+    if junction.leader is not none and @outlook.puzzle.can_finish(junction.state) {
+      junction.state.position < position
+    }
+  }
+}
+
+// Whether this is an earlier search with more paths queued, and the same leaders.
+spec fn Search.grew_from(self, earlier: Search) -> Bool {
+  earlier.junction_of_path.is_prefix_of(@junction_of_path)
+    and earlier.junctions.size <= @junctions.size
+    and (every index, junction in @junctions {
+      if index < earlier.junctions.size {
+        identical(junction, earlier.junctions[index])
+      } else {
+        junction.leader is none
+      }
+    })
+    and every entry in earlier.queue.items() { @queue.items().has(entry) }
+}
+
+spec fn Search.has_way_past(self, position: Int) -> Bool {
+  any entry in @queue.items() {
+    @state_of(entry.path) is some(state)
+      and @outlook.puzzle.can_finish(state)
+      and state.position > position
+  }
+}
 
 spec fn is_indexed(phrases: [Phrase], starting_at: [List<Size>]) -> Bool {
   every position, indexes in starting_at {
@@ -52,6 +106,7 @@ spec fn is_indexed(phrases: [Phrase], starting_at: [List<Size>]) -> Bool {
 pub fn Search.new(phrases: [Phrase], word_count: Size, quotas: [Quota], max_steps: Size) -> Search {
   claim result.paths.phrases == phrases and result.starting_at.size == word_count
   claim result.outlook.quotas == quotas
+  claim if Puzzle { phrases, word_count, quotas }.is_solvable() { result.is_on_course() }
 
   var starting_at = List.filled(word_count, List<Size>())
   for index, phrase in phrases { starting_at[phrase.first].push(index) }
@@ -84,11 +139,22 @@ pub fn Search.next(edit self) -> Cover? fails OutOfSteps {
 
   claim @paths.phrases == old @paths.phrases and @starting_at == old @starting_at
 
+  // A new search finds a cover if there is one, unless it runs out of steps.
+  claim if (old self).is_on_course() and succeeds { result is not none }
+
   while @queue.pop((a, b) => is_better(@paths, a, b)) is some(entry) {
+    invariant if (old self).is_on_course() { @is_on_course() }
+
+    prove if (old self).is_on_course() { @is_on_course() or @has_clear_way(entry) }
+    proof if @state_of(entry.path) is some(state) and @outlook.puzzle.can_finish(state) {
+      solutions.has_a_way_on(@outlook.puzzle, state)
+    }
+
     if @paths.end(entry.path) != @starting_at.size {
-      if @lead_or_wait(entry) { @expand(entry) }
+      @advance(entry)
     } else if @outlook.is_satisfied(@junctions[@junction_of_path[entry.path]].state) {
       choices = @paths.choices(entry.path)
+      prove meet_quotas(@paths.phrases, choices, @outlook.quotas)
       @spend(choices.size)
       @release_followers(entry.path)
       return Cover { choices, score: entry.score }
@@ -100,6 +166,22 @@ pub fn Search.next(edit self) -> Cover? fails OutOfSteps {
 
 fn is_better(paths: Paths, a: Entry, b: Entry) -> Bool {
   if a.bound == b.bound { paths.comes_first(a.path, b.path) } else { a.bound > b.bound }
+}
+
+fn Search.advance(edit self, entry: Entry) fails OutOfSteps {
+  claim if succeeds and ((old self).is_on_course() or (old self).has_clear_way(entry)) {
+    @is_on_course()
+  }
+
+  spec before = self
+  if @lead_or_wait(entry) {
+    @expand(entry)
+    prove every other in before.queue.items() {
+      if before.has_clear_way(other) { @has_clear_way(other) or before.has_clear_way(entry) }
+    }
+
+    prove if before.has_clear_way(entry) { @is_on_course() }
+  }
 }
 
 // Returns true if the entry becomes its junction's leader, and otherwise leaves it waiting there.
@@ -115,10 +197,24 @@ fn Search.lead_or_wait(edit self, entry: Entry) -> Bool {
 }
 
 fn Search.expand(edit self, entry: Entry) fails OutOfSteps {
+  claim @grew_from(old self)
+  claim if succeeds
+      and (old self).state_of(entry.path) is some(state)
+      and @outlook.puzzle.can_finish(state) {
+    @has_way_past(state.position)
+  }
+
   junction = @junction_of_path[entry.path]
   indexes = copy @starting_at[@paths.end(entry.path)]
   @spend(indexes.size)
-  for index in indexes {
+  spec from = @junctions[junction].state
+  proof if @outlook.puzzle.can_finish(from) { solutions.has_a_way_on(@outlook.puzzle, from) }
+  for done, index in indexes {
+    invariant @grew_from(old self)
+    invariant @has_way_past(from.position) or every earlier in indexes[..done] {
+      not @outlook.puzzle.can_finish_through(from, @paths.phrases[earlier])
+    }
+
     phrase = @paths.phrases[index]
     state = @outlook.after(@junctions[junction].state, phrase) else continue
     next_junction = @junction_for(state)
@@ -131,7 +227,7 @@ fn Search.expand(edit self, entry: Entry) fails OutOfSteps {
 // Returns the index of a state's junction, which it adds if the state is new.
 fn Search.junction_for(edit self, state: State) -> Size {
   claim result < @junctions.size and @junctions[result].state == state
-  claim every index, junction in old @junctions { identical(@junctions.get(index), junction) }
+  claim @grew_from(old self)
 
   junction = @junction_of_state.get_or_insert(state, @junctions.size)
   if junction == @junctions.size {
@@ -142,6 +238,9 @@ fn Search.junction_for(edit self, state: State) -> Size {
 }
 
 fn Search.enqueue(edit self, path: Size, score: Int) {
+  claim every entry in old @queue.items() { @queue.items().has(entry) }
+  claim any entry in @queue.items() { entry.path == path }
+
   junction = @junction_of_path[path]
   entry = Entry { path, score, bound: score + @junctions[junction].potential }
   @queue.push(entry, (a, b) => is_better(@paths, a, b))

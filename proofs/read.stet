@@ -67,3 +67,66 @@ proof fn pinned_phrase_is_kept<Record>(
   require every candidate in found { anchor.allows(candidate.phrase, candidate.value) }
   claim keep_phrase(parts, line_words, pin)
 }
+
+spec fn puzzle_of<Record>(
+  found: [Candidate<Record>],
+  line_words: [Word],
+  quotas: [Quota],
+) -> Puzzle {
+  Puzzle { phrases: found.map(candidate => candidate.phrase), word_count: line_words.size, quotas }
+}
+
+// Whether a phrase is pinned to its field, or is a word of free text that no such pin touches.
+spec fn is_fallback(phrase: Phrase, anchors: [pinning.Anchor], free_text: Int) -> Bool {
+  if phrase.field == free_text {
+    phrase.end == phrase.first + 1 and pinning.leave_free(anchors, phrase.first)
+  } else {
+    any anchor in anchors { anchor.is_exactly(phrase) and anchor.field == phrase.field }
+  }
+}
+
+// If no field is required, it's enough to keep the pins and leave all else to the free text.
+proof fn pins_leave_a_solution<Record>(
+  found: [Candidate<Record>],
+  line_words: [Word],
+  anchors: [pinning.Anchor],
+  quotas: [Quota],
+) {
+  require found.size <= 1 << 48  // This is true of any list that code can hold.
+  require every candidate in found { candidate.phrase.end <= line_words.size }
+  require quotas.last()?.is_repeated == true, pinning.are_compatible(anchors)
+  require candidates.offer_free_words(found, line_words.size, anchors, quotas.size - 1)
+  require every anchor in anchors {
+    anchor.end <= line_words.size
+      and anchor.is_free_text == (anchor.field == quotas.size - 1)
+      and quotas.get(anchor.field)?.is_repeated == anchor.is_repeated
+  }
+
+  require every anchor in anchors {
+    anchor.is_free_text or any candidate in found {
+      anchor.is_exactly(candidate.phrase) and candidate.phrase.field == anchor.field
+    }
+  }
+
+  claim if every quota in quotas { not quota.is_required } {
+    puzzle_of(found, line_words, quotas).is_solvable()
+  }
+
+  puzzle = puzzle_of(found, line_words, quotas)
+  chosen = puzzle.phrases.filter(phrase => is_fallback(phrase, anchors, quotas.size - 1))
+  prove every word in 0..line_words.size {
+    any candidate in found {
+      candidate.phrase.holds(word) and is_fallback(candidate.phrase, anchors, quotas.size - 1)
+    }
+  }
+
+  prove every word in 0..line_words.size {
+    any phrase in chosen { phrase.holds(word) }
+  }
+
+  prove every a in chosen {
+    every b in chosen { puzzle.can_coexist(a, b) }
+  }
+
+  prove if every quota in quotas { not quota.is_required } { puzzle.is_solved_by(chosen) }
+}
