@@ -20,6 +20,11 @@ test "an order can have a budget, tags and a quoted name" {
     }
 }
 
+test "an ordinary order takes only a few hundred steps" {
+  line = "a dozen extra large light blue gift boxes by Friday under $50 #office #gift"
+  expect order_form(january(6)).read(line, max_steps: 300)[0] == best(line)
+}
+
 test "orange is a color only if something else is the item" {
   expect best("2 orange").record == Order { quantity: 2, item: "orange" }
   expect best("2 orange hats").record == Order { quantity: 2, color: :orange, item: "hats" }

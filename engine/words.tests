@@ -41,6 +41,11 @@ test "inch marks and apostrophes don't quote" {
   expect cores("'90s blue isn't in") == "'90s|blue|isn't|in"
 }
 
+test "where two kinds of quotation cross, the one that opened first wins" {
+  expect cores(`"a 'b" c'`) == "<a 'b>|c'"
+  expect cores(`'90s "kids' blue toys"`) == `<90s "kids>|blue|toys|<>`
+}
+
 expect key("  Light\t BLUE ") == key("light blue")
 expect key("Cafe\u{301}") == key("café") and key("cafe") != key("café")
 

@@ -1,4 +1,4 @@
-import oneline { Form, integer }
+import oneline { Form, ReadError, integer }
 
 data Stay { arrive: Int = 0, leave: Int = 0, note: Text = "" }
 
@@ -66,4 +66,13 @@ test "a rule that nothing meets can't keep the search going without limit" {
   var form = stays()
   form.add_rule("late", leaves_after(_, 20))
   expect form.read("5 ".repeat(100), max_steps: 5_000) fails :out_of_steps(5_000)
+}
+
+test "each refusal says what's wrong" {
+  expect ReadError.missing("leave").text() == "the line has no leave"
+  expect ReadError.required_fields_overlap.text() == "the required fields need the same words"
+  expect ReadError.broken_rule("late").text() == "the line breaks a rule: late"
+  expect ReadError.bad_pin(2, :conflict).text() == "pin 2 contradicts an earlier pin"
+  expect ReadError.out_of_steps(9).text()
+    == "ranking the readings takes more than max_steps, which is 9"
 }

@@ -69,6 +69,16 @@ test "two fields can't share a cue" {
   expect shown(form.read("3 by 4")) == ["width=3 text=4", "height=4 text=3", "text=3 by 4"]
 }
 
+test "cues on both sides of a word have to leave a value between them" {
+  var form = new_form()
+  add(
+    edit form,
+    recognizer("bold", as_typed).preceded_by(["**"]).followed_by(["**"]).only_with_cue(),
+  )
+  expect best(form, "**a**") == "bold=a"
+  expect best(form, "****") == "bold=**" and best(form, "***") == "bold=*"
+}
+
 test "a part's span has its cues, and its value doesn't" {
   line = "to  Oslo, (5kg)"
   parts = parcels().read(line)[0].parts

@@ -78,6 +78,26 @@ fn in_any_order(readings: [Reading<Calls>]) -> List<Text> {
   readings.map(reading => "{reading}").sorted()
 }
 
+fn penalties(plain: PlainForm, reading: Reading<Calls>) -> Int {
+  plain.preferences.sum(wish => if meets(reading.record, wish) { 0 } else { Int(wish.penalty) })
+}
+
+// The fields' names sort in the order that they were added, with the free text last.
+fn check_tie(plain: PlainForm, first: Reading<Calls>, second: Reading<Calls>) {
+  if first.score != second.score { return }
+  expect penalties(plain, first) >= penalties(plain, second)
+  if penalties(plain, first) > penalties(plain, second) { return }
+
+  var calls_made = 0
+  for index, part in first.parts {
+    expect part.field <= second.parts[index].field
+    if part != second.parts[index] { return }
+    if part.field == "text" { continue }
+    if first.record[calls_made] != second.record[calls_made] { return }
+    calls_made += 1
+  }
+}
+
 // Returns the readings, of which there are none if both versions refuse the line.
 fn compare(plain: PlainForm, line: Line, pins: [Pin]) -> List<Reading<Calls>> {
   form = real_form(plain)
@@ -94,6 +114,7 @@ fn compare(plain: PlainForm, line: Line, pins: [Pin]) -> List<Reading<Calls>> {
   readings = form.read(line.text, pins, max_readings: expected.size + 1)
   expect in_any_order(readings) == in_any_order(expected)
   expect readings.map(reading => -reading.score).is_sorted()
+  for index in 1..readings.size { check_tie(plain, readings[index - 1], readings[index]) }
   for few in [1, 3] {
     expect form.read(line.text, pins, max_readings: few) == readings.first_items(few)
   }
@@ -129,4 +150,26 @@ test "stray pins are kept or refused just as the plain version says" (seed: u64)
   for count in [1, 2, 2, 3] {
     _ = compare(plain, line, List.filled_by(count, _ => draw_pin(edit rng, line)))
   }
+}
+
+test "a low limit on steps gives the same readings or says that it ran out" (seed: u64) {
+  var rng = random.new(seed)
+  plain = draw_form(edit rng)
+  line = draw_line(edit rng)
+  expected = compare(plain, line, []).first_items(5)
+  if expected.is_empty() { return }
+
+  form = real_form(plain)
+  var had_enough = false
+  for max_steps in [0, 3, 10, 20, 40, 80, 160, 100_000] {
+    readings = form.read(line.text, max_steps: max_steps) catch refusal {
+      expect refusal == :out_of_steps(max_steps) and not had_enough
+      continue
+    }
+
+    expect readings == expected
+    had_enough = true
+  }
+
+  expect had_enough
 }
