@@ -1,5 +1,7 @@
 // Finds every phrase of a line that a field could take.
 
+part candidate_rules
+
 import ./cues { Cues }
 import ./outlook { Quota }
 import ./paths { Phrase }
@@ -26,84 +28,12 @@ pub data Shape {
 // it finds comes as a function that puts it in the record.
 pub data Slot<Record> { shape: Shape, fills_for: fn(Str, Size) -> List<fn(edit Record)> }
 
-// Whether `fill` sets a value that the field finds in this stretch of the line.
-pub spec fn Slot.offers(self, line: Str, value: Span, fill: (fn(edit Record))?) -> Bool {
-  opaque
-
-  any word_count: Size { @offers_for(line, value, word_count, fill) }
-}
-
-spec fn Slot.offers_for(
-  self,
-  line: Str,
-  value: Span,
-  word_count: Size,
-  fill: (fn(edit Record))?,
-) -> Bool {
-  opaque
-
-  fill is some(given)
-    and @fills_at(line, value, word_count) is some(fills)
-    and any one in fills { identical(one, given) }
-}
-
-// Only claims call this. It's optional so that they needn't assume that a recognizer returns.
-pub fn Slot.fills_at(self, line: Str, value: Span, word_count: Size) -> List<fn(edit Record)>? {
-  @fills_for(try line.slice(value.start, value.end), word_count)
-}
-
 // `fill` is none for a word that's left to the free text.
 pub data Candidate<Record> {
   phrase: Phrase,
   value: Span,
   cue_count: Size = 0,
   fill: (fn(edit Record))?,
-}
-
-pub spec fn Candidate.is_offered(self, slots: [Slot<Record>], line: Str) -> Bool {
-  if slots.get(@phrase.field) is some(slot) {
-    slot.offers(line, @value, @fill)
-  } else {
-    @phrase.field == slots.size and @fill is none
-  }
-}
-
-// Whether the value is inside the phrase. A word of free text keeps all but its quotation marks.
-pub spec fn Candidate.holds_value(self, words: [Word], free_text: Int) -> Bool {
-  if @phrase.end > words.size { return false }
-  first = words[@phrase.first]
-  if @phrase.field == free_text {
-    @phrase.end == @phrase.first + 1
-      and @value == if first.is_quoted { first.core } else { first.span }
-  } else {
-    @surrounds_value(words)
-  }
-}
-
-spec fn Candidate.surrounds_value(self, words: [Word]) -> Bool {
-  @phrase.end <= words.size
-    and words[@phrase.first].span.start
-      <= @value.start
-      < @value.end
-      <= words[@phrase.end - 1].span.end
-}
-
-// Whether the free text can have each word that isn't pinned to another field.
-pub spec fn offer_free_words<Record>(
-  found: [Candidate<Record>],
-  word_count: Int,
-  anchors: [Anchor],
-  free_text: Int,
-) -> Bool {
-  every word in 0..word_count {
-    if leave_free(anchors, word) {
-      any candidate in found {
-        candidate.phrase.field == free_text
-          and candidate.phrase.first == word
-          and candidate.phrase.end == word + 1
-      }
-    }
-  }
 }
 
 // The free text is numbered after the last slot, and can take any word. The order of the candidates
@@ -291,15 +221,4 @@ fn without_repeats<Record>(candidates: [Candidate<Record>]) -> List<Candidate<Re
   }
 
   kept
-}
-
-proof fn is_offered_for<Record>(
-  slot: Slot<Record>,
-  line: Str,
-  value: Span,
-  word_count: Size,
-  fill: (fn(edit Record))?,
-) {
-  require slot.offers_for(line, value, word_count, fill)
-  claim slot.offers(line, value, fill)
 }

@@ -1,6 +1,8 @@
 // Keeps pinned phrases in their fields. A reading has to cover every word, so it's enough to take
 // away each candidate that would use a pinned word in another way.
 
+part pin_rules
+
 import ./outlook { Quota }
 import ./paths { Phrase }
 import ./words { Span, Word, are_in_order }
@@ -27,87 +29,6 @@ pub data Anchor {
   span: Span,
   is_free_text: Bool,
   is_repeated: Bool,
-}
-
-// Whether the anchor has the pin's field, and just the words that the pin touches.
-pub spec fn Anchor.is_for(
-  self,
-  pin: Pin,
-  field_names: [Text],
-  quotas: [Quota],
-  words: [Word],
-) -> Bool {
-  field_names.get(@field) == pin.field
-    and @is_free_text == (@field == field_names.size - 1)
-    and quotas.get(@field)?.is_repeated == @is_repeated
-    and @fits(words)
-    and every index, word in words { word.span.overlaps(pin.span) == (@first <= index < @end) }
-}
-
-pub spec fn Anchor.fits(self, words: [Word]) -> Bool {
-  @first < @end <= words.size
-    and @span.start == words[@first].span.start
-    and @span.end == words[@end - 1].span.end
-}
-
-// Whether a pin really has a problem that can be seen without looking for values.
-pub spec fn has_problem(
-  bad: BadPin,
-  pins: [Pin],
-  field_names: [Text],
-  quotas: [Quota],
-  line: Str,
-  words: [Word],
-) -> Bool {
-  pin = pins.get(bad.index) else return false
-  match bad.problem {
-    :unknown_field => not field_names.has(pin.field)
-    :outside_line => pin.span.end > line.size
-    :no_words => every word in words { not word.span.overlaps(pin.span) }
-    :quoted => field_names.last() != pin.field
-      and any word in words { word.is_quoted and word.span.overlaps(pin.span) }
-    :conflict => any earlier in 0..bad.index {
-      clash(pins[earlier], pin, field_names, quotas, words)
-    }
-    :not_a_value => false
-  }
-}
-
-// Pins clash if they put a word in two fields or two phrases, or two phrases in a single field.
-spec fn clash(a: Pin, b: Pin, field_names: [Text], quotas: [Quota], words: [Word]) -> Bool {
-  if any word in words { word.span.overlaps(a.span) and word.span.overlaps(b.span) } {
-    a.field != b.field
-      or (field_names.last() != a.field
-        and any word in words { word.span.overlaps(a.span) != word.span.overlaps(b.span) })
-  } else {
-    a.field == b.field
-      and any field, quota in quotas { field_names.get(field) == a.field and not quota.is_repeated }
-  }
-}
-
-// Whether no pin keeps this word out of the free text.
-pub spec fn leave_free(anchors: [Anchor], word: Int) -> Bool {
-  every anchor in anchors { anchor.is_free_text or not anchor.first <= word < anchor.end }
-}
-
-pub spec fn are_compatible(anchors: [Anchor]) -> Bool {
-  every a in anchors {
-    every b in anchors { a.is_compatible_with(b) }
-  }
-}
-
-spec fn Anchor.is_compatible_with(self, other: Anchor) -> Bool {
-  if @first < other.end and other.first < @end {
-    self == other or (@is_free_text and other.is_free_text)
-  } else {
-    @field != other.field or @is_repeated or other.is_repeated
-  }
-}
-
-pub spec fn are_distinct(names: [Text]) -> Bool {
-  every j, name in names {
-    every i in 0..j { names[i] != name }
-  }
 }
 
 // The free text is the last of the fields.
@@ -189,25 +110,4 @@ pub fn Anchor.allows(self, phrase: Phrase, value: Span) -> Bool {
 
   keeps_together = phrase.first <= @first and @end <= phrase.end
   phrase.field == @field and (@is_free_text or (keeps_together and @span.contains(value)))
-}
-
-proof fn overlap_by_words(a: Anchor, b: Anchor, words: [Word]) {
-  require are_in_order(words), a.fits(words), b.fits(words)
-  claim a.span.overlaps(b.span) == (a.first < b.end and b.first < a.end)
-}
-
-proof fn contradiction_is_clash(
-  a: Anchor,
-  b: Anchor,
-  a_pin: Pin,
-  b_pin: Pin,
-  field_names: [Text],
-  quotas: [Quota],
-  words: [Word],
-) {
-  require are_in_order(words), are_distinct(field_names)
-  require a.is_for(a_pin, field_names, quotas, words), b.is_for(b_pin, field_names, quotas, words)
-  claim if a.contradicts(b) { clash(a_pin, b_pin, field_names, quotas, words) }
-
-  overlap_by_words(a, b, words)
 }
