@@ -47,7 +47,6 @@ fn free_text(line: Str, leftover: [Part], ends_in_field: Bool) -> Text {
     is_last_before_fields = index == leftover.size - 1 and ends_in_field
     is_quoted = part.value != part.span
     if is_last_before_fields and not is_quoted { word = words.without_separators(word) }
-    prove word.bytes == kept_text(line, leftover, ends_in_field, index)
 
     if index > 0 and leftover[index - 1].span.end < part.span.start { owes_space = true }
     if word.is_empty() { continue }

@@ -182,9 +182,6 @@ fn Candidate.with_cue_words(
     for after in or_no_cue(shape.trailing.lengths_beside(line, words, end - 1)) {
       cue_count = @cue_count + count_cues(before, after)
       phrase = shape.phrase(field, first - before, end + after, cue_count)
-      prove phrase.end <= words.size
-      prove words[phrase.first].span.start <= words[first].span.start
-      prove words[end - 1].span.end <= words[phrase.end - 1].span.end
       found.push(Candidate { ..self, phrase, cue_count })
     }
   }

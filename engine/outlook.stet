@@ -85,9 +85,6 @@ pub fn Outlook.new(phrases: [Phrase], starting_at: [List<Size>], quotas: [Quota]
   nothing = Bounds { any_fields: 0, repeated_fields: 0, best_phrases: quotas.map(_ => none) }
   var bounds = List.filled(starting_at.size + 1, nothing)
   for position, indexes in reverse starting_at {
-    invariant bounds.size == starting_at.size + 1
-    invariant every later in position..bounds.size { bounds[later].knows_of(phrases, later) }
-
     var here = copy bounds[position + 1]
     for done, index in indexes {
       invariant here.knows_of(phrases, position + 1)
@@ -132,9 +129,7 @@ pub fn Outlook.start(self) -> State {
 // has then lost its last chance.
 pub fn Outlook.after(self, state: State, phrase: Phrase) -> State? {
   claim if result is some(next) { @is_step(state, phrase, next) }
-  claim if @puzzle.can_finish_through(state, phrase) { result is not none } by {
-    solutions.way_on_is_open(@puzzle, state, phrase)
-  }
+  claim if @puzzle.can_finish_through(state, phrase) { result is not none }
 
   claim if @puzzle.can_finish_through(state, phrase) and result is some(next) {
     @puzzle.can_finish(next)

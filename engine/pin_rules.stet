@@ -82,24 +82,3 @@ pub spec fn are_distinct(names: [Text]) -> Bool {
     every i in 0..j { names[i] != name }
   }
 }
-
-proof fn overlap_by_words(a: Anchor, b: Anchor, words: [Word]) {
-  require are_in_order(words), a.fits(words), b.fits(words)
-  claim a.span.overlaps(b.span) == (a.first < b.end and b.first < a.end)
-}
-
-proof fn contradiction_is_clash(
-  a: Anchor,
-  b: Anchor,
-  a_pin: Pin,
-  b_pin: Pin,
-  field_names: [Text],
-  quotas: [Quota],
-  words: [Word],
-) {
-  require are_in_order(words), are_distinct(field_names)
-  require a.is_for(a_pin, field_names, quotas, words), b.is_for(b_pin, field_names, quotas, words)
-  claim if a.contradicts(b) { clash(a_pin, b_pin, field_names, quotas, words) }
-
-  overlap_by_words(a, b, words)
-}

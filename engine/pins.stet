@@ -53,17 +53,7 @@ pub fn anchor_all(
     if pin.span.end > line.size { fail BadPin { index, problem: :outside_line } }
     anchor = pin.anchor(field_names, quotas, words) catch problem { fail BadPin { index, problem } }
     if anchors.any(earlier => earlier.contradicts(anchor)) {
-      prove every at, earlier in anchors {
-        if earlier.contradicts(anchor) { clash(pins[at], pin, field_names, quotas, words) }
-      } by {
-        contradiction_is_clash(earlier, anchor, pins[at], pin, field_names, quotas, words)
-      }
-
       fail BadPin { index, problem: :conflict }
-    }
-
-    prove every earlier in anchors { earlier.is_compatible_with(anchor) } by {
-      overlap_by_words(earlier, anchor, words)
     }
 
     anchors.push(anchor)

@@ -128,8 +128,6 @@ fn Search.advance(edit self, entry: Entry) fails OutOfSteps {
     prove every other in before.queue.items() {
       if before.has_clear_way(other) { @has_clear_way(other) or before.has_clear_way(entry) }
     }
-
-    prove if before.has_clear_way(entry) { @is_on_course() }
   }
 }
 

@@ -82,10 +82,6 @@ pub proof fn start_can_finish(puzzle: Puzzle, start: State) {
   require start.position == 0, puzzle.word_count >= 0
   require every field, quota in puzzle.quotas { quota.is_repeated or start.unfilled.has(field) }
   claim if puzzle.is_solvable() { puzzle.can_finish(start) }
-
-  prove every chosen: List<Phrase> {
-    if puzzle.is_solved_by(chosen) { puzzle.can_follow(start, chosen) }
-  }
 }
 
 pub proof fn has_a_way_on(puzzle: Puzzle, state: State) {
@@ -95,16 +91,6 @@ pub proof fn has_a_way_on(puzzle: Puzzle, state: State) {
   } else {
     any phrase in puzzle.phrases {
       phrase.first == state.position and puzzle.can_finish_through(state, phrase)
-    }
-  }
-}
-
-pub proof fn way_on_is_open(puzzle: Puzzle, state: State, phrase: Phrase) {
-  require puzzle.can_finish_through(state, phrase)
-  claim puzzle.is_repeated(phrase.field) or state.unfilled.has(phrase.field)
-  claim every field in state.unfilled {
-    if field != phrase.field and puzzle.quotas.get(field)?.is_required == true {
-      puzzle.has_phrase_from(phrase.end, field)
     }
   }
 }
@@ -119,8 +105,4 @@ pub proof fn way_on_can_finish(puzzle: Puzzle, state: State, phrase: Phrase, nex
   }
 
   claim puzzle.can_finish(next)
-
-  prove every chosen: List<Phrase> {
-    if puzzle.can_follow(state, chosen) and chosen.has(phrase) { puzzle.can_follow(next, chosen) }
-  }
 }

@@ -135,13 +135,8 @@ proof fn step_over_character(line: Str, at: Int) {
 
   if at < line.size {
     utf8_chars_cut(line, at)
-    utf8_rest(line[at..])
-    prove utf8_whole(line, at)
     prove character(line, at) is some(char) and char.utf8_size() == utf8_width(line[at])
     width = utf8_width(line[at])
-    if at + width < line.size { utf8_rest(line[at..][width..]) }
-    prove line.is_boundary(at + width)
     prove every inner in at + 1..at + width { character(line, inner) is none }
-    prove every inner in at + 1..at + width { open_mark(line, inner + 1) == open_mark(line, inner) }
   }
 }

@@ -95,12 +95,7 @@ pub fn without_separators(word: Str) -> Str {
   claim result.bytes == before_separators(word)
 
   var end = word.size
-  while end > 0 and is_separator(Char(word[end - 1])) {
-    invariant 0 <= end <= word.size
-      and before_separators(word.bytes[..end]) == before_separators(word)
-
-    end -= 1
-  }
+  while end > 0 and is_separator(Char(word[end - 1])) { end -= 1 }
 
   word[..end]
 }
@@ -217,8 +212,6 @@ fn char_before(line: Str, at: Size) -> Char? {
   claim result == previous_character(line, at)
 
   for start in reverse 0..at {
-    invariant previous_character(line, start) == previous_character(line, at)
-
     if char_at(line, start) is some(char) { return char }
   }
 

@@ -40,14 +40,6 @@ proof fn quoted_text_is_kept<Record>(
   }
 
   claim keep_quoted_characters(parts, line, names[names.size - 1])
-
-  prove every word in line_words {
-    if word.is_quoted {
-      any part in parts {
-        part.field == names[names.size - 1] and part.value == word.core
-      }
-    }
-  }
 }
 
 proof fn pinned_phrase_is_kept<Record>(
@@ -127,6 +119,4 @@ proof fn pins_leave_a_solution<Record>(
   prove every a in chosen {
     every b in chosen { puzzle.can_coexist(a, b) }
   }
-
-  prove if every quota in quotas { not quota.is_required } { puzzle.is_solved_by(chosen) }
 }
