@@ -269,8 +269,7 @@ fn Form.best_readings(
   max_readings: Count,
   max_steps: Size,
 ) -> List<Reading<Record>> fails ReadError {
-  proved require words.are_in_order(line_words) and @offers_all(found, @field_names(), line)
-  claim if succeeds {
+  claim if succeeds and words.are_in_order(line_words) {
     every reading in result {
       are_apart(reading.parts) and hold_every_word(reading.parts, line_words)
     }
@@ -280,7 +279,7 @@ fn Form.best_readings(
     every reading in result { come_from(reading.parts, found, @field_names(), line_words) }
   }
 
-  claim if succeeds {
+  claim if succeeds and @offers_all(found, @field_names(), line) {
     every reading in result { @record_matches_parts(reading.record, reading.parts, line) }
   }
 
@@ -364,17 +363,24 @@ fn Form.reading(
   found: [Candidate<Record>],
   cover: Cover,
 ) -> Reading<Record> {
-  proved require words.are_in_order(line_words) and @offers_all(found, @field_names(), line)
-  proved require is_cover(found.map(candidate => candidate.phrase), cover.choices, line_words.size)
-  proved require meet_quotas(found.map(candidate => candidate.phrase), cover.choices, @quotas())
-  claim @fills_required_fields(result.parts) and @overfills_no_field(result.parts)
-  claim @record_matches_parts(result.record, result.parts, line)
-  claim are_apart(result.parts) and hold_every_word(result.parts, line_words)
+  spec phrases = found.map(candidate => candidate.phrase)
+  claim if meet_quotas(phrases, cover.choices, @quotas()) {
+    @fills_required_fields(result.parts) and @overfills_no_field(result.parts)
+  }
+
+  claim if @offers_all(found, @field_names(), line) {
+    @record_matches_parts(result.record, result.parts, line)
+  }
+
+  claim if words.are_in_order(line_words) and is_cover(phrases, cover.choices, line_words.size) {
+    are_apart(result.parts) and hold_every_word(result.parts, line_words)
+  }
+
   claim come_from(result.parts, found, @field_names(), line_words)
 
   names = @field_names()
   var reading = Reading { record: @blank, score: cover.score, parts: [] }
-  spec fills = cover.choices.map(choice => found[choice].fill)
+  spec fills = cover.choices.map(choice => found.get(choice)?.fill)
   for index, choice in cover.choices {
     invariant after_fills(@blank, fills[..index]) is some(record)
       and identical(record, reading.record)
@@ -399,7 +405,7 @@ fn Form.reading(
     @set_free_text(edit reading.record, free_text(line, leftover, ends_in_field))
   }
 
-  prove @are_fills_of(fills, reading.parts, line)
+  prove if @offers_all(found, names, line) { @are_fills_of(fills, reading.parts, line) }
   prove @built_record(fills, reading.parts, line) is some(built)
     and identical(built, reading.record)
   reading

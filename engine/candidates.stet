@@ -44,8 +44,10 @@ pub fn find<Record>(
   words: [Word],
   anchors: [Anchor],
 ) -> List<Candidate<Record>> {
-  proved require are_laid_out(words, line)
-  claim every candidate in result { candidate.holds_value(words, slots.size) }
+  claim if are_laid_out(words, line) {
+    every candidate in result { candidate.holds_value(words, slots.size) }
+  }
+
   claim if every anchor in anchors {
     anchor.is_free_text == (anchor.field == slots.size)
       and (anchor.is_repeated or not anchor.is_free_text)
@@ -94,10 +96,10 @@ fn Candidate.keeps(self, anchors: [Anchor]) -> Bool {
 }
 
 fn Slot.candidates(self, field: Size, line: Str, words: [Word]) -> List<Candidate<Record>> {
-  proved require are_laid_out(words, line)
   claim every candidate in result { @offers(line, candidate.value, candidate.fill) }
-  claim every candidate in result {
-    candidate.phrase.field == field and candidate.surrounds_value(words)
+  claim every candidate in result { candidate.phrase.field == field }
+  claim if are_laid_out(words, line) {
+    every candidate in result { candidate.surrounds_value(words) }
   }
 
   claim every candidate in result {
@@ -127,10 +129,10 @@ fn Slot.values_in(
   first: Size,
   last: Size,
 ) -> List<Candidate<Record>> {
-  proved require are_laid_out(words, line)
   claim every candidate in result { @offers(line, candidate.value, candidate.fill) }
-  claim every candidate in result {
-    candidate.phrase.field == field and candidate.surrounds_value(words)
+  claim every candidate in result { candidate.phrase.field == field }
+  claim if are_laid_out(words, line) {
+    every candidate in result { candidate.surrounds_value(words) }
   }
 
   claim every candidate in result {
@@ -162,18 +164,19 @@ fn Candidate.with_cue_words(
   line: Str,
   words: [Word],
 ) -> List<Candidate<Record>> {
-  proved require is_unquoted(words, @phrase.first, @phrase.end)
-  proved require are_laid_out(words, line) and @surrounds_value(words)
   claim every candidate in result {
     candidate.value == @value and identical(candidate.fill, @fill)
   }
 
-  claim every candidate in result {
-    candidate.phrase.field == @phrase.field and candidate.surrounds_value(words)
+  claim every candidate in result { candidate.phrase.field == @phrase.field }
+  claim if are_laid_out(words, line) and @surrounds_value(words) {
+    every candidate in result { candidate.surrounds_value(words) }
   }
 
-  claim every candidate in result {
-    is_unquoted(words, candidate.phrase.first, candidate.phrase.end)
+  claim if is_unquoted(words, @phrase.first, @phrase.end) {
+    every candidate in result {
+      is_unquoted(words, candidate.phrase.first, candidate.phrase.end)
+    }
   }
 
   Phrase { first, end, field, .. } = @phrase

@@ -39,14 +39,14 @@ pub fn anchor_all(
   line: Str,
   words: [Word],
 ) -> List<Anchor> fails BadPin {
-  proved require are_in_order(words) and are_distinct(field_names)
-  claim if fails bad { has_problem(bad, pins, field_names, quotas, line, words) }
-  claim if succeeds {
+  spec is_well_formed = are_in_order(words) and are_distinct(field_names)
+  claim if is_well_formed and fails bad { has_problem(bad, pins, field_names, quotas, line, words) }
+  claim if is_well_formed and succeeds {
     result.size == pins.size
       and every index, pin in pins { result[index].is_for(pin, field_names, quotas, words) }
   }
 
-  claim if succeeds { are_compatible(result) }
+  claim if is_well_formed and succeeds { are_compatible(result) }
 
   var anchors = List<Anchor>()
   for index, pin in pins {
@@ -64,8 +64,7 @@ pub fn anchor_all(
 
 fn Pin.anchor(self, field_names: [Text], quotas: [Quota], words: [Word]) -> Anchor
     fails PinProblem {
-  proved require are_in_order(words)
-  claim if succeeds { result.is_for(self, field_names, quotas, words) }
+  claim if are_in_order(words) and succeeds { result.is_for(self, field_names, quotas, words) }
 
   field = field_names.find(@field) else fail :unknown_field
   first = words.find_where(word => word.span.overlaps(@span)) else fail :no_words

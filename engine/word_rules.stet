@@ -32,7 +32,11 @@ pub spec fn is_visible(line: Str, at: Int) -> Bool {
 }
 
 spec fn character(line: Str, at: Int) -> Char? {
-  if 0 <= at < line.size and line.bytes.decode_char(at) is some((char, _)) { char } else { none }
+  if 0 <= at < line.size <= Size.max_items() and line.bytes.decode_char(at) is some((char, _)) {
+    char
+  } else {
+    none
+  }
 }
 
 spec fn previous_character(line: Str, at: Int) -> Char? {

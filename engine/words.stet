@@ -108,14 +108,20 @@ type Scanner { line: Str, last_single_quote: Size? }
 
 // A word runs to a space or a quotation, or to just after a separator that isn't inside a number.
 fn Scanner.plain_word_at(self, start: Size) -> Word {
-  proved require character(@line, start) is not none
-  proved require open_mark(@line, start) is none and not can_open(@line, start)
-  claim result.span.start == start and result.is_whole(@line)
+  spec starts_word = character(@line, start) is not none
+    and open_mark(@line, start) is none
+    and not can_open(@line, start)
+  claim if starts_word { result.span.start == start and result.is_whole(@line) }
 
   var end = start
   while char_at(@line, end) is some(char) {
-    invariant start <= end and @line.is_boundary(end) and open_mark(@line, end) is none
-    invariant every at in start..end { not is_quoted_at(@line, at) }
+    invariant if starts_word {
+      start <= end
+        and @line.is_boundary(end)
+        and open_mark(@line, end) is none
+        and every at in start..end { not is_quoted_at(@line, at) }
+    }
+
     decreases @line.size - end
 
     proof step_over_character(@line, end)
@@ -131,9 +137,10 @@ fn Scanner.plain_word_at(self, start: Size) -> Word {
 
 // A quotation that isn't closed runs to the end of the line, since it's still being typed.
 fn Scanner.quotation_at(self, start: Size) -> Word? {
-  proved require open_mark(@line, start) is none
   claim (result is not none) == can_open(@line, start)
-  claim if result is some(word) { word.span.start == start and word.is_whole(@line) }
+  claim if open_mark(@line, start) is none and result is some(word) {
+    word.span.start == start and word.is_whole(@line)
+  }
 
   mark = try char_at(@line, start)
   if not @opens_quotation(start, mark) { return none }
@@ -143,9 +150,11 @@ fn Scanner.quotation_at(self, start: Size) -> Word? {
   var core = Span { start: inside, end: inside }, end = inside
   while char_at(@line, end) is some(char) {
     invariant core.start == inside and inside <= end and core.end == end
-    invariant @line.is_boundary(end) and open_mark(@line, end) == mark
-    invariant every at in start..end {
-      if character(@line, at) is not none { is_quoted_at(@line, at) == (at >= inside) }
+    invariant @line.is_boundary(end)
+    invariant if open_mark(@line, start) is none {
+      open_mark(@line, end) == mark and every at in start..end {
+        if character(@line, at) is not none { is_quoted_at(@line, at) == (at >= inside) }
+      }
     }
 
     decreases @line.size - end
