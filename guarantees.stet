@@ -28,6 +28,14 @@ spec fn keep_quotations(parts: [Part], line_words: [Word], free_text_field: Str)
   }
 }
 
+spec fn keep_leftovers_whole(parts: [Part], line_words: [Word], free_text_field: Str) -> Bool {
+  every part in parts {
+    part.field != free_text_field or any word in line_words {
+      part.span == word.span and part.value == if word.is_quoted { word.core } else { word.span }
+    }
+  }
+}
+
 spec fn keep_pins(parts: [Part], line_words: [Word], pins: [Pin]) -> Bool {
   every pin in pins {
     every word in line_words {

@@ -162,6 +162,13 @@ pub fn Form.read(
     every reading in result { hold_their_values(reading.parts, line) }
   }
 
+  // A leftover word loses nothing but its quotation marks.
+  claim if succeeds {
+    every reading in result {
+      keep_leftovers_whole(reading.parts, words.split(line), @free_text_field)
+    }
+  }
+
   // Each part's value reaches its setter, and the free text is the leftover words in order.
   claim if succeeds {
     every reading in result { @record_matches_parts(reading.record, reading.parts, line) }

@@ -111,11 +111,24 @@ pub spec fn Word.marks_quoted_text(self, line: Str) -> Bool {
   }
 }
 
+// Whether a quoted word has just its opening mark before its core, and at most a closing one after.
+pub spec fn Word.sheds_only_marks(self, line: Str) -> Bool {
+  if not @is_quoted { return true }
+  mark = character(line, @span.start) else return false
+  if not can_open(line, @span.start) or @core.start != @span.start + mark.utf8_size() {
+    return false
+  }
+
+  closing = character(line, @core.end) else return @span.end == @core.end
+  can_close(line, @core.end, mark) and @span.end == @core.end + closing.utf8_size()
+}
+
 // Whether a word is rightly marked, and doesn't end partway through a character or a quotation.
 spec fn Word.is_whole(self, line: Str) -> Bool {
   @span.start < @span.end
     and @is_inside(line)
     and @marks_quoted_text(line)
+    and @sheds_only_marks(line)
     and line.is_boundary(@span.end)
     and (@span.end == line.size or open_mark(line, @span.end) is none)
 }

@@ -33,7 +33,7 @@ pub fn split(line: Str) -> List<Word> {
   claim hold_text_before(result, line, line.size)
 
   // The cores of the quoted words are the quoted text, and nothing else.
-  claim every word in result { word.marks_quoted_text(line) }
+  claim every word in result { word.marks_quoted_text(line) and word.sheds_only_marks(line) }
 
   scanner = Scanner { line, last_single_quote: last_closing_single_quote(line) }
   var words = List<Word>(), at = 0
@@ -41,7 +41,10 @@ pub fn split(line: Str) -> List<Word> {
     invariant line.is_boundary(at) and (at == line.size or open_mark(line, at) is none)
     invariant are_in_order(words) and hold_text_before(words, line, at)
     invariant every word in words {
-      word.span.end <= at and word.is_inside(line) and word.marks_quoted_text(line)
+      word.span.end <= at
+        and word.is_inside(line)
+        and word.marks_quoted_text(line)
+        and word.sheds_only_marks(line)
     }
 
     decreases line.size - at
