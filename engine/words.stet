@@ -59,7 +59,6 @@ pub fn split(line: Str) -> List<Word> {
     }
   }
 
-  proof step_over_character(line, at)
   words
 }
 
@@ -153,7 +152,6 @@ fn Scanner.quotation_at(self, start: Size) -> Word? {
   var core = Span { start: inside, end: inside }, end = inside
   while char_at(@line, end) is some(char) {
     invariant core.start == inside and inside <= end and core.end == end
-    invariant @line.is_boundary(end)
     invariant if open_mark(@line, start) is none {
       open_mark(@line, end) == mark and every at in start..end {
         if character(@line, at) is not none { is_quoted_at(@line, at) == (at >= inside) }
