@@ -52,6 +52,7 @@ spec fn after_fills<Record: Owned + Copy>(blank: Record, fills: [(fn(edit Record
   if fills[fills.size - 1] is some(fill) { after_fill(record, fill) } else { record }
 }
 
+// Only claims call these two, since they can't make a call that edits its argument.
 fn after_fill<Record: Owned + Copy>(take record: Record, take fill: fn(edit Record)) -> Record? {
   fill(edit record)
   record
