@@ -2,7 +2,7 @@
 
 ## Open questions
 - **May quoted text fill a field other than the free text,** as in `for "Blue Moon Ltd"`? "Never interpreted" is taken strictly, so it can't, and a pin that would put it in another field is refused.
-- **Do single quotes quote?** They do when one opens a word and a later one closes a word, so `rock 'n' roll` has a quotation, and can't be in a vocabulary. A `"` just after a digit is an inch mark, and never opens one.
+- **Do single quotes quote?** They do when one opens a word and a later one closes a word, so `rock 'n' roll` has a quotation, and can't be in a vocabulary. A `"`, `'` or `''` just after a number, even one such as `½`, marks feet or inches and never opens one.
 - **What if two kinds of quotation cross?** The one that opened first wins. So in `'90s "kids' blue toys"` the apostrophes pair up, and `blue` is interpreted though it's between double marks. Letting the double marks win would stop `'"'` from quoting one.
 - **May the search give up?** The spec gives no limit, but choosing phrases can take exponential time and memory. So `read` fails after `max_steps`, which its caller can raise.
 

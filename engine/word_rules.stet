@@ -71,9 +71,11 @@ spec fn can_open(line: Str, at: Int) -> Bool {
   char = character(line, at) else return false
   previous = previous_character(line, at)
   char is '“' | '„' | '«'
-    or (char == '"' and previous is not some('0'..='9'))
+    or (char == '"' and not is_numeral(previous))
     or (char is '\'' | '‘'
       and not is_alphanumeric(previous)
+      and not is_numeral(previous)
+      and not (line.get(at - 1) == '\'' and is_numeral(previous_character(line, at - 1)))
       and any later in at + 1..line.size { can_close(line, later, '\'') })
 }
 

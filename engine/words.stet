@@ -176,14 +176,22 @@ fn Scanner.opens_quotation(self, at: Size, char: Char) -> Bool {
 
   match char {
     '“' | '„' | '«' => true
-    // After a digit it stands for inches.
-    '"' => not is_digit(char_before(@line, at))
+    // After a number it stands for inches.
+    '"' => not is_numeral(char_before(@line, at))
     // Inside a word, or with nothing to close it, it's an apostrophe.
     '\'' | '‘' => {
-      not is_alphanumeric(char_before(@line, at)) and @last_single_quote is some(last) and last > at
+      not is_alphanumeric(char_before(@line, at))
+        and not is_unit_mark(@line, at)
+        and @last_single_quote is some(last)
+        and last > at
     }
     else => false
   }
+}
+
+// Says whether a single quote stands for feet, as in 6½', or is the second mark of 12''.
+fn is_unit_mark(line: Str, at: Size) -> Bool {
+  is_numeral(char_before(line, if at > 0 and line[at - 1] == '\'' { at - 1 } else { at }))
 }
 
 fn closes_quotation(line: Str, at: Size, char: Char, opening_mark: Char) -> Bool {
@@ -229,6 +237,11 @@ fn char_before(line: Str, at: Size) -> Char? {
 }
 
 fn is_digit(char: Char?) -> Bool { char is some(found) and found.is_digit() }
+
+// This includes fractions such as ½, and the digits of other scripts.
+fn is_numeral(char: Char?) -> Bool {
+  char is some(found) and unicode.category(found) is :decimal_number | :other_number
+}
 
 // A combining accent counts as part of its letter.
 pub fn is_alphanumeric(char: Char?) -> Bool {
