@@ -39,3 +39,9 @@ test "measurements stay as they were typed, and quotations among them stay quote
   typed.insert(rng.below(typed.size + 1), "blue")
   expect best(colors(), typed.join(" ")) == "color=1 text={kept.join(" ")}"
 }
+
+test "an apostrophe between double marks doesn't end their quotation" {
+  expect best(colors(), `'90s "kids' red toys" blue`) == "color=1 text='90s kids' red toys"
+  expect best(colors(), `'the "kids' toys" are red' blue`)
+    == `color=1 text=the "kids' toys" are red`
+}
