@@ -1,4 +1,4 @@
-import oneline { Form, vocabulary }
+import oneline { Form, Span, vocabulary }
 import random { Rng }
 import ./helpers { Calls, add, best, new_form }
 
@@ -44,4 +44,41 @@ test "an apostrophe between double marks doesn't end their quotation" {
   expect best(colors(), `'90s "kids' red toys" blue`) == "color=1 text='90s kids' red toys"
   expect best(colors(), `'the "kids' toys" are red' blue`)
     == `color=1 text=the "kids' toys" are red`
+}
+
+const loose_words: List<Text> = [
+  "'90s", "‘til", "kids'", "rockin’", "'n'", "Ann's", "6'", "'", "('em)", "a", "red",
+]
+
+fn loose_phrase(edit rng: Rng) -> Text {
+  List.filled_by(rng.below(4), _ => pick(edit rng, loose_words)).join(" ")
+}
+
+test "what's between double marks is one piece of free text, whatever the apostrophes" (seed: u64) {
+  var rng = random.new(seed), line = loose_phrase(edit rng), quoted = List<Span>()
+  for _ in 0..1 + rng.below(3) {
+    (opening, closing) = pick(edit rng, double_marks)
+    line.add(" {opening}")
+    start = line.size
+    line.add("{loose_phrase(edit rng)} red {loose_phrase(edit rng)}")
+    quoted.push(Span { start, end: line.size })
+    line.add("{closing} {loose_phrase(edit rng)}")
+  }
+
+  for reading in colors().read(line) {
+    for span in quoted {
+      expect reading.parts_of("text").any(part => part.value.contains(span))
+    }
+  }
+}
+
+test "single quotes can quote a double mark, and leave the rest of the line alone" {
+  mark = each(double_marks.flat_map(marks => [marks.0, marks.1]))
+  (opening, closing) = each(single_marks)
+  expect best(colors(), "{opening}a red {mark} one{closing} blue")
+    == "color=1 text=a red {mark} one"
+
+  (left, right) = each(double_marks)
+  expect best(colors(), "{opening}{mark}{closing} {left}a red one{right} blue")
+    == "color=1 text={mark} a red one"
 }
