@@ -3,7 +3,6 @@
 ## Open questions
 - **May quoted text fill a field other than the free text,** as in `for "Blue Moon Ltd"`? "Never interpreted" is taken strictly, so it can't, and a pin that would put it in another field is refused.
 - **Do single quotes quote?** They do when one opens a word and a later one closes a word, so `rock 'n' roll` has a quotation, and can't be in a vocabulary. A `"`, `'` or `''` just after a number, even one such as `½`, marks feet or inches and never opens one.
-- **What if two kinds of quotation cross?** The one that opened first wins. So in `'90s "kids' blue toys"` the apostrophes pair up, and `blue` is interpreted though it's between double marks. Letting the double marks win would stop `'"'` from quoting one.
 - **May the search give up?** The spec gives no limit, but choosing phrases can take exponential time and memory. So `read` fails after `max_steps`, which its caller can raise.
 
 ## Rules that must always hold
@@ -17,6 +16,7 @@
 
 ## Other rules
 - A quotation in double marks that isn't closed runs to the end of the line. There are no escapes, so a mark is quoted by using another kind.
+- Where quotations cross, a pair of double marks wins over single quotes, as in `'90s "kids' blue toys"`. A mark that's alone in single quotes, as in `'"'`, pairs with nothing. Between two kinds of double mark, the first wins.
 - The free text has one space wherever its words were apart. It drops a comma or semicolon at its end if claimed words came after that.
 - If no word is left over, the free text's setter isn't called.
 - Matching ignores case and how an accent was typed, but `cafe` isn't `café`.

@@ -70,8 +70,7 @@ spec fn can_open(line: Str, at: Int) -> Bool {
 
   char = character(line, at) else return false
   previous = previous_character(line, at)
-  char is '“' | '„' | '«'
-    or (char == '"' and not is_numeral(previous))
+  can_open_double(line, at)
     or (char is '\'' | '‘'
       and not is_alphanumeric(previous)
       and not is_numeral(previous)
@@ -84,12 +83,45 @@ spec fn can_close(line: Str, at: Int, mark: Char) -> Bool {
 
   claim if result { character(line, at) is not none }
 
+  if mark is '"' | '“' | '„' | '«' { return can_close_double(line, at, mark) }
+
+  // A single quote closes nothing from between a pair of double marks.
+  ends_word(line, at) and (open_double_mark(line, at) is none or stays_open(line, at, line.size))
+}
+
+spec fn can_open_double(line: Str, at: Int) -> Bool {
   char = character(line, at) else return false
-  if mark is '"' | '“' | '„' | '«' {
-    (mark, char) is ('"', '"') | ('“', '”') | ('„', '“' | '”') | ('«', '»')
-  } else {
-    char is '\'' | '’' and not is_alphanumeric(character(line, at + char.utf8_size()))
+  char is '“' | '„' | '«' or (char == '"' and not is_numeral(previous_character(line, at)))
+}
+
+spec fn can_close_double(line: Str, at: Int, mark: Char) -> Bool {
+  char = character(line, at) else return false
+  (mark, char) is ('"', '"') | ('“', '”') | ('„', '“' | '”') | ('«', '»')
+}
+
+// Whether a single quote begins at this byte, and no letter or digit follows it.
+spec fn ends_word(line: Str, at: Int) -> Bool {
+  char = character(line, at) else return false
+  char is '\'' | '’' and not is_alphanumeric(character(line, at + char.utf8_size()))
+}
+
+// The double mark that's left open before this byte, if single quotes are only allowed to quote a
+// mark that stands alone in them.
+spec fn open_double_mark(line: Str, at: Int) -> Char? {
+  if at <= 0 { return none }
+  if open_double_mark(line, at - 1) is some(mark) {
+    return if can_close_double(line, at - 1, mark) { none } else { mark }
   }
+
+  char = character(line, at - 1) else return none
+  is_alone = previous_character(line, at - 1) is some('\'' | '‘')
+    and character(line, at - 1 + char.utf8_size()) is some('\'' | '’')
+  if can_open_double(line, at - 1) and not is_alone { char } else { none }
+}
+
+// Whether a double mark is open at `start`, and still is at `end`.
+spec fn stays_open(line: Str, start: Int, end: Int) -> Bool {
+  every at in start..=end { open_double_mark(line, at) is not none }
 }
 
 spec fn is_last_closing_single_quote(line: Str, found: Size?) -> Bool {

@@ -35,7 +35,7 @@ pub fn split(line: Str) -> List<Word> {
   // The cores of the quoted words are the quoted text, and nothing else.
   claim every word in result { word.marks_quoted_text(line) and word.sheds_only_marks(line) }
 
-  scanner = Scanner { line, last_single_quote: last_closing_single_quote(line) }
+  scanner = Scanner.new(line)
   var words = List<Word>(), at = 0
   while char_at(line, at) is some(char) {
     invariant line.is_boundary(at) and (at == line.size or open_mark(line, at) is none)
@@ -105,8 +105,16 @@ pub fn without_separators(word: Str) -> Str {
 fn is_separator(char: Char) -> Bool { char is ',' | ';' }
 
 // Knowing where the last closing single quote is saves a search from each apostrophe.
-type Scanner { line: Str, last_single_quote: Size? }
+type Scanner { line: Str, closing_single_quotes: Set<Size>, last_single_quote: Size? }
+  claim every at: Size { @closing_single_quotes.has(at) == can_close(@line, at, '\'') }
   claim is_last_closing_single_quote(@line, @last_single_quote)
+
+fn Scanner.new(line: Str) -> Scanner {
+  claim result.line == line
+
+  closing = closing_single_quotes(line)
+  Scanner { line, closing_single_quotes: Set.of(closing), last_single_quote: closing.max() }
+}
 
 // A word runs to a space or a quotation, or to just after a separator that isn't inside a number.
 fn Scanner.plain_word_at(self, start: Size) -> Word {
@@ -161,7 +169,7 @@ fn Scanner.quotation_at(self, start: Size) -> Word? {
     decreases @line.size - end
 
     proof step_over_character(@line, end)
-    is_closed = closes_quotation(@line, end, char, mark)
+    is_closed = @closes_quotation(end, char, mark)
     end += char.utf8_size()
     if is_closed { break }
     core.end = end
@@ -174,19 +182,18 @@ fn Scanner.quotation_at(self, start: Size) -> Word? {
 fn Scanner.opens_quotation(self, at: Size, char: Char) -> Bool {
   claim if character(@line, at) == char { result == can_open(@line, at) }
 
-  match char {
-    '“' | '„' | '«' => true
-    // After a number it stands for inches.
-    '"' => not is_numeral(char_before(@line, at))
-    // Inside a word, or with nothing to close it, it's an apostrophe.
-    '\'' | '‘' => {
-      not is_alphanumeric(char_before(@line, at))
-        and not is_unit_mark(@line, at)
-        and @last_single_quote is some(last)
-        and last > at
-    }
-    else => false
-  }
+  if char is not '\'' | '‘' { return opens_double(@line, at, char) }
+
+  // Inside a word, or with nothing to close it, it's an apostrophe.
+  not is_alphanumeric(char_before(@line, at))
+    and not is_unit_mark(@line, at)
+    and @last_single_quote is some(last)
+    and last > at
+}
+
+// A straight mark after a number stands for inches.
+fn opens_double(line: Str, at: Size, char: Char) -> Bool {
+  char is '“' | '„' | '«' or (char == '"' and not is_numeral(char_before(line, at)))
 }
 
 // Says whether a single quote stands for feet, as in 6½', or is the second mark of 12''.
@@ -194,30 +201,60 @@ fn is_unit_mark(line: Str, at: Size) -> Bool {
   is_numeral(char_before(line, if at > 0 and line[at - 1] == '\'' { at - 1 } else { at }))
 }
 
-fn closes_quotation(line: Str, at: Size, char: Char, opening_mark: Char) -> Bool {
-  claim if character(line, at) == char { result == can_close(line, at, opening_mark) }
+fn Scanner.closes_quotation(self, at: Size, char: Char, opening_mark: Char) -> Bool {
+  claim if character(@line, at) == char { result == can_close(@line, at, opening_mark) }
 
   match opening_mark {
-    '"' => char == '"'
-    '“' => char == '”'
-    '„' => char is '“' | '”'
-    '«' => char == '»'
-    else => is_closing_single_quote(line, at, char)
+    '"' | '“' | '„' | '«' => closes_double(char, opening_mark)
+    else => @closing_single_quotes.has(at)
   }
 }
 
-fn is_closing_single_quote(line: Str, at: Size, char: Char) -> Bool {
-  char is '\'' | '’' and not is_alphanumeric(char_at(line, at + char.utf8_size()))
+table closes_double(char: Char, opening_mark: Char) -> Bool {
+  '"' | '"'        => true
+  '“' | '„'        => true
+  '”' | '“' or '„' => true
+  '»' | '«'        => true
+  _   | _          => false
 }
 
-fn last_closing_single_quote(line: Str) -> Size? {
-  claim is_last_closing_single_quote(line, result)
+// Returns where a single quote ends a word, unless that's between a pair of double marks. Those are
+// paired first, since a single quote is far likelier to be an apostrophe than they are to be stray.
+fn closing_single_quotes(line: Str) -> List<Size> {
+  claim every at: Size { result.has(at) == can_close(line, at, '\'') }
 
-  for at in reverse 0..line.size {
-    if char_at(line, at) is some(char) and is_closing_single_quote(line, at, char) { return at }
+  var found = List<Size>(), since_mark = List<Size>(), mark: Char? = none
+  for at in 0..line.size {
+    invariant mark == open_double_mark(line, at)
+    invariant every earlier: Size {
+      found.has(earlier)
+        == (earlier < at and ends_word(line, earlier) and open_double_mark(line, earlier) is none)
+    }
+
+    invariant every earlier: Size {
+      since_mark.has(earlier)
+        == (earlier < at and ends_word(line, earlier) and stays_open(line, earlier, at))
+    }
+
+    char = char_at(line, at) else continue
+    if char is '\'' | '’' and not is_alphanumeric(char_at(line, at + char.utf8_size())) {
+      if mark is none { found.push(at) } else { since_mark.push(at) }
+    } else if mark is some(opening) {
+      if closes_double(char, opening) {
+        mark = none
+        since_mark.clear()
+      }
+    } else if opens_double(line, at, char) and not is_alone_in_single_quotes(line, at, char) {
+      mark = char
+    }
   }
 
-  none
+  found + since_mark
+}
+
+fn is_alone_in_single_quotes(line: Str, at: Size, char: Char) -> Bool {
+  char_before(line, at) is some('\'' | '‘')
+    and char_at(line, at + char.utf8_size()) is some('\'' | '’')
 }
 
 fn is_between_digits(line: Str, separator_at: Size) -> Bool {

@@ -41,9 +41,10 @@ test "inch marks and apostrophes don't quote" {
   expect cores("'90s blue isn't in") == "'90s|blue|isn't|in"
 }
 
-test "where two kinds of quotation cross, the one that opened first wins" {
+test "where two kinds of quotation cross, double marks win, and otherwise the first does" {
   expect cores(`"a 'b" c'`) == "<a 'b>|c'"
-  expect cores(`'90s "kids' blue toys"`) == `<90s "kids>|blue|toys|<>`
+  expect cores(`'90s "kids' blue toys"`) == "'90s|<kids' blue toys>"
+  expect cores("«a “b» c”") == "<a “b>|c”"
 }
 
 expect key("  Light\t BLUE ") == key("light blue")
