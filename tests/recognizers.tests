@@ -52,3 +52,12 @@ test "recognizers that disagree give a reading each" {
   expect shown(form.read("3/4")) == ["month=3", "month=4", "text=3/4"]
   expect shown(form.read("4/4")) == ["month=4", "text=4/4"]
 }
+
+test "a value keeps its own brackets, and loses those around it" {
+  var form = new_form()
+  add(edit form, recognizer("any", bracketed, max_words: 2).preceded_by(["#", "tel"]))
+  expect best(form, "wiki/Box_(sport)") == "any=<wiki/Box_(sport)>"
+  expect best(form, "(555) 123-4567") == "any=<(555) 123-4567>"
+  expect best(form, "tel:(555) 123-4567") == "any=<(555) 123-4567>"
+  expect best(form, "#(office)") == "any=<office>"
+}
