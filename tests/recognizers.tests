@@ -1,4 +1,4 @@
-import oneline { decimal, integer, recognizer }
+import oneline { decimal, integer, recognizer, vocabulary }
 import ./helpers { add, best, new_form, shown }
 
 type Usd = Decimal(2)
@@ -60,4 +60,29 @@ test "a value keeps its own brackets, and loses those around it" {
   expect best(form, "(555) 123-4567") == "any=<(555) 123-4567>"
   expect best(form, "tel:(555) 123-4567") == "any=<(555) 123-4567>"
   expect best(form, "#(office)") == "any=<office>"
+}
+
+fn exactly(phrase: Str, wanted: Text) -> Text? {
+  if phrase == wanted { phrase } else { none }
+}
+
+test "a value comes back as it was typed, whatever punctuation and cues are around it" {
+  value = each("a", "f(x)", "(a)b", "[1][2]", "f(g[x])", "f(etc.)", "(¿a) b", "a (b)", "(a) (b)")
+  (opening, closing) = each(("", ""), ("(", ")"), ("[(", ")],"), ("¿", "?"), ("", "."))
+  wrapped = opening + value + closing
+  line = each(
+    wrapped,
+    "#{wrapped}",
+    "at {wrapped}",
+    "at:{wrapped}",
+    "{opening}#{value}%{closing}",
+    "{opening}{value} each{closing}",
+  )
+
+  field =
+    each(recognizer("v", exactly(_, value), max_words: 2), vocabulary<Text>("v", [(value, value)]))
+  var form = new_form()
+  add(edit form, field.preceded_by(["#", "at"]).followed_by(["%", "each"]))
+  reading = form.read(line)[0]
+  expect reading.record == ["v={value}"] and reading.parts[0].value.of(line) == value
 }
