@@ -20,7 +20,7 @@
 - The free text has one space wherever its words were apart. It drops a comma or semicolon at its end if claimed words came after that.
 - If no word is left over, the free text's setter isn't called.
 - Matching ignores case and how an accent was typed, but `cafe` isn't `café`.
-- A vocabulary's phrase or a cue doesn't cross punctuation that it lacks: `light, blue` isn't `light blue`. But a value may open with a bracket after its cue, as in `by (Friday)`.
+- A vocabulary's phrase or a cue doesn't cross punctuation that it lacks: `light, blue` isn't `light blue`. But a value may open with a bracket after its cue, as in `by (Friday)` and `due:(Friday)`.
 - A cue can be attached to its value if a symbol of the cue touches the value, or a letter of it touches a digit. Each side can have one attached cue and one that stands apart, as in `under $5`.
 - Numbers use a point for decimals and commas for thousands. `1,5` and `2e4` aren't numbers, and words such as `three` need a vocabulary.
 - Text without spaces, such as Chinese, isn't split into words.

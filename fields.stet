@@ -35,7 +35,8 @@ pub fn decimal<Value: Decimal>(name: Str, low: Value, high: Value) -> Field<Valu
 }
 
 // Returns a field whose values come from a function of yours. It's offered each unquoted phrase of
-// up to `max_words` words as it was typed, without its cues or the punctuation around it.
+// up to `max_words` words as it was typed, without its cues or the punctuation around it. A bracket
+// stays if its partner is inside the phrase, as in "(555) 123-4567".
 pub fn recognizer<Value: Owned + Copy + Equal>(
   name: Str,
   take recognize: fn(Str) -> Value?,
@@ -54,12 +55,9 @@ pub fn Field.or_vocabulary(take self, terms: [(Str, Value)]) -> Field<Value> {
       continue
     }
 
-    core = Span {
-      start: phrase_words[0].core.start,
-      end: phrase_words[phrase_words.size - 1].core.end,
-    }
-
-    @terms.get_or_insert(words.key(core.of(phrase)), []).push_unique(value)
+    listed = words.value_of(phrase, phrase_words[0], phrase_words[phrase_words.size - 1], 0, 0)
+      else panic("one of its words has a core")
+    @terms.get_or_insert(words.key(listed.of(phrase)), []).push_unique(value)
     @shape.max_words = max(@shape.max_words, phrase_words.size)
   }
 

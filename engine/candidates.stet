@@ -6,7 +6,7 @@ import ./cues { Cues }
 import ./outlook { Quota }
 import ./paths { Phrase }
 import ./pins { Anchor, leave_free }
-import ./words { Span, Word, are_laid_out, is_unquoted }
+import ./words { Span, Word, are_laid_out, is_unquoted, value_of }
 
 // A phrase scores more than its words would apart, so that "New York" isn't a new thing in York.
 const first_word_score = 10
@@ -142,9 +142,7 @@ fn Slot.values_in(
   var found = List<Candidate<Record>>()
   for before in or_no_cue(@shape.leading.sizes_attached(words[first].core.of(line))) {
     for after in or_no_cue(@shape.trailing.sizes_attached(words[last].core.of(line))) {
-      value = Span { start: words[first].core.start + before, end: words[last].core.end - after }
-      if value.start >= value.end { continue }
-
+      value = value_of(line, words[first], words[last], before, after) else continue
       cue_count = count_cues(before, after)
       phrase = @shape.phrase(field, first, last + 1, cue_count)
       for fill in @fills_for(value.of(line), last + 1 - first) {
@@ -181,8 +179,8 @@ fn Candidate.with_cue_words(
 
   Phrase { first, end, field, .. } = @phrase
   var found = List<Candidate<Record>>()
-  for before in or_no_cue(shape.leading.lengths_beside(line, words, first)) {
-    for after in or_no_cue(shape.trailing.lengths_beside(line, words, end - 1)) {
+  for before in or_no_cue(shape.leading.lengths_beside(line, words, first, @value)) {
+    for after in or_no_cue(shape.trailing.lengths_beside(line, words, end - 1, @value)) {
       cue_count = @cue_count + count_cues(before, after)
       phrase = shape.phrase(field, first - before, end + after, cue_count)
       found.push(Candidate { ..self, phrase, cue_count })

@@ -37,8 +37,9 @@ pub fn Cues.add(edit self, cue: Str) -> Bool {
   true
 }
 
-// Returns the length in words of each cue that stands next to the word with this index.
-pub fn Cues.lengths_beside(self, line: Str, words: [Word], index: Size) -> List<Size> {
+// Returns the length in words of each cue that stands next to a value, whose word on this side has
+// this index.
+pub fn Cues.lengths_beside(self, line: Str, words: [Word], index: Size, value: Span) -> List<Size> {
   claim every length in result { @side.is_unquoted_beside(words, index, length) }
   claim every length in result {
     if @side is :leading { length <= index } else { index + length < words.size }
@@ -55,7 +56,7 @@ pub fn Cues.lengths_beside(self, line: Str, words: [Word], index: Size) -> List<
     // The stretch keeps any punctuation that parts it from the value, as in "stop by, Friday".
     stretch = match @side {
       :leading => Span { start: farthest.core.start, end: words[index - 1].span.end }
-      :trailing => Span { start: words[index].core.end, end: farthest.core.end }
+      :trailing => Span { start: max(words[index].core.end, value.end), end: farthest.core.end }
     }
 
     if @has(stretch.of(line)) { lengths.push(length) }

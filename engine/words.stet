@@ -82,6 +82,62 @@ fn core_of(line: Str, word: Span) -> Span {
   Span { start, end: start + core.size }
 }
 
+// Returns the text of a value that runs from `first` to `last`, without the punctuation around it.
+// `before` and `after` are the sizes of any cues that are attached to those words.
+pub fn value_of(line: Str, first: Word, last: Word, before: Size, after: Size) -> Span? {
+  claim if first.is_inside(line) and last.is_inside(line) and result is some(value) {
+    first.span.start <= value.start < value.end <= last.span.end
+  }
+
+  var core = Span { start: first.core.start + before, end: last.core.end - after }
+  if core.start >= core.end { return none }
+
+  var room = Span { start: first.span.start, end: last.span.end }
+  if after > 0 { room.end = core.end }
+  if before > 0 {
+    room.start = core.start
+
+    // A bracket may open after the cue, as in "due:(Friday)".
+    end = min(first.core.end, core.end)
+    rest = without_opening_punctuation(line[core.start..end])
+    if not rest.is_empty() { core.start = end - rest.size }
+  }
+
+  with_own_brackets(line, core, room)
+}
+
+// Takes back from `room` each bracket whose partner is inside `core`, as in "f(x)".
+fn with_own_brackets(line: Str, core: Span, room: Span) -> Span {
+  claim if room.contains(core) { room.contains(result) and result.contains(core) }
+
+  var unopened = 0, unclosed = 0
+  for byte in core.of(line).bytes {
+    match byte {
+      '(' | '[' => unclosed += 1
+      ')' | ']' if unclosed > 0 => unclosed -= 1
+      ')' | ']' => unopened += 1
+      else => {}
+    }
+  }
+
+  var whole = core
+  for at in reverse room.start..core.start {
+    if unopened > 0 and line[at] is '(' | '[' {
+      whole.start = at
+      unopened -= 1
+    }
+  }
+
+  for at in core.end..room.end {
+    if unclosed > 0 and line[at] is ')' | ']' {
+      whole.end = at + 1
+      unclosed -= 1
+    }
+  }
+
+  whole
+}
+
 pub fn without_opening_punctuation(text: Str) -> Str {
   unicode.split_prefix_where(text, char => char is '(' | '[' | '¿' | '¡').1
 }
