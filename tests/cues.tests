@@ -101,3 +101,7 @@ test "a cue that could never match is refused" {
   expect add(edit form, integer("n", 1, 9)
     .followed_by([each("", "!", "«")])) fails :unusable_phrase(_)
 }
+
+test "a label's colon or equals sign may stand apart" {
+  expect best(parcels(), each("to = Oslo", "to : Oslo")) == "to=1"
+}
