@@ -105,3 +105,16 @@ test "a cue that could never match is refused" {
 test "a label's colon or equals sign may stand apart" {
   expect best(parcels(), each("to = Oslo", "to : Oslo")) == "to=1"
 }
+
+test "a cue or a phrase that isn't in the line changes none of its readings" {
+  cue = each("at", "at most", "é", "#")
+  gap = each("", " ", ":", ": ", " :", " : ", "=", " = ", " = = ", ", ", " (")
+  line = each("{cue}{gap}5", "5{gap}{cue}")
+  field = integer("n", 1, 9).preceded_by([cue]).followed_by([cue])
+  unused = "a much longer one"
+
+  var plain = new_form(), extended = new_form()
+  add(edit plain, field)
+  add(edit extended, field.preceded_by([unused]).followed_by([unused]).or_vocabulary([(unused, 1)]))
+  expect plain.read(line) == extended.read(line)
+}
