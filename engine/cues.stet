@@ -29,7 +29,9 @@ pub fn Cues.add(edit self, cue: Str) -> Bool {
   cue_key = key(core)
   if cue_key.is_empty() or split(sample).any(word => word.is_quoted) { return false }
 
-  @max_words = max(@max_words, split(cue).size)
+  // A label's sign may be a word of its own, as in "due = Friday".
+  sign_words = if @side is :leading { 1 } else { 0 }
+  @max_words = max(@max_words, split(cue).size + sign_words)
 
   // This leaves room for accents that are typed apart from their letters, and for a colon.
   @max_chars = max(@max_chars, unicode.nfd(cue_key).char_count() + 1)
