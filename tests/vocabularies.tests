@@ -97,3 +97,7 @@ test "a form refuses a name twice, and a phrase that could never match" {
 test "running out of steps is a failure that names the limit" {
   expect shop().read("light blue", max_steps: 2) fails :out_of_steps(2)
 }
+
+test "no separator is left hanging when several fields follow the free text" {
+  expect best(shop(), "cups , blue , large") == "color=B size=2 text=cups"
+}
