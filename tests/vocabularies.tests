@@ -101,3 +101,9 @@ test "running out of steps is a failure that names the limit" {
 test "no separator is left hanging when several fields follow the free text" {
   expect best(shop(), "cups , blue , large") == "color=B size=2 text=cups"
 }
+
+test "however the fields after it are set off, the free text is the same" {
+  (typed, kept) = each(("a, b", "a, b"), ("a ; b", "a ; b"), (`"a,"`, "a,"), (`a, ","`, "a, ,"))
+  gaps: List<Text> = [" ", ",", ", ", " , ", " ; ", ",, ", " ,; , ", `, "" `]
+  expect best(shop(), "{typed}{each(gaps)}blue{each(gaps)}large") == "color=B size=2 text={kept}"
+}
