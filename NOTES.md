@@ -17,7 +17,7 @@
 ## Other rules
 - A quotation in double marks that isn't closed runs to the end of the line. There are no escapes, so a mark is quoted by using another kind.
 - Where quotations cross, a pair of double marks wins over single quotes, as in `'90s "kids' blue toys"`. A mark that's alone in single quotes, as in `'"'`, pairs with nothing. Between two kinds of double mark, the first wins.
-- The free text has one space wherever its words were apart. It drops a comma or semicolon at its end if claimed words came after that.
+- The free text has one space wherever its words were apart. It drops the commas and semicolons at its end if the line ends in claimed words.
 - If no word is left over, the free text's setter isn't called.
 - Matching ignores case and how an accent was typed, but `cafe` isn't `café`.
 - A vocabulary's phrase or a cue doesn't cross punctuation that it lacks: `light, blue` isn't `light blue`. But a value may open with a bracket after its cue, as in `by (Friday)` and `due:(Friday)`.

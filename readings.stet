@@ -33,6 +33,7 @@ pub fn Reading.parts_of(self, field: Str) -> List<Part> {
 fn free_text(line: Str, leftover: [Part], ends_in_field: Bool) -> Text {
   claim result.bytes == joined(line, leftover, ends_in_field, leftover.size)
 
+  last_with_text = leftover.find_last_where(part => not part.trimmed(line).is_empty()) else 0
   var text = "", owes_space = false
   for index, part in leftover {
     invariant text.bytes == joined(line, leftover, ends_in_field, index)
@@ -41,12 +42,10 @@ fn free_text(line: Str, leftover: [Part], ends_in_field: Bool) -> Text {
         and kept_text(line, leftover, ends_in_field, index - 1).size == 0
         and follows_gap(line, leftover, ends_in_field, index - 1))
 
-    var word = part.value.of(line)
-
     // In "boxes, blue" the comma only set off what a field has taken.
-    is_last_before_fields = index == leftover.size - 1 and ends_in_field
-    is_quoted = part.value != part.span
-    if is_last_before_fields and not is_quoted { word = words.without_separators(word) }
+    is_before_fields = ends_in_field and index >= last_with_text
+    word = if is_before_fields { part.trimmed(line) } else { part.value.of(line) }
+    prove word.bytes == kept_text(line, leftover, ends_in_field, index)
 
     if index > 0 and leftover[index - 1].span.end < part.span.start { owes_space = true }
     if word.is_empty() { continue }
@@ -56,4 +55,12 @@ fn free_text(line: Str, leftover: [Part], ends_in_field: Bool) -> Text {
   }
 
   text
+}
+
+// Returns a leftover word without the separators that end it, unless they're quoted.
+fn Part.trimmed(self, line: Str) -> Str {
+  claim result.bytes == trimmed_text(line, self)
+
+  is_quoted = @value != @span
+  if is_quoted { @value.of(line) } else { words.without_separators(@value.of(line)) }
 }

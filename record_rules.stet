@@ -83,13 +83,27 @@ spec fn joined(line: Str, leftover: [Part], ends_in_field: Bool, count: Int) -> 
   }
 }
 
-// A word is kept as it was typed, except that the last loses its separators if a field follows it.
+// A word is kept as it was typed, except that the free text loses the separators at its end if a
+// field follows it.
 spec fn kept_text(line: Str, leftover: [Part], ends_in_field: Bool, index: Int) -> [u8] {
+  opaque
+
   part = leftover.get(index) else return []
+  is_at_end = every later in index + 1..leftover.size {
+    trimmed_text(line, leftover[later]).size == 0
+  }
+
+  if ends_in_field and is_at_end { trimmed_text(line, part) } else { typed_text(line, part) }
+}
+
+spec fn typed_text(line: Str, part: Part) -> [u8] {
   if not part.value.start <= part.value.end <= line.size { return [] }
-  typed = line.bytes[part.value.start..part.value.end]
-  is_trimmed = ends_in_field and index == leftover.size - 1 and part.value == part.span
-  if is_trimmed { words.before_separators(typed) } else { typed }
+  line.bytes[part.value.start..part.value.end]
+}
+
+spec fn trimmed_text(line: Str, part: Part) -> [u8] {
+  typed = typed_text(line, part)
+  if part.value == part.span { words.before_separators(typed) } else { typed }
 }
 
 // Whether the line has a gap between this word and the last one that gave any text.
