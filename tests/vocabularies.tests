@@ -107,3 +107,8 @@ test "however the fields after it are set off, the free text is the same" {
   gaps: List<Text> = [" ", ",", ", ", " , ", " ; ", ",, ", " ,; , ", `, "" `]
   expect best(shop(), "{typed}{each(gaps)}blue{each(gaps)}large") == "color=B size=2 text={kept}"
 }
+
+test "a phrase that opens with a separator is refused, since no value can" {
+  var form = shop()
+  expect add(edit form, vocabulary("mood", [(";)", 1)])) fails :unusable_phrase(";)")
+}
