@@ -49,14 +49,16 @@ pub fn recognizer<Value: Owned + Copy + Equal>(
 pub fn Field.or_vocabulary(take self, terms: [(Str, Value)]) -> Field<Value> {
   for (phrase, value) in terms {
     phrase_words = words.split(phrase)
-    if phrase_words.all(word => word.is_only_separators())
+    if phrase_words.is_empty()
+        or phrase_words[0].is_only_separators()
         or phrase_words.any(word => word.is_quoted) {
       @note_mistake(:unusable_phrase(phrase))
       continue
     }
 
-    listed = words.value_of(phrase, phrase_words[0], phrase_words[phrase_words.size - 1], 0, 0)
-      else panic("one of its words has a core")
+    last = phrase_words.last_where(word => not word.is_only_separators())
+      else panic("its first word has a core")
+    listed = words.value_of(phrase, phrase_words[0], last, 0, 0) else panic("so it has some text")
     @terms.get_or_insert(words.key(listed.of(phrase)), []).push_unique(value)
     @shape.max_words = max(@shape.max_words, phrase_words.size)
   }

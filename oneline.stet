@@ -27,8 +27,7 @@ FormError is Shown {
   fn text(self) -> Text {
     match self {
       :duplicate_field(name) => "the form already has a field called {name}"
-      :unusable_phrase(phrase) =>
-        "the phrase <{phrase}> can never match, as it's blank or has a quotation"
+      :unusable_phrase(phrase) => "the phrase <{phrase}> can never match, as it's blank or has a quotation or stray punctuation"
       :empty_range(name) => "the range of the field {name} has no numbers in it"
     }
   }

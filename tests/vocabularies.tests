@@ -112,3 +112,9 @@ test "a phrase that opens with a separator is refused, since no value can" {
   var form = shop()
   expect add(edit form, vocabulary("mood", [(";)", 1)])) fails :unusable_phrase(";)")
 }
+
+test "separators after a listed phrase don't stop it matching" {
+  var form = new_form()
+  add(edit form, vocabulary("firm", [("Acme Inc.,;", 1)]))
+  expect best(form, "Acme Inc.") == "firm=1"
+}
