@@ -118,3 +118,12 @@ test "a cue or a phrase that isn't in the line changes none of its readings" {
   add(edit extended, field.preceded_by([unused]).followed_by([unused]).or_vocabulary([(unused, 1)]))
   expect plain.read(line) == extended.read(line)
 }
+
+test "a cue of several words can be attached to its value" {
+  var form = new_form()
+  add(edit form, integer("count", 1, 99))
+  add(edit form, integer("discount", 1, 99).followed_by(["% off"]).only_with_cue())
+  add(edit form, integer("order", 1, 99).preceded_by(["order #"]).only_with_cue())
+  expect best(form, "20% off order #12") == "discount=20 order=12"
+  expect best(form, "20% cotton #12") == "text=20% cotton #12"
+}
