@@ -1,4 +1,4 @@
-import oneline { Form, integer, recognizer, vocabulary }
+import oneline { Form, Pin, integer, recognizer, vocabulary }
 import ./helpers { Calls, add, best, new_form, shown }
 
 fn as_typed(phrase: Str) -> Text? { phrase }
@@ -126,4 +126,30 @@ test "a cue of several words can be attached to its value" {
   add(edit form, integer("order", 1, 99).preceded_by(["order #"]).only_with_cue())
   expect best(form, "20% off order #12") == "discount=20 order=12"
   expect best(form, "20% cotton #12") == "text=20% cotton #12"
+}
+
+// Each cue is given as the text before its value and the text after it.
+test "any cue is claimed whole when it's attached, and its value can be pinned" {
+  before = each("", "$", "order #", "no more than $", "due date:", "Wt.  no.", "(size) x")
+  after = each("", "kg", "% off", `" wide`, "fl oz or so", "%, net")
+  var field = integer("n", 1, 99).or_vocabulary([("1 or 2", 12)])
+  if before != "" { field = field.preceded_by([before]) }
+  if after != "" { field = field.followed_by([after]) }
+  var form = new_form()
+  add(edit form, field)
+
+  value = each("12", "1 or 2")
+  line = "a {before}{value}{after} b"
+  readings = form.read(line, max_readings: 99)
+  expect readings[0].record == ["n=12", "text=a b"]
+  part = readings[0].parts[1]
+  expect part.value.of(line) == value
+  expect form.read(line, [Pin { field: "n", span: each(part.span, part.value) }])[0] == readings[0]
+
+  // Without a pin, no reading takes a piece of a cue.
+  for reading in readings {
+    for other in reading.parts_of("n") {
+      if other.value == part.value { expect other.span == part.span }
+    }
+  }
 }
