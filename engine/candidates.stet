@@ -33,6 +33,7 @@ pub data Candidate<Record> {
   phrase: Phrase,
   value: Span,
   cue_count: Size = 0,
+  has_partial_cue: Bool = false,
   fill: (fn(edit Record))?,
 }
 
@@ -68,13 +69,12 @@ pub fn find<Record>(
   var found = List<Candidate<Record>>()
   for field, slot in slots {
     var of_field = slot.candidates(field, line, words)
-    if slot.shape.needs_cue {
-      // A pin says what's meant as clearly as a cue does.
-      of_field.retain(
-        candidate => candidate.cue_count > 0
-          or anchors.any(anchor => anchor.touches(candidate.phrase))
-      )
-    }
+
+    // A pin says what's meant as clearly as a cue does.
+    of_field.retain(
+      candidate => candidate.is_cued_enough(slot.shape)
+        or anchors.any(anchor => anchor.touches(candidate.phrase))
+    )
 
     // Pins come first, or a candidate could be dropped for a rival that a pin then rules out.
     of_field.retain(candidate => candidate.keeps(anchors))
@@ -89,6 +89,10 @@ pub fn find<Record>(
   }
 
   found
+}
+
+fn Candidate.is_cued_enough(self, shape: Shape) -> Bool {
+  not @has_partial_cue and (@cue_count > 0 or not shape.needs_cue)
 }
 
 fn Candidate.keeps(self, anchors: [Anchor]) -> Bool {
@@ -135,19 +139,23 @@ fn Slot.values_in(
     every candidate in result { candidate.surrounds_value(words) }
   }
 
-  claim every candidate in result {
-    candidate.phrase.first == first and candidate.phrase.end == last + 1
+  claim if is_unquoted(words, first, last + 1) {
+    every candidate in result {
+      is_unquoted(words, candidate.phrase.first, candidate.phrase.end)
+    }
   }
 
   var found = List<Candidate<Record>>()
-  for before in or_no_cue(@shape.leading.sizes_attached(words[first].core.of(line))) {
-    for after in or_no_cue(@shape.trailing.sizes_attached(words[last].core.of(line))) {
-      value = value_of(line, words[first], words[last], before, after) else continue
-      cue_count = count_cues(before, after)
-      phrase = @shape.phrase(field, first, last + 1, cue_count)
+  for before in @shape.leading.attachments(line, words, first) {
+    for after in @shape.trailing.attachments(line, words, last) {
+      value = value_of(line, words[first], words[last], before.size, after.size) else continue
+      cue_count = [before, after].count(attachment => attachment.is_whole_cue())
+      has_partial_cue = before.is_partial or after.is_partial
+      end = last + 1 + after.further_words
+      phrase = @shape.phrase(field, first - before.further_words, end, cue_count)
       for fill in @fills_for(value.of(line), last + 1 - first) {
         proof is_offered_for(self, line, value, last + 1 - first, fill)
-        found.push(Candidate { phrase, value, cue_count, fill })
+        found.push(Candidate { phrase, value, cue_count, has_partial_cue, fill })
       }
     }
   }
@@ -178,10 +186,13 @@ fn Candidate.with_cue_words(
   }
 
   Phrase { first, end, field, .. } = @phrase
+  trailing_edge = max(words[end - 1].core.end, @value.end)
   var found = List<Candidate<Record>>()
-  for before in or_no_cue(shape.leading.lengths_beside(line, words, first, @value)) {
-    for after in or_no_cue(shape.trailing.lengths_beside(line, words, end - 1, @value)) {
-      cue_count = @cue_count + count_cues(before, after)
+  for before in or_no_cue(
+    shape.leading.lengths_beside(line, words, first, words[first].span.start)
+  ) {
+    for after in or_no_cue(shape.trailing.lengths_beside(line, words, end - 1, trailing_edge)) {
+      cue_count = @cue_count + [before, after].count(length => length > 0)
       phrase = shape.phrase(field, first - before, end + after, cue_count)
       found.push(Candidate { ..self, phrase, cue_count })
     }
@@ -192,8 +203,6 @@ fn Candidate.with_cue_words(
 
 // A cue of length 0 stands for having none on that side.
 fn or_no_cue(take lengths: List<Size>) -> List<Size> { lengths + [0] }
-
-fn count_cues(before: Size, after: Size) -> Size { [before, after].count(length => length > 0) }
 
 fn Shape.phrase(self, field: Size, first: Size, end: Size, cue_count: Size) -> Phrase {
   words_score = first_word_score + further_word_score * (end - first - 1)

@@ -1,5 +1,5 @@
 // Finds the cues around a value. A cue is either whole words, as in "by Friday" and "5 kg", or is
-// attached to the value's own word, as in "#home", "due:Friday" and "5kg".
+// attached to the value's own word, as in "#home", "due:Friday", "5kg" and "20% off".
 
 import unicode
 import ./words {
@@ -39,9 +39,9 @@ pub fn Cues.add(edit self, cue: Str) -> Bool {
   true
 }
 
-// Returns the length in words of each cue that stands next to a value, whose word on this side has
-// this index.
-pub fn Cues.lengths_beside(self, line: Str, words: [Word], index: Size, value: Span) -> List<Size> {
+// Returns how many words each cue takes beside the word with this index. The cue has to reach all
+// the way to `edge`, so it includes any punctuation on the way, as in "stop by, Friday".
+pub fn Cues.lengths_beside(self, line: Str, words: [Word], index: Size, edge: Size) -> List<Size> {
   claim every length in result { @side.is_unquoted_beside(words, index, length) }
   claim every length in result {
     if @side is :leading { length <= index } else { index + length < words.size }
@@ -55,13 +55,12 @@ pub fn Cues.lengths_beside(self, line: Str, words: [Word], index: Size, value: S
     if farthest.is_quoted { break }
     if @side is :trailing and farthest.is_only_separators() { continue }
 
-    // The stretch keeps any punctuation that parts it from the value, as in "stop by, Friday".
     stretch = match @side {
-      :leading => Span { start: farthest.core.start, end: words[index - 1].span.end }
-      :trailing => Span { start: max(words[index].core.end, value.end), end: farthest.core.end }
+      :leading => Span { start: farthest.core.start, end: edge }
+      :trailing => Span { start: edge, end: farthest.core.end }
     }
 
-    if @has(stretch.of(line)) { lengths.push(length) }
+    if @has(unicode.trim(stretch.of(line))) { lengths.push(length) }
   }
 
   lengths
@@ -74,17 +73,51 @@ spec fn Side.is_unquoted_beside(self, words: [Word], index: Int, length: Int) ->
   }
 }
 
-// Returns the size in bytes of each cue that's attached to this side of a word.
-pub fn Cues.sizes_attached(self, word: Str) -> List<Size> {
-  var chars = word.char_list(), sizes = List<Size>(), size = 0
+// A cue that takes `size` bytes of a value's own word, and perhaps further words. The default is to
+// have no cue.
+pub data Attachment {
+  size: Size = 0,
+  further_words: Size = 0,
+  // Whether it leaves out the cue's further words, as someone does who pins just "20%".
+  is_partial: Bool = false,
+}
+
+pub fn Attachment.is_whole_cue(self) -> Bool { @size > 0 and not @is_partial }
+
+// Returns the ways that a cue is attached to this side of the word with this index, and lastly
+// none.
+pub fn Cues.attachments(self, line: Str, words: [Word], index: Size) -> List<Attachment> {
+  claim every one in result { @side.is_unquoted_beside(words, index, one.further_words) }
+  claim every one in result {
+    if @side is :leading {
+      one.further_words <= index
+    } else {
+      index + one.further_words < words.size
+    }
+  }
+
+  core = words[index].core
+  word = core.of(line)
+  var chars = word.char_list(), found = List<Attachment>(), size = 0
   if @side is :trailing { chars.reverse() }
   for count in 1..min(@max_chars + 1, chars.size) {
     size += chars[count - 1].utf8_size()
-    cue = if @side is :leading { word.first_bytes(size) } else { word.last_bytes(size) }
-    if can_touch(chars[count - 1], chars[count]) and @has(cue) { sizes.push(size) }
+    if not can_touch(chars[count - 1], chars[count]) { continue }
+
+    (piece, edge) = match @side {
+      :leading => (word.first_bytes(size), core.start + size)
+      :trailing => (word.last_bytes(size), core.end - size)
+    }
+
+    if @has(piece) { found.push(Attachment { size }) }
+    for further_words in @lengths_beside(line, words, index, edge) {
+      found.push(Attachment { size, further_words })
+      found.push(Attachment { size, is_partial: true })
+    }
   }
 
-  sizes
+  found.push(Attachment {})
+  found
 }
 
 fn Cues.has(self, text: Str) -> Bool {

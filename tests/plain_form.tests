@@ -51,7 +51,7 @@ data Use { part: Part, call: Text?, score: Int, has_cue: Bool }
 fn surroundings(cues: [Text], is_leading: Bool, is_number: Bool) -> List<(Text, Int)> {
   var near: List<(Text, Int)> = [("", 0)]
   for cue in cues {
-    if not cue.contains(" ") and (cue == "#" or is_number) { near.push((cue, 1)) }
+    if cue == "#" or is_number { near.push((cue, 1)) }
   }
 
   var all = copy near
