@@ -153,3 +153,9 @@ test "any cue is claimed whole when it's attached, and its value can be pinned" 
     }
   }
 }
+
+test "a cue whose own punctuation stops it matching is refused" {
+  var form = new_form()
+  expect add(edit form, integer("n", 1, 9).preceded_by(["(, a"])) fails :unusable_phrase(_)
+  expect add(edit form, integer("n", 1, 9).followed_by([", ."])) fails :unusable_phrase(_)
+}
