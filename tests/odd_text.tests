@@ -1,7 +1,7 @@
 // Draws phrases, cues and lines from scraps of punctuation and odd characters, which the plain
 // version in plain_form.tests doesn't model.
 
-import oneline { Pin, recognizer, vocabulary }
+import oneline { Pin, integer, recognizer, vocabulary }
 import random { Rng }
 import ./helpers { add, new_form }
 
@@ -41,4 +41,15 @@ test "a phrase that a form accepts matches when it's typed as it was listed" (se
   phrase = scrawl(edit rng, 6)
   add(edit form, vocabulary("term", [(phrase, 1)])) catch :unusable_phrase(_) { return }
   expect form.read(phrase)[0].record.has("term=1")
+}
+
+test "a cue that a form accepts matches, attached or apart" (seed: u64, is_leading: Bool) {
+  var rng = random.new(seed), form = new_form()
+  cue = scrawl(edit rng, 4)
+  field = integer("n", 7, 7).only_with_cue()
+  cued = if is_leading { field.preceded_by([cue]) } else { field.followed_by([cue]) }
+  add(edit form, cued) catch :unusable_phrase(_) { return }
+
+  lines = if is_leading { ["{cue}7", "{cue} 7"] } else { ["7{cue}", "7 {cue}"] }
+  expect lines.any(line => form.read(line)[0].record.has("n=7"))
 }
