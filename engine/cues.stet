@@ -19,24 +19,42 @@ pub type Cues {
 
 pub fn Cues.new(side: Side) -> Cues { Cues { side } }
 
-// Returns false for a cue that could never match, because it's blank or would open a quotation.
+// Returns false for a cue that could never match, because it's blank, would open a quotation or has
+// stray punctuation.
 pub fn Cues.add(edit self, cue: Str) -> Bool {
-  (core, sample) = match @side {
-    :leading => (without_opening_punctuation(unicode.trim(cue)), "{cue}1")
-    :trailing => (without_closing_punctuation(unicode.trim(cue)), "1{cue}")
+  (core, attached, apart) = match @side {
+    :leading => (without_opening_punctuation(unicode.trim(cue)), "{cue}1", "{cue} 1")
+    :trailing => (without_closing_punctuation(unicode.trim(cue)), "1{cue}", "1 {cue}")
   }
 
   cue_key = key(core)
-  if cue_key.is_empty() or split(sample).any(word => word.is_quoted) { return false }
+  if cue_key.is_empty() or split(attached).any(word => word.is_quoted) { return false }
 
   // A label's sign may be a word of its own, as in "due = Friday".
   sign_words = if @side is :leading { 1 } else { 0 }
-  @max_words = max(@max_words, split(cue).size + sign_words)
+  alone = Cues {
+    side: @side,
+    keys: Set.of([cue_key]),
+    max_words: split(cue).size + sign_words,
+    // This leaves room for accents that are typed apart from their letters, and for a colon.
+    max_chars: unicode.nfd(cue_key).char_count() + 1,
+  }
 
-  // This leaves room for accents that are typed apart from their letters, and for a colon.
-  @max_chars = max(@max_chars, unicode.nfd(cue_key).char_count() + 1)
+  if not alone.are_found_in(attached) and not alone.are_found_in(apart) { return false }
+
   @keys.add(cue_key)
+  @max_words = max(@max_words, alone.max_words)
+  @max_chars = max(@max_chars, alone.max_chars)
   true
+}
+
+// Says whether a sample has a cue for the value at its far end.
+fn Cues.are_found_in(self, sample: Str) -> Bool {
+  words = split(sample)
+  index = if @side is :leading { words.size - 1 } else { 0 }
+  edge = if @side is :leading { words[index].span.start } else { words[index].core.end }
+  @attachments(sample, words, index).any(one => one.is_whole_cue())
+    or not @lengths_beside(sample, words, index, edge).is_empty()
 }
 
 // Returns how many words each cue takes beside the word with this index. The cue has to reach all
