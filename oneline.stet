@@ -86,8 +86,8 @@ pub fn Form.new(
   Form { blank, free_text_field, set_free_text }
 }
 
-// Adds a field, whose values `set` puts in the record. Between readings with the same score, the
-// earlier words go to the fields that were added first.
+// Adds a field, whose values `set` puts in the record. Where readings with the same score first
+// differ, the field that was added first wins.
 pub fn Form.add<Record: Owned + Copy, Value: Owned + Copy + Equal>(
   edit self,
   take field: Field<Value>,
