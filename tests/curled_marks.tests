@@ -1,0 +1,74 @@
+import oneline { Form, Pin, Span, integer, recognizer, vocabulary }
+import ./helpers { Calls, add, best, new_form, shown }
+
+fn shop() -> Form<Calls> {
+  var form = new_form()
+  add(edit form, integer("quantity", 1, 999))
+  add(edit form, vocabulary<Text>("color", [("blue", "blue"), ("red", "red")]))
+  styles: List<(Str, Text)> = [("men's", "men's"), ("'90s", "'90s"), ("kids’", "kids’")]
+  add(edit form, vocabulary("style", styles))
+  add(edit form, integer("width", 1, 99).followed_by([`"`]).only_with_cue())
+  add(edit form, integer("length", 1, 99).followed_by(["'"]).only_with_cue())
+  form
+}
+
+test "a curled apostrophe matches a straight one, and its word can be pinned" {
+  line = "3 men’s blue shirts"
+  reading = shop().read(line)[0]
+  expect reading.record == ["quantity=3", "style=men's", "color=blue", "text=shirts"]
+  expect reading.score == 30
+
+  span = Span { start: 2, end: 9 }
+  expect reading.parts_of("style").map(part => part.span) == [span]
+  pinned = shop().read(line, [Pin { field: "style", span }])
+  expect pinned.size == 4 and pinned.all(one => one.record.has("style=men's"))
+}
+
+test "either apostrophe may be the listed one, at either end of a word" {
+  expect best(shop(), "kids' red hats") == "style=kids’ color=red text=hats"
+  expect shop().read("kids' red hats")[0].score == 20
+  expect best(shop(), "‘90s hats") == "style='90s text=hats"
+  expect shop().read("‘90s hats")[0].score == 10
+}
+
+test "curled marks for feet and inches are cues, and the line stays as it was typed" {
+  reading = shop().read("6’ 12” Ann’s shelf")[0]
+  expect reading.record == ["length=6", "width=12", "text=Ann’s shelf"] and reading.score == 30
+  expect reading.parts_of("width").map(part => (part.span, part.value))
+    == [(Span { start: 5, end: 10 }, Span { start: 5, end: 7 })]
+}
+
+test "spellings that differ only in their marks are one phrase" {
+  var same = new_form(), different = new_form()
+  add(edit same, vocabulary("style", [("men's", 1), ("men’s", 1)]))
+  add(edit different, vocabulary("style", [("men's", 1), ("men’s", 2)]))
+  expect shown(same.read("men’s")) == ["style=1", "text=men’s"]
+  expect shown(different.read("men’s")) == ["style=1", "style=2", "text=men’s"]
+}
+
+test "a quoted word matches nothing, however its apostrophe is typed" {
+  expect shown(shop().read("“men’s” blue shirts"))
+    == ["color=blue text=men’s shirts", "text=men’s blue shirts"]
+}
+
+test "a cue of several words may open with either inch mark, attached or apart" {
+  listed = each(`"`, "”")
+  rest = each("wide", "or so wide")
+  var form = new_form()
+  add(edit form, integer("width", 1, 99).followed_by(["{listed} {rest}"]).only_with_cue())
+  expect best(form, "{each(`12"`, "12”", "12 ”")} {rest} pan") == "width=12 text=pan"
+}
+
+fn as_typed(phrase: Str) -> Text? { phrase }
+
+test "a recognizer is given the marks as they were typed" {
+  var form = new_form()
+  add(edit form, recognizer("name", as_typed).preceded_by(["d'"]).only_with_cue())
+  word = each("O'Neil", "O’Neil", "O‘Neil", `12"`, "12”")
+  expect best(form, "d’{word}") == "name={word}"
+}
+
+test "an opening double mark and a prime aren't inch marks" {
+  expect best(shop(), "12“") == "quantity=12 text="
+  expect best(shop(), "12\u{2033}") == "text=12\u{2033}"
+}
