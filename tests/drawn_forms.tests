@@ -6,11 +6,12 @@ import ./helpers { Calls, add, new_form }
 import ./plain_form { Line, PlainField, PlainForm, Wish, meets }
 
 // There are few words, and terms and cues share them, so that phrases often compete.
-const terms: List<Text> = ["a", "a", "b", "b", "a b", "b a", "a, b"]
-const cues: List<Text> = ["a", "b", "#", "a b"]
+const terms: List<Text> = ["a", "a", "b", "b", "a b", "b a", "a, b", "é's", "é’s"]
+const cues: List<Text> = ["a", "b", "#", "a b", "é‘s"]
 
 const typed_words: List<Text> = [
   "a", "a", "a", "b", "b", "b", "A", "a,", "(b)", "1", "2", "#", "#a", "a2", "1b", "é", "«a  1,»",
+  "é's", "é’s",
 ]
 
 fn pick(edit rng: Rng, choices: [Text]) -> Text { choices[rng.below(choices.size)] }

@@ -65,6 +65,14 @@ fn surroundings(cues: [Text], is_leading: Bool, is_number: Bool) -> List<(Text, 
   all
 }
 
+// Returns the same text for all the ways to curl its apostrophes and inch marks.
+fn straight(text: Str) -> Text { text.replace("’", "'").replace("‘", "'").replace("”", `"`) }
+
+// Returns how many bytes of `typed` are taken by as many characters as `listed` has.
+fn typed_size(typed: Str, listed: Str) -> Int {
+  typed.char_list()[..listed.char_count()].sum(char => char.utf8_size())
+}
+
 data Spelling { before: Text, term: Text, after: Text, value: Int, cue_count: Int }
 
 fn PlainField.spellings(self) -> Map<Text, List<Spelling>> {
@@ -78,8 +86,8 @@ fn PlainField.spellings(self) -> Map<Text, List<Spelling>> {
     }
   }
 
-  all.sort_by(one => (-one.cue_count, one.before.size, one.term.size))
-  all.group_by(one => "{one.before}{one.term}{one.after}")
+  all.sort_by(one => (-one.cue_count, one.before.char_count(), one.term.char_count()))
+  all.group_by(one => straight("{one.before}{one.term}{one.after}"))
 }
 
 fn PlainField.uses_in(self, line: Line) -> List<Use> {
@@ -90,11 +98,12 @@ fn PlainField.uses_in(self, line: Line) -> List<Use> {
       span = Span { start: line.words[first].start, end: line.words[last].end }
       opened = line.at(span).trim_prefix("(")
       bare = opened.trim_suffix(",").trim_suffix(")").lower_ascii()
-      matching = spellings.get(bare) else continue
+      matching = spellings.get(straight(bare)) else continue
       for Spelling { before, term, value, cue_count, .. } in matching {
-        start = span.end - opened.size + before.size
+        start = span.end - opened.size + typed_size(opened, before)
+        end = start + typed_size(line.text[start..], term)
         found.push(Use {
-          part: Part { field: @name, span, value: Span { start, end: start + term.size } },
+          part: Part { field: @name, span, value: Span { start, end } },
           call: "{@name}={value}",
           score: 10 + 12 * (last - first) + 5 * cue_count + @weight,
           has_cue: cue_count > 0,
