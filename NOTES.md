@@ -5,7 +5,6 @@
 - **Do single quotes quote?** They do when one has no letter or number before it, and a later one has none after it. So apostrophes can pair up: `'90s blue kids' toys` gets no color and loses both marks, and `rock 'n' roll` becomes `rock n roll`, and can't be in a vocabulary. If only double marks quoted, those would be right, but `'big blue box'` would be interpreted.
 - **Where does a quotation end if it holds its own closing mark?** At the first one. So `blue` is interpreted in `"a 12" blue pan"`, `'the kids' blue toys'` and `“the “big” blue box”`. Only the last could be settled without guessing, by counting the marks.
 - **Do other marks quote?** Only those in README.md do, so `»big blue box«` and `”big blue box”` are interpreted.
-- **Is `men’s` the same as `men's`?** It isn't, so a vocabulary or a cue has to list both for phones that curl their marks. They could be treated as one.
 - **May the search give up?** The spec gives no limit, but choosing phrases can take exponential time and memory. So `read` fails after `max_steps`, which its caller can raise. Short lines can reach the default: 16 tags against a rule that allows three, or ten numbers for six like fields with a preference that can't be met. Returning the best found so far would avoid some refusals, but break rule 5.
 - **Should a tie be settled word by word?** It's settled phrase by phrase. So `extra light blue` may be `extra` and `light blue`, even if the field of `extra` was added first and also has `extra light`.
 
@@ -17,6 +16,8 @@
 5. The readings come best first, and none that was left out is better than one that I was shown.
 6. No reading breaks a constraint of the form.
 7. Each value points at the stretch of my line that it came from.
+8. Whether my keyboard curls an apostrophe or an inch mark never changes which phrase or cue an unquoted word matches.
+9. The free text and the spans show my line just as I typed it.
 
 ## Other rules
 - A quotation in double marks that isn't closed runs to the end of the line. There are no escapes, so a mark is quoted by using another kind.
@@ -26,6 +27,7 @@
 - The free text has one space wherever its words were apart. It drops the commas and semicolons at its end if the line ends in claimed words.
 - If no word is left over, the free text's setter isn't called. A lone comma counts as a word, so for `blue , large` it gets an empty text.
 - Matching ignores case and how an accent was typed, but `cafe` isn't `café`.
+- Whether a listed phrase or cue has a quotation, and so is refused, goes by its marks as they're listed. So `rock 'n' roll` is refused, and `rock ’n’ roll` isn't.
 - A vocabulary's phrase or a cue doesn't cross punctuation that it lacks: `light, blue` isn't `light blue`. But a value may open with a bracket after its cue, as in `by (Friday)` and `due:(Friday)`.
 - A cue can be attached to its value if a symbol of the cue touches the value, or a letter of it touches a digit. Each side can have one attached cue and one that stands apart, as in `under $5`.
 - Numbers use a point for decimals and commas for thousands. `1,5` and `2e4` aren't numbers, and words such as `three` need a vocabulary.

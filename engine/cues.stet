@@ -30,12 +30,15 @@ pub fn Cues.add(edit self, cue: Str) -> Bool {
   cue_key = key(core)
   if cue_key.is_empty() or split(attached).any(word => word.is_quoted) { return false }
 
+  // Away from its value, the mark in `" wide` would open a quotation, and hide the cue's words.
+  word_count = split(cue.replace("'", "’").replace("‘", "’").replace(`"`, "”")).size
+
   // A label's sign may be a word of its own, as in "due = Friday".
   sign_words = if @side is :leading { 1 } else { 0 }
   alone = Cues {
     side: @side,
     keys: Set.of([cue_key]),
-    max_words: split(cue).size + sign_words,
+    max_words: word_count + sign_words,
     // This leaves room for accents that are typed apart from their letters, and for a colon.
     max_chars: unicode.nfd(cue_key).char_count() + 1,
   }
