@@ -50,17 +50,30 @@ spec fn previous_character(line: Str, at: Int) -> Char? {
 // Whether a character that's between quotation marks begins at this byte.
 pub spec fn is_quoted_at(line: Str, at: Int) -> Bool {
   character(line, at) is not none
-    and open_mark(line, at) is some(mark)
-    and not can_close(line, at, mark)
+    and open_quotation(line, at) is not none
+    and open_quotation(line, at + 1) is not none
 }
 
-// The mark of the quotation that the characters before this byte leave open.
-spec fn open_mark(line: Str, at: Int) -> Char? {
+// The quotation that the characters before this byte leave open, as its opening mark and the number
+// of closing marks that it's owed.
+spec fn open_quotation(line: Str, at: Int) -> (Char, Int)? {
   if at <= 0 { return none }
-  match open_mark(line, at - 1) {
-    some(mark) => if can_close(line, at - 1, mark) { none } else { mark }
-    none => if can_open(line, at - 1) { character(line, at - 1) } else { none }
+  if open_quotation(line, at - 1) is some((mark, owed)) {
+    return still_open(mark, owed, character(line, at - 1), can_close(line, at - 1, mark))
   }
+
+  char = character(line, at - 1) else return none
+  if can_open(line, at - 1) { (char, 1) } else { none }
+}
+
+// Each further copy of “, „ or « is owed a closing mark of its own, and a quotation ends when it's
+// owed none.
+spec fn still_open(mark: Char, owed: Int, next: Char?, is_closing: Bool) -> (Char, Int)? {
+  if is_closing {
+    return if owed == 1 { none } else { (mark, owed - 1) }
+  }
+
+  (mark, if mark is '“' | '„' | '«' and next == mark { owed + 1 } else { owed })
 }
 
 spec fn can_open(line: Str, at: Int) -> Bool {
@@ -86,7 +99,8 @@ spec fn can_close(line: Str, at: Int, mark: Char) -> Bool {
   if mark is '"' | '“' | '„' | '«' { return can_close_double(line, at, mark) }
 
   // A single quote closes nothing from between a pair of double marks.
-  ends_word(line, at) and (open_double_mark(line, at) is none or stays_open(line, at, line.size))
+  ends_word(line, at)
+    and (open_double_quotation(line, at) is none or stays_open(line, at, line.size))
 }
 
 spec fn can_open_double(line: Str, at: Int) -> Bool {
@@ -105,23 +119,25 @@ spec fn ends_word(line: Str, at: Int) -> Bool {
   char is '\'' | '’' and not is_alphanumeric(character(line, at + char.utf8_size()))
 }
 
-// The double mark that's left open before this byte, if single quotes are only allowed to quote a
-// mark that stands alone in them.
-spec fn open_double_mark(line: Str, at: Int) -> Char? {
+// The quotation in double marks that's left open before this byte, if single quotes are only
+// allowed to quote a mark that stands alone in them.
+spec fn open_double_quotation(line: Str, at: Int) -> (Char, Int)? {
   if at <= 0 { return none }
-  if open_double_mark(line, at - 1) is some(mark) {
-    return if can_close_double(line, at - 1, mark) { none } else { mark }
+  if open_double_quotation(line, at - 1) is some((mark, owed)) {
+    return still_open(mark, owed, character(line, at - 1), can_close_double(line, at - 1, mark))
   }
 
   char = character(line, at - 1) else return none
   is_alone = previous_character(line, at - 1) is some('\'' | '‘')
     and character(line, at - 1 + char.utf8_size()) is some('\'' | '’')
-  if can_open_double(line, at - 1) and not is_alone { char } else { none }
+  if can_open_double(line, at - 1) and not is_alone { (char, 1) } else { none }
 }
 
-// Whether a double mark is open at `start`, and still is at `end`.
+// Whether a double mark is open at `start`, and gets none of its closing marks before `end`.
 spec fn stays_open(line: Str, start: Int, end: Int) -> Bool {
-  every at in start..=end { open_double_mark(line, at) is not none }
+  every at in start..end {
+    open_double_quotation(line, at) is some((mark, _)) and not can_close_double(line, at, mark)
+  }
 }
 
 spec fn is_last_closing_single_quote(line: Str, found: Size?) -> Bool {
@@ -164,7 +180,7 @@ spec fn Word.is_whole(self, line: Str) -> Bool {
     and @marks_quoted_text(line)
     and @sheds_only_marks(line)
     and line.is_boundary(@span.end)
-    and (@span.end == line.size or open_mark(line, @span.end) is none)
+    and (@span.end == line.size or open_quotation(line, @span.end) is none)
 }
 
 pub spec fn before_separators(text: [u8]) -> [u8] {
@@ -180,7 +196,7 @@ proof fn step_over_character(line: Str, at: Int) {
   claim if character(line, at) is some(char) {
     next = at + char.utf8_size()
     line.is_boundary(next)
-      and open_mark(line, next) == open_mark(line, at + 1)
+      and open_quotation(line, next) == open_quotation(line, at + 1)
       and every inner in at + 1..next { character(line, inner) is none }
   }
 

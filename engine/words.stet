@@ -38,7 +38,7 @@ pub fn split(line: Str) -> List<Word> {
   scanner = Scanner.new(line)
   var words = List<Word>(), at = 0
   while char_at(line, at) is some(char) {
-    invariant line.is_boundary(at) and (at == line.size or open_mark(line, at) is none)
+    invariant line.is_boundary(at) and (at == line.size or open_quotation(line, at) is none)
     invariant are_in_order(words) and hold_text_before(words, line, at)
     invariant every word in words {
       word.span.end <= at
@@ -179,7 +179,7 @@ fn Scanner.new(line: Str) -> Scanner {
 // A word runs to a space or a quotation, or to just after a separator that isn't inside a number.
 fn Scanner.plain_word_at(self, start: Size) -> Word {
   spec starts_word = character(@line, start) is not none
-    and open_mark(@line, start) is none
+    and open_quotation(@line, start) is none
     and not can_open(@line, start)
   claim if starts_word { result.span.start == start and result.is_whole(@line) }
 
@@ -188,7 +188,7 @@ fn Scanner.plain_word_at(self, start: Size) -> Word {
     invariant if starts_word {
       start <= end
         and @line.is_boundary(end)
-        and open_mark(@line, end) is none
+        and open_quotation(@line, end) is none
         and every at in start..end { not is_quoted_at(@line, at) }
     }
 
@@ -208,7 +208,7 @@ fn Scanner.plain_word_at(self, start: Size) -> Word {
 // A quotation that isn't closed runs to the end of the line, since it's still being typed.
 fn Scanner.quotation_at(self, start: Size) -> Word? {
   claim (result is not none) == can_open(@line, start)
-  claim if open_mark(@line, start) is none and result is some(word) {
+  claim if open_quotation(@line, start) is none and result is some(word) {
     word.span.start == start and word.is_whole(@line)
   }
 
@@ -220,8 +220,8 @@ fn Scanner.quotation_at(self, start: Size) -> Word? {
   var core = Span { start: inside, end: inside }, end = inside
   while char_at(@line, end) is some(char) {
     invariant core.start == inside and inside <= end and core.end == end
-    invariant if open_mark(@line, start) is none {
-      open_mark(@line, end) == mark and every at in start..end {
+    invariant if open_quotation(@line, start) is none {
+      open_quotation(@line, end) == (mark, 1) and every at in start..end {
         if character(@line, at) is not none { is_quoted_at(@line, at) == (at >= inside) }
       }
     }
@@ -285,10 +285,12 @@ fn closing_single_quotes(line: Str) -> List<Size> {
 
   var found = List<Size>(), since_mark = List<Size>(), mark: Char? = none
   for at in 0..line.size {
-    invariant mark == open_double_mark(line, at)
+    invariant mark == open_double_quotation(line, at)?.0
     invariant every earlier: Size {
       found.has(earlier)
-        == (earlier < at and ends_word(line, earlier) and open_double_mark(line, earlier) is none)
+        == (earlier < at
+          and ends_word(line, earlier)
+          and open_double_quotation(line, earlier) is none)
     }
 
     invariant every earlier: Size {

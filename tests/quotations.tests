@@ -1,6 +1,6 @@
 import oneline { Form, Span, vocabulary }
 import random { Rng }
-import ./helpers { Calls, add, best, new_form }
+import ./helpers { Calls, add, best, new_form, shown }
 
 fn colors() -> Form<Calls> {
   var form = new_form()
@@ -81,4 +81,61 @@ test "single quotes can quote a double mark, and leave the rest of the line alon
   (left, right) = each(double_marks)
   expect best(colors(), "{opening}{mark}{closing} {left}a red one{right} blue")
     == "color=1 text={mark} a red one"
+}
+
+// A mark that can be nested, the marks that close it, and those that are plain text inside it.
+data Nesting { opening: Text, closings: List<Text>, others: List<Text> }
+
+const nestings: List<Nesting> = [
+  Nesting { opening: "“", closings: ["”"], others: ["„", "«", "»", "\""] },
+  Nesting { opening: "„", closings: ["“", "”"], others: ["«", "»", "\""] },
+  Nesting { opening: "«", closings: ["»"], others: ["“", "„", "”", "\""] },
+]
+
+// Returns text that holds whole quotations of this kind, up to `depth` deep.
+fn nested_text(edit rng: Rng, nesting: Nesting, depth: Size) -> Text {
+  var text = ""
+  for _ in 0..rng.below(5) {
+    if depth > 0 and rng.below(2) == 0 {
+      inner = nested_text(edit rng, nesting, depth - 1)
+      text.add(nesting.opening + inner + pick(edit rng, nesting.closings))
+    } else {
+      text.add(pick(edit rng, loose_words + nesting.others + [" red "]))
+    }
+
+    if rng.below(2) == 0 { text.add(" ") }
+  }
+
+  text
+}
+
+test "a quotation keeps all that it holds, to any depth, and nothing after it" (seed: u64) {
+  var rng = random.new(seed), typed = List<Text>(), kept = List<Text>()
+  if rng.below(2) == 0 {
+    typed.push("'90s")
+    kept.push("'90s")
+  }
+
+  for _ in 0..1 + rng.below(2) {
+    nesting = pick(edit rng, nestings)
+    inside = "{nested_text(edit rng, nesting, 4)} red"
+    typed.push(nesting.opening + inside + pick(edit rng, nesting.closings))
+    kept.push(inside)
+  }
+
+  text = kept.join(" ")
+  expect shown(colors().read("{typed.join(" ")} blue"))
+    == ["color=1 text={text}", "text={text} blue"]
+}
+
+test "a quotation that's short of any number of closing marks keeps the rest of the line" (
+  seed: u64,
+) {
+  var rng = random.new(seed)
+  nesting = pick(edit rng, nestings)
+  inside = List
+    .filled_by(1 + rng.below(3), _ => "{nested_text(edit rng, nesting, 3)} red ")
+    .join(nesting.opening)
+  expect shown(colors().read("blue {nesting.opening}{inside}"))
+    == ["color=1 text={inside}", "text=blue {inside}"]
 }
