@@ -217,11 +217,11 @@ fn Scanner.quotation_at(self, start: Size) -> Word? {
 
   proof step_over_character(@line, start)
   inside = start + mark.utf8_size()
-  var core = Span { start: inside, end: inside }, end = inside
+  var core = Span { start: inside, end: inside }, end = inside, depth = 1
   while char_at(@line, end) is some(char) {
-    invariant core.start == inside and inside <= end and core.end == end
+    invariant core.start == inside and inside <= end and core.end == end and depth >= 1
     invariant if open_quotation(@line, start) is none {
-      open_quotation(@line, end) == (mark, 1) and every at in start..end {
+      open_quotation(@line, end) == (mark, depth) and every at in start..end {
         if character(@line, at) is not none { is_quoted_at(@line, at) == (at >= inside) }
       }
     }
@@ -229,9 +229,10 @@ fn Scanner.quotation_at(self, start: Size) -> Word? {
     decreases @line.size - end
 
     proof step_over_character(@line, end)
-    is_closed = @closes_quotation(end, char, mark)
+    if opens_inner_quotation(char, mark) { depth += 1 }
+    if @closes_quotation(end, char, mark) { depth -= 1 }
     end += char.utf8_size()
-    if is_closed { break }
+    if depth == 0 { break }
     core.end = end
   }
 
@@ -270,6 +271,11 @@ fn Scanner.closes_quotation(self, at: Size, char: Char, opening_mark: Char) -> B
   }
 }
 
+// Only these marks can be told from the ones that close them, so only these nest.
+fn opens_inner_quotation(char: Char, opening_mark: Char) -> Bool {
+  char == opening_mark and char is '“' | '„' | '«'
+}
+
 table closes_double(char: Char, opening_mark: Char) -> Bool {
   '"' | '"'        => true
   '“' | '„'        => true
@@ -283,9 +289,9 @@ table closes_double(char: Char, opening_mark: Char) -> Bool {
 fn closing_single_quotes(line: Str) -> List<Size> {
   claim every at: Size { result.has(at) == can_close(line, at, '\'') }
 
-  var found = List<Size>(), since_mark = List<Size>(), mark: Char? = none
+  var found = List<Size>(), since_mark = List<Size>(), mark: Char? = none, depth = 0
   for at in 0..line.size {
-    invariant mark == open_double_quotation(line, at)?.0
+    invariant open_double_quotation(line, at) == mark.map(opening => (opening, depth))
     invariant every earlier: Size {
       found.has(earlier)
         == (earlier < at
@@ -302,12 +308,15 @@ fn closing_single_quotes(line: Str) -> List<Size> {
     if char is '\'' | '’' and not is_alphanumeric(char_at(line, at + char.utf8_size())) {
       if mark is none { found.push(at) } else { since_mark.push(at) }
     } else if mark is some(opening) {
+      if opens_inner_quotation(char, opening) { depth += 1 }
       if closes_double(char, opening) {
-        mark = none
+        depth -= 1
+        if depth == 0 { mark = none }
         since_mark.clear()
       }
     } else if opens_double(line, at, char) and not is_alone_in_single_quotes(line, at, char) {
       mark = char
+      depth = 1
     }
   }
 

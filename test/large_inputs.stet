@@ -1,5 +1,6 @@
-// Reads a pasted page, a huge word and a huge vocabulary within the default number of steps. It
-// declares no decimal type, so it also shows that the package builds in such a program.
+// Reads a pasted page, a huge word, a deep quotation and a huge vocabulary within the default
+// number of steps. It declares no decimal type, so it also shows that the package builds in such a
+// program.
 
 import oneline { Form }
 
@@ -28,4 +29,8 @@ fn main() {
   for text in ["#1a".repeat(300_000), "'a ".repeat(20_000) + "b", ",".repeat(20_000)] {
     check(form, text, Tally { text })
   }
+
+  nested = "“a’ ".repeat(200_000) + "1" + "”".repeat(200_000)
+  check(form, "“{nested}” 2", Tally { values: [2], text: nested })
+  check(form, "“{nested} 2", Tally { text: "{nested} 2" })
 }
