@@ -1,12 +1,7 @@
 # Notes
 
 ## Open questions
-- **May quoted text fill a field other than the free text,** as in `for "Blue Moon Ltd"`? "Never interpreted" is taken strictly, so it can't, and a pin that would put it in another field is refused.
-- **Do single quotes quote?** They do when one has no letter or number before it, and a later one has none after it. So apostrophes can pair up: `'90s blue kids' toys` gets no color and loses both marks, and `rock 'n' roll` becomes `rock n roll`, and can't be in a vocabulary. If only double marks quoted, those would be right, but `'big blue box'` would be interpreted.
-- **Where does a quotation end if it holds its own closing mark?** At the first one. So `blue` is interpreted in `"a 12" blue pan"` and `'the kids' blue toys'`.
-- **Do other marks quote?** Only those in README.md do, so `»big blue box«` and `”big blue box”` are interpreted.
-- **May the search give up?** The spec gives no limit, but choosing phrases can take exponential time and memory. So `read` fails after `max_steps`, which its caller can raise. Short lines can reach the default: 16 tags against a rule that allows three, or ten numbers for six like fields with a preference that can't be met. Returning the best found so far would avoid some refusals, but break rule 5.
-- **Should a tie be settled word by word?** It's settled phrase by phrase. So `extra light blue` may be `extra` and `light blue`, even if the field of `extra` was added first and also has `extra light`.
+None.
 
 ## Rules that must always hold
 1. No word that I type is used by two fields.
@@ -22,6 +17,7 @@
 ## Other rules
 - A quotation in double marks that isn't closed runs to the end of the line. There are no escapes, so a mark is quoted by using another kind.
 - A `"`, `'` or `''` just after a number, even one such as `½`, marks feet or inches. It never opens a quotation, so `2"big blue box"` needs a space after the 2.
+- A single quote opens a quotation if it has no letter or number before it, and a later one has none after it.
 - A quotation is a word of its own even if it touches other text, so `blue"berry"` has a color.
 - Where quotations cross, a pair of double marks wins over single quotes, as in `'90s "kids' blue toys"`. That holds up to its last closing mark even if it's short of one, as in `'90s “kids' “big” blue toys`. A mark that's alone in single quotes, as in `'"'`, pairs with nothing, unless it's inside double marks. Between two kinds of double mark, the first wins.
 - The free text has one space wherever its words were apart. It drops the commas and semicolons at its end if the line ends in claimed words.
