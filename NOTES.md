@@ -20,6 +20,7 @@ None.
 - A single quote opens a quotation if it has no letter or number before it, and a later one has none after it.
 - A quotation is a word of its own even if it touches other text, so `blue"berry"` has a color.
 - Where quotations cross, a pair of double marks wins over single quotes, as in `'90s "kids' blue toys"`. That holds up to its last closing mark even if it's short of one, as in `'90s “kids' “big” blue toys`. A mark that's alone in single quotes, as in `'"'`, pairs with nothing, unless it's inside double marks. Between two kinds of double mark, the first wins.
+- A double mark that's left unclosed stops any other kind from pairing after it. So in `'90s “the “big” "kids' red toys"` the two apostrophes pair up, and `red` is interpreted.
 - The free text has one space wherever its words were apart. It drops the commas and semicolons at its end if the line ends in claimed words.
 - If no word is left over, the free text's setter isn't called. A lone comma counts as a word, so for `blue , large` it gets an empty text.
 - Matching ignores case and how an accent was typed, but `cafe` isn't `café`.
