@@ -1,18 +1,19 @@
 # Notes
 
 ## Open questions
-None.
+- The ticket on text fields only speaks of the punctuation that closes a quotation. Should an opening bracket go with it too? For now it does if it follows the cue, as in `for ("Ann")`, or is pinned with the quotation. So pinning just `"Ann"` in `mugs ("Ann")` leaves `mugs (` in the free text.
 
 ## Rules that must always hold
 1. No word that I type is used by two fields.
 2. No word is lost: what no field claims is in the free text, in the order that I typed it.
-3. What I put in quotes is never interpreted, even if it holds a curled quotation of its own.
+3. What I put in quotes is never interpreted or split, even if it holds a curled quotation of its own. It's kept as typed, in the free text or in one text field.
 4. A phrase that I pinned to a field is in that field in every reading.
 5. The readings come best first, and none that was left out is better than one that I was shown.
 6. No reading breaks a constraint of the form.
 7. Each value points at the stretch of my line that it came from.
 8. Whether my keyboard curls an apostrophe or an inch mark never changes which phrase or cue an unquoted word matches.
 9. The free text and the spans show my line just as I typed it.
+10. A text field takes nothing unless I gave its cue or pinned the words, and it holds exactly what I typed at its value's span.
 
 ## Other rules
 - A quotation in double marks that isn't closed runs to the end of the line. There are no escapes, so a mark is quoted by using another kind.
@@ -32,3 +33,9 @@ None.
 - Two readings can have the same record, if they took its values from different words.
 - A pinned phrase may gain a cue, but its value doesn't grow: with `blue` pinned, no reading has `light blue`.
 - Pins are refused if they overlap, unless they're the same or both for the free text, or if two name a field that isn't repeated.
+- A text field's unquoted value doesn't begin or end with a lone comma or semicolon, even if it's pinned, just as a recognizer's doesn't.
+- A cue that's pinned along with a text field's words may also be read as part of the value. So pinning `for Ann` gives `Ann`, and then `for Ann` with a lower score.
+- A cue that touches a quotation is attached to it, but scores as a word of its own: `@"Ann"` scores 16, and `ask for @"Ann"` has two cues.
+- A text field's quotation takes its closing punctuation even if it was pinned alone. It leaves any that's pinned to something else, or that begins a longer word, as in `"Ann".com`.
+- A text field can take a quotation that isn't closed, and its value then runs to the end of the line.
+- A pin to a text field is refused as `not_a_value` if it's just a blank quotation, and as `quoted` if it has a quotation and other words that together aren't a phrase of the field.
