@@ -2,8 +2,8 @@
 
 part of oneline
 
-// The ways to write a value of one field. Start with `vocabulary`, `integer`, `decimal` or
-// `recognizer`, and refine it with its methods.
+// The ways to write a value of one field. Start with `vocabulary`, `integer`, `decimal`,
+// `recognizer` or `text_field`, and refine it with its methods.
 pub type Field<Value: Owned + Copy + Equal> {
   shape: Shape,
   terms: Map<Text, List<Value>> = Map(),
@@ -45,8 +45,20 @@ pub fn recognizer<Value: Owned + Copy + Equal>(
   Field<Value> { shape: Shape { name } }.or_recognizer(recognize, max_words)
 }
 
+// Returns a field whose value is what was typed, such as a name or a place. It needs a cue or a
+// pin, and takes up to `max_words` words, as far as a comma or a semicolon.
+pub fn text_field(name: Str, max_words: Count = 8) -> Field<Text> {
+  Field<Text> {
+    shape: Shape { name, max_words, needs_cue: true, is_text: true },
+    recognizers: [Recognizer { max_words, recognize: as_typed }],
+  }
+}
+
+fn as_typed(phrase: Str) -> Text? { phrase }
+
 // Adds more phrases, such as "a dozen" for a number.
 pub fn Field.or_vocabulary(take self, terms: [(Str, Value)]) -> Field<Value> {
+  if @shape.is_text { @note_mistake(:text_field_with_values(@shape.name)) }
   for (phrase, value) in terms {
     phrase_words = words.split(phrase)
     if phrase_words.is_empty()
@@ -72,6 +84,7 @@ pub fn Field.or_recognizer(
   take recognize: fn(Str) -> Value?,
   max_words: Count = 1,
 ) -> Field<Value> {
+  if @shape.is_text { @note_mistake(:text_field_with_values(@shape.name)) }
   @recognizers.push(Recognizer { max_words, recognize })
   @shape.max_words = max(@shape.max_words, max_words)
   self
@@ -114,7 +127,8 @@ pub fn Field.repeated(take self) -> Field<Value> {
   self
 }
 
-// Adds `points` to the score of each of the field's phrases. One plain word scores 10.
+// Adds `points` to the score of each of the field's phrases. One plain word scores 10, or 1 in a
+// text field.
 pub fn Field.weighted(take self, points: i32) -> Field<Value> {
   @shape.weight = points
   self

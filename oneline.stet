@@ -21,7 +21,11 @@ pub type Pin = pinning.Pin
 pub type PinProblem = pinning.PinProblem
 
 // A mistake in a form's description.
-pub type FormError = duplicate_field(Text) | unusable_phrase(Text) | empty_range(Text)
+pub type FormError =
+  | duplicate_field(Text)
+  | unusable_phrase(Text)
+  | empty_range(Text)
+  | text_field_with_values(Text)
 
 FormError is Shown {
   fn text(self) -> Text {
@@ -29,6 +33,8 @@ FormError is Shown {
       :duplicate_field(name) => "the form already has a field called {name}"
       :unusable_phrase(phrase) => "the phrase <{phrase}> can never match, as it's blank or has a quotation or stray punctuation"
       :empty_range(name) => "the range of the field {name} has no numbers in it"
+      :text_field_with_values(name) =>
+        "the text field {name} can't have a vocabulary or a recognizer"
     }
   }
 }

@@ -1,6 +1,6 @@
 // Finds every phrase of a line that a field could take.
 
-part candidate_rules
+part candidate_rules, text_fields
 
 import ./cues { Cues }
 import ./outlook { Quota }
@@ -13,6 +13,10 @@ const first_word_score = 10
 const further_word_score = 12
 const cue_score = 5
 
+// Any word could be in a text field, so it gives way to a field that knows the word.
+const text_word_score = 1
+const text_cue_word_score = 10
+
 // What has to be known of a field to find its phrases, apart from its values.
 pub data Shape {
   name: Text,
@@ -22,6 +26,7 @@ pub data Shape {
   leading: Cues = Cues.new(:leading),
   trailing: Cues = Cues.new(:trailing),
   needs_cue: Bool = false,
+  is_text: Bool = false,
 } where leading.side is :leading and trailing.side is :trailing
 
 // A field whose type is hidden, so that a form can list fields of different types. Each value that
@@ -68,7 +73,11 @@ pub fn find<Record>(
 
   var found = List<Candidate<Record>>()
   for field, slot in slots {
-    var of_field = slot.candidates(field, line, words)
+    var of_field = if slot.shape.is_text {
+      slot.text_candidates(field, line, words)
+    } else {
+      slot.candidates(field, line, words)
+    }
 
     // A pin says what's meant as clearly as a cue does.
     of_field.retain(
@@ -151,8 +160,8 @@ fn Slot.values_in(
       value = value_of(line, words[first], words[last], before.size, after.size) else continue
       cue_count = [before, after].count(attachment => attachment.is_whole_cue())
       has_partial_cue = before.is_partial or after.is_partial
-      end = last + 1 + after.further_words
-      phrase = @shape.phrase(field, first - before.further_words, end, cue_count)
+      bare = Phrase { first, end: last + 1, field, score: @shape.value_score(last + 1 - first) }
+      phrase = @shape.with_cues(bare, before.further_words, after.further_words, cue_count)
       for fill in @fills_for(value.of(line), last + 1 - first) {
         proof is_offered_for(self, line, value, last + 1 - first, fill)
         found.push(Candidate { phrase, value, cue_count, has_partial_cue, fill })
@@ -185,16 +194,16 @@ fn Candidate.with_cue_words(
     }
   }
 
-  Phrase { first, end, field, .. } = @phrase
+  Phrase { first, end, .. } = @phrase
   trailing_edge = max(words[end - 1].core.end, @value.end)
   var found = List<Candidate<Record>>()
   for before in or_no_cue(
     shape.leading.lengths_beside(line, words, first, words[first].span.start)
   ) {
     for after in or_no_cue(shape.trailing.lengths_beside(line, words, end - 1, trailing_edge)) {
-      cue_count = @cue_count + [before, after].count(length => length > 0)
-      phrase = shape.phrase(field, first - before, end + after, cue_count)
-      found.push(Candidate { ..self, phrase, cue_count })
+      added = [before, after].count(length => length > 0)
+      phrase = shape.with_cues(@phrase, before, after, added)
+      found.push(Candidate { ..self, phrase, cue_count: @cue_count + added })
     }
   }
 
@@ -204,9 +213,17 @@ fn Candidate.with_cue_words(
 // A cue of length 0 stands for having none on that side.
 fn or_no_cue(take lengths: List<Size>) -> List<Size> { lengths + [0] }
 
-fn Shape.phrase(self, field: Size, first: Size, end: Size, cue_count: Size) -> Phrase {
-  words_score = first_word_score + further_word_score * (end - first - 1)
-  Phrase { first, end, field, score: words_score + cue_score * cue_count + @weight }
+// Returns the score of a phrase that has a value of this many words, and no cue.
+fn Shape.value_score(self, word_count: Size) -> Int {
+  if @is_text { return text_word_score * word_count + @weight }
+  first_word_score + further_word_score * (word_count - 1) + @weight
+}
+
+// Returns the phrase with `cue_count` more cues, which add `before` and `after` words to it.
+fn Shape.with_cues(self, phrase: Phrase, before: Size, after: Size, cue_count: Size) -> Phrase {
+  word_score = if @is_text { text_cue_word_score } else { further_word_score }
+  score = phrase.score + word_score * (before + after) + cue_score * cue_count
+  Phrase { ..phrase, first: phrase.first - before, end: phrase.end + after, score }
 }
 
 // Keeps only the best of a field's candidates that give the same words the same value, as when "$"

@@ -54,10 +54,23 @@ pub fn Cues.add(edit self, cue: Str) -> Bool {
 // Says whether a sample has a cue for the value at its far end.
 fn Cues.are_found_in(self, sample: Str) -> Bool {
   words = split(sample)
-  index = if @side is :leading { words.size - 1 } else { 0 }
+  @flank(sample, words, if @side is :leading { words.size - 1 } else { 0 })
+}
+
+// Says whether the word with this index has a cue on this side, attached or apart.
+fn Cues.flank(self, line: Str, words: [Word], index: Size) -> Bool {
   edge = if @side is :leading { words[index].span.start } else { words[index].core.end }
-  @attachments(sample, words, index).any(one => one.is_whole_cue())
-    or not @lengths_beside(sample, words, index, edge).is_empty()
+  @attachments(line, words, index).any(one => one.is_whole_cue())
+    or not @lengths_beside(line, words, index, edge).is_empty()
+}
+
+// Returns false if no value that has the word with this index at its edge has a cue on this side.
+pub fn Cues.may_flank(self, line: Str, words: [Word], index: Size) -> Bool {
+  if @keys.is_empty() { return false }
+
+  // A cue may start after a bracket that only some values keep, as in "Ann (sales) said".
+  closing = line[words[index].core.end..words[index].span.end]
+  (@side is :trailing and (closing.has(')') or closing.has(']'))) or @flank(line, words, index)
 }
 
 // Returns how many words each cue takes beside the word with this index. The cue has to reach all

@@ -26,6 +26,8 @@ pub data Word {
 
 pub fn Word.is_only_separators(self) -> Bool { not @is_quoted and @core.start == @core.end }
 
+pub fn Word.ends_in_separator(self, line: Str) -> Bool { is_separator(Char(line[@span.end - 1])) }
+
 pub fn split(line: Str) -> List<Word> {
   claim are_laid_out(result, line)
 

@@ -1,0 +1,40 @@
+// Finds the phrases of a text field, whose value is whatever was typed.
+
+part of candidates
+
+fn Slot.text_candidates(self, field: Size, line: Str, words: [Word]) -> List<Candidate<Record>> {
+  var found = List<Candidate<Record>>()
+  for (first, last) in @shape.cued_runs(line, words).sorted() {
+    if words[first].is_only_separators() or words[last].is_only_separators() { continue }
+    for candidate in @values_in(field, line, words, first, last) {
+      found.append(candidate.with_cue_words(@shape, line, words))
+    }
+  }
+
+  found
+}
+
+// Returns the first and last words of the runs that may have a cue. Any words could be a value, so
+// it starts from the cues, or a field with a high limit would copy a long line many times over.
+fn Shape.cued_runs(self, line: Str, words: [Word]) -> List<(Size, Size)> {
+  var runs = List<(Size, Size)>()
+  for index in 0..words.size {
+    if @leading.may_flank(line, words, index) {
+      for last in index..min(index + @max_words, words.size) {
+        if words[last].is_quoted { break }
+        runs.push((index, last))
+        if words[last].ends_in_separator(line) { break }
+      }
+    }
+
+    if @trailing.may_flank(line, words, index) {
+      for first in reverse max(index + 1 - @max_words, 0)..=index {
+        if words[first].is_quoted { break }
+        if first < index and words[first].ends_in_separator(line) { break }
+        runs.push((first, index))
+      }
+    }
+  }
+
+  runs
+}

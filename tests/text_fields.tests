@@ -1,0 +1,96 @@
+import oneline { Field, Form, Span, integer, text_field, vocabulary }
+import ./helpers { Calls, add, best, new_form }
+
+fn customer() -> Field<Text> { text_field("customer", max_words: 3).preceded_by(["for"]) }
+
+fn orders(take customer_field: Field<Text> = customer()) -> Form<Calls> {
+  var form = new_form()
+  add(edit form, integer("quantity", 1, 999))
+  add(edit form, vocabulary<Text>("color", [("blue", "blue"), ("red", "red")]))
+  add(edit form, vocabulary<Text>("due", [("Monday", "Monday"), ("Friday", "Friday")])
+    .preceded_by(["by", "for"]))
+  add(edit form, customer_field)
+  add(edit form, text_field("contact").preceded_by(["@", "ask for"]).repeated())
+  form
+}
+
+// Returns every reading, as its score and its setters' calls.
+fn read(line: Str) -> List<Text> {
+  orders().read(line, max_readings: 99).map(reading => "{reading.score} {reading.record.join("|")}")
+}
+
+test "a text field takes the words after its cue, even those that another field knows" {
+  line = "3 mugs for Blue Moon Ltd by Friday"
+  expect read(line)[..2] == [
+    "55 quantity=3|customer=Blue Moon Ltd|due=Friday|text=mugs",
+    "54 quantity=3|customer=Blue Moon|due=Friday|text=mugs Ltd",
+  ]
+
+  part = orders().read(line)[0].parts_of("customer")[0]
+  expect part.span == Span { start: 7, end: 24 } and part.value == Span { start: 11, end: 24 }
+}
+
+test "a name runs on until another field has a better use for a word" {
+  expect read("mugs for Ann Lee red")[0] == "27 customer=Ann Lee|color=red|text=mugs"
+  expect read("mugs for Friday") == [
+    "27 due=Friday|text=mugs",
+    "16 customer=Friday|text=mugs",
+    "10 due=Friday|text=mugs for",
+    "0 text=mugs for Friday",
+  ]
+
+  expect read("for The Blue Moon")[0] == "26 customer=The|color=blue|text=Moon"
+  expect read("for Ann mugs")[0] == "17 customer=Ann mugs"
+}
+
+test "a name ends at a comma, a semicolon, a quotation or the field's limit" {
+  expect read("for Ann, gift mugs")
+    == ["16 customer=Ann|text=gift mugs", "0 text=for Ann, gift mugs"]
+  expect read("for Ann;gift mugs")[0] == "16 customer=Ann|text=gift mugs"
+  expect read("for Ann , gift mugs")[0] == "16 customer=Ann|text=, gift mugs"
+  expect read("for Studio 1,200")[0] == "17 customer=Studio 1,200"
+  expect read("mugs for Smith, Jones and Sons")[0] == "16 customer=Smith|text=mugs Jones and Sons"
+  expect read(`mugs for Ann "big blue"`)[0] == "16 customer=Ann|text=mugs big blue"
+  expect read("for Ann Marie Lee gift mugs")[0] == "18 customer=Ann Marie Lee|text=gift mugs"
+  expect read("@a b c d e f g h i")[0] == "13 contact=a b c d e f g h|text=i"
+}
+
+test "a name is kept as it was typed, without the punctuation around it" {
+  expect read("mugs (for Ann)")[0] == "16 customer=Ann|text=mugs"
+  expect read(each("for Ann.", "FOR (Ann)!"))[0] == "16 customer=Ann"
+  expect read("for O’Neil  &\tCo(UK)")[0] == "18 customer=O’Neil  &\tCo(UK)"
+}
+
+test "a form can have several text fields, and one can be repeated" {
+  expect read("mugs for Acme ask for Ann Lee @Bob")[0]
+    == "49 customer=Acme|contact=Ann Lee|contact=Bob|text=mugs"
+  expect read("@Ann") == ["6 contact=Ann", "0 text=@Ann"]
+}
+
+test "a text field takes nothing without both a cue and a value" {
+  (line, item) = each(
+    (`mugs "Blue Moon"`, "mugs Blue Moon"),
+    (`mugs "for" Ann`, "mugs for Ann"),
+    (`mugs for ""`, "mugs for"),
+    ("mugs for", "mugs for"),
+    ("mugs for, Ann", "mugs for, Ann"),
+  )
+  expect read(line) == ["0 text={item}"]
+  expect orders(customer().required()).read(line) fails :missing("customer")
+}
+
+test "a text field can be weighted, and have its cues after it" {
+  form = orders(text_field("customer", max_words: 3).followed_by(["said", "'s"]).weighted(2))
+  expect form.read("a b c d said").map(reading => reading.score) == [20, 19, 18, 0]
+  expect best(form, "mugs, Ann Lee's") == "customer=Ann Lee text=mugs"
+  expect best(form, "Ann (sales) said") == "customer=Ann (sales)"
+  expect best(form, "Ann, said") == "text=Ann, said"
+}
+
+fn anything(phrase: Str) -> Text? { phrase }
+
+test "a text field can't also have a vocabulary or a recognizer" {
+  var form = new_form()
+  field = each(customer().or_vocabulary([("me", "Ann")]), customer().or_recognizer(anything))
+  expect add(edit form, field) fails :text_field_with_values("customer")
+}
