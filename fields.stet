@@ -48,9 +48,10 @@ pub fn recognizer<Value: Owned + Copy + Equal>(
 // Returns a field whose value is what was typed, such as a name or a place. It needs a cue or a
 // pin, and takes up to `max_words` words, as far as a comma or a semicolon.
 pub fn text_field(name: Str, max_words: Count = 8) -> Field<Text> {
+  // The limit is only in the shape, since pinned words may run past it.
   Field<Text> {
     shape: Shape { name, max_words, needs_cue: true, is_text: true },
-    recognizers: [Recognizer { max_words, recognize: as_typed }],
+    recognizers: [Recognizer { max_words: Size.max_items(), recognize: as_typed }],
   }
 }
 

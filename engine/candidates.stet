@@ -74,7 +74,7 @@ pub fn find<Record>(
   var found = List<Candidate<Record>>()
   for field, slot in slots {
     var of_field = if slot.shape.is_text {
-      slot.text_candidates(field, line, words)
+      slot.text_candidates(field, line, words, anchors)
     } else {
       slot.candidates(field, line, words)
     }

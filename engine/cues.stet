@@ -51,6 +51,9 @@ pub fn Cues.add(edit self, cue: Str) -> Bool {
   true
 }
 
+// Returns the most words that these cues can add to a value, with one attached and one apart.
+pub fn Cues.reach(self) -> Size { 2 * @max_words }
+
 // Says whether a sample has a cue for the value at its far end.
 fn Cues.are_found_in(self, sample: Str) -> Bool {
   words = split(sample)

@@ -2,9 +2,23 @@
 
 part of candidates
 
-fn Slot.text_candidates(self, field: Size, line: Str, words: [Word]) -> List<Candidate<Record>> {
+fn Slot.text_candidates(
+  self,
+  field: Size,
+  line: Str,
+  words: [Word],
+  anchors: [Anchor],
+) -> List<Candidate<Record>> {
+  var runs = @shape.cued_runs(line, words)
+  for anchor in anchors {
+    if anchor.field == field { runs.append(@shape.pinned_runs(anchor, words)) }
+  }
+
+  runs.sort()
+  runs.dedup()
+
   var found = List<Candidate<Record>>()
-  for (first, last) in @shape.cued_runs(line, words).sorted() {
+  for (first, last) in runs {
     if words[first].is_only_separators() or words[last].is_only_separators() { continue }
     for candidate in @values_in(field, line, words, first, last) {
       found.append(candidate.with_cue_words(@shape, line, words))
@@ -33,6 +47,19 @@ fn Shape.cued_runs(self, line: Str, words: [Word]) -> List<(Size, Size)> {
         if first < index and words[first].ends_in_separator(line) { break }
         runs.push((first, index))
       }
+    }
+  }
+
+  runs
+}
+
+// Pinned words may run past separators and the limit. Those at either end may be cues.
+fn Shape.pinned_runs(self, anchor: Anchor, words: [Word]) -> List<(Size, Size)> {
+  var runs = List<(Size, Size)>()
+  if words[anchor.first..anchor.end].any(word => word.is_quoted) { return runs }
+  for first in anchor.first..min(anchor.first + @leading.reach() + 1, anchor.end) {
+    for last in max(anchor.end - 1 - @trailing.reach(), first)..anchor.end {
+      runs.push((first, last))
     }
   }
 

@@ -1,4 +1,4 @@
-import oneline { Field, Form, Span, integer, text_field, vocabulary }
+import oneline { Field, Form, Pin, Span, integer, text_field, vocabulary }
 import ./helpers { Calls, add, best, new_form }
 
 fn customer() -> Field<Text> { text_field("customer", max_words: 3).preceded_by(["for"]) }
@@ -15,8 +15,10 @@ fn orders(take customer_field: Field<Text> = customer()) -> Form<Calls> {
 }
 
 // Returns every reading, as its score and its setters' calls.
-fn read(line: Str) -> List<Text> {
-  orders().read(line, max_readings: 99).map(reading => "{reading.score} {reading.record.join("|")}")
+fn read(line: Str, pins: [Pin] = []) -> List<Text> {
+  orders()
+    .read(line, pins, max_readings: 99)
+    .map(reading => "{reading.score} {reading.record.join("|")}")
 }
 
 test "a text field takes the words after its cue, even those that another field knows" {
@@ -93,4 +95,40 @@ test "a text field can't also have a vocabulary or a recognizer" {
   var form = new_form()
   field = each(customer().or_vocabulary([("me", "Ann")]), customer().or_recognizer(anything))
   expect add(edit form, field) fails :text_field_with_values("customer")
+}
+
+fn pin(field: Str, start: Size, end: Size) -> Pin { Pin { field, span: Span { start, end } } }
+
+test "pinned words need no cue, and may run past commas and the limit" {
+  expect read("mugs for Smith, Jones and Sons", [pin("customer", 9, 30)]) == [
+    "19 customer=Smith, Jones and Sons|text=mugs",
+    "4 customer=Smith, Jones and Sons|text=mugs for",
+  ]
+
+  expect read("Blue Moon mugs", [pin("contact", 0, 9)]) == ["2 contact=Blue Moon|text=mugs"]
+}
+
+test "a pinned name doesn't grow" {
+  expect read("mugs for Ann Lee", [pin("customer", 9, 12)])
+    == ["16 customer=Ann|text=mugs Lee", "1 customer=Ann|text=mugs for Lee"]
+}
+
+test "a long name can be pinned along with all of its cues" {
+  cued = text_field("customer", max_words: 1)
+    .preceded_by(["ship to", "care of #"])
+    .followed_by(["% owner", "told me"])
+  line = "ship to care of #Smith, Jones and Sons% owner told me"
+  reading = orders(cued).read(line, [pin("customer", 0, line.size)])[0]
+  expect reading.record == ["customer=Smith, Jones and Sons"] and reading.score == 4 + 70 + 20
+}
+
+test "a pinned cue may also be read as part of the name, with a lower score" {
+  expect read("for Ann", [pin("customer", 0, 7)]) == ["16 customer=Ann", "2 customer=for Ann"]
+}
+
+test "a lone comma isn't the edge of a name, even if it's pinned" {
+  expect read(", Ann ,", [each(pin("customer", 0, 5), pin("customer", 2, 7))]) fails :bad_pin(
+    0,
+    :not_a_value,
+  )
 }
