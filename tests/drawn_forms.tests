@@ -1,6 +1,6 @@
 // Draws a form, a line and pins, and compares all that `read` returns with the plain version.
 
-import oneline { Form, Pin, Reading, Span, integer }
+import oneline { Field, Form, Pin, Reading, Span, integer, text_field }
 import random { Rng }
 import ./helpers { Calls, add, new_form }
 import ./plain_form { Line, PlainField, PlainForm, Wish, meets }
@@ -49,6 +49,21 @@ fn draw_line(edit rng: Rng) -> Line {
   line
 }
 
+// Each seed is tried without text fields, and then with some in place of the others.
+fn draw_case(edit rng: Rng) -> (PlainForm, Line) {
+  var plain = draw_form(edit rng)
+  line = draw_line(edit rng)
+  if not each(false, true) { return (plain, line) }
+
+  for index, edit field in plain.fields {
+    if index == 0 or rng.below(2) == 0 { field.text_limit = 1 + rng.below(3) }
+  }
+
+  rng.shuffle(edit plain.fields)
+  for index, edit field in plain.fields { field.name = "f{index}" }
+  (plain, line)
+}
+
 // The span may be empty, backward or past the end, and may cut a word or a character.
 fn draw_pin(edit rng: Rng, line: Line) -> Pin {
   start = rng.below(line.text.size + 1)
@@ -56,18 +71,28 @@ fn draw_pin(edit rng: Rng, line: Line) -> Pin {
   Pin { field: pick(edit rng, ["f0", "f0", "f1", "text"]), span }
 }
 
+fn refined<Value: Owned + Copy + Equal>(
+  take start: Field<Value>,
+  plain: PlainField,
+) -> Field<Value> {
+  var field = start.preceded_by(plain.leading.map(cue => cue[..]))
+    .followed_by(plain.trailing.map(cue => cue[..]))
+    .weighted(plain.weight)
+  if plain.needs_cue { field = field.only_with_cue() }
+  if plain.is_required { field = field.required() }
+  if plain.is_repeated { field = field.repeated() }
+  field
+}
+
 fn real_form(plain: PlainForm) -> Form<Calls> {
   var form = new_form()
   for one in plain.fields {
-    var field = integer(one.name, 1, one.highest)
-      .or_vocabulary(one.terms.map(term => (term.0[..], term.1)))
-      .preceded_by(one.leading.map(cue => cue[..]))
-      .followed_by(one.trailing.map(cue => cue[..]))
-      .weighted(one.weight)
-    if one.needs_cue { field = field.only_with_cue() }
-    if one.is_required { field = field.required() }
-    if one.is_repeated { field = field.repeated() }
-    add(edit form, field)
+    if one.text_limit is some(limit) {
+      add(edit form, refined(text_field(one.name, limit), one))
+    } else {
+      listed = one.terms.map(term => (term.0[..], term.1))
+      add(edit form, refined(integer(one.name, 1, one.highest).or_vocabulary(listed), one))
+    }
   }
 
   for rule in plain.rules { form.add_rule(rule.name, meets(_, rule)) }
@@ -125,8 +150,7 @@ fn compare(plain: PlainForm, line: Line, pins: [Pin]) -> List<Reading<Calls>> {
 
 test "any form gives the plain version's readings, as parts of them are pinned" (seed: u64) {
   var rng = random.new(seed), pins = List<Pin>()
-  plain = draw_form(edit rng)
-  line = draw_line(edit rng)
+  (plain, line) = draw_case(edit rng)
   readings = compare(plain, line, [])
   chosen = rng.choice(readings) else return
   for part in chosen.parts.filter(_ => rng.below(2) == 0) {
@@ -139,15 +163,13 @@ test "any form gives the plain version's readings, as parts of them are pinned" 
 
 test "any form gives the plain version's readings, with each word pinned in turn" (seed: u64) {
   var rng = random.new(seed)
-  plain = draw_form(edit rng)
-  line = draw_line(edit rng)
+  (plain, line) = draw_case(edit rng)
   for span in line.words { _ = compare(plain, line, [Pin { field: "f0", span }]) }
 }
 
 test "stray pins are kept or refused just as the plain version says" (seed: u64) {
   var rng = random.new(seed)
-  plain = draw_form(edit rng)
-  line = draw_line(edit rng)
+  (plain, line) = draw_case(edit rng)
   for count in [1, 2, 2, 3] {
     _ = compare(plain, line, List.filled_by(count, _ => draw_pin(edit rng, line)))
   }
@@ -155,8 +177,7 @@ test "stray pins are kept or refused just as the plain version says" (seed: u64)
 
 test "a low limit on steps gives the same readings or says that it ran out" (seed: u64) {
   var rng = random.new(seed)
-  plain = draw_form(edit rng)
-  line = draw_line(edit rng)
+  (plain, line) = draw_case(edit rng)
   expected = compare(plain, line, []).first_items(5)
   if expected.is_empty() { return }
 

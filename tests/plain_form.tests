@@ -15,6 +15,8 @@ pub data PlainField {
   is_required: Bool,
   is_repeated: Bool,
   weight: i32,
+  // A text field has a limit on its words, and makes no use of the terms or numbers above.
+  text_limit: Size? = none,
 }
 
 // A rule or a preference is named after the start of a setter's call, which it wants or forbids.
@@ -115,6 +117,98 @@ fn PlainField.uses_in(self, line: Line) -> List<Use> {
   found
 }
 
+fn Line.word(self, index: Int) -> Str { @at(@words[index]) }
+
+// One side of a text field's phrase: its outermost word, where the value stops, and its cues.
+data Flank { word: Int, edge: Int, cue_words: Int = 0, cue_count: Int = 0 }
+
+fn is_cue(typed: Str, cues: [Text]) -> Bool {
+  cues.any(cue => straight(cue) == straight(typed.trim().lower_ascii()))
+}
+
+// Adds each way for a cue to stand apart, before one of these flanks.
+fn PlainField.cued_before(self, line: Line, near: [Flank]) -> List<Flank> {
+  var all = copy near
+  for flank in near {
+    for word in 0..flank.word {
+      typed = line.text[line.words[word].start..line.words[flank.word].start]
+      if is_cue(typed.trim_prefix("("), @leading) {
+        all.push(flank.with_cue(word, flank.word - word))
+      }
+    }
+  }
+
+  all
+}
+
+// Adds each way for a cue to stand apart after a flank, whose own text ends at `end`.
+fn PlainField.cued_after(self, line: Line, flank: Flank, end: Int) -> List<Flank> {
+  var all: List<Flank> = [flank]
+  for word in flank.word + 1..line.words.size {
+    typed = line.text[end..line.words[word].end]
+    if is_cue(typed.trim_suffix(",").trim_suffix(")"), @trailing) {
+      all.push(flank.with_cue(word, word - flank.word))
+    }
+  }
+
+  all
+}
+
+fn Flank.with_cue(self, word: Int, cue_words: Int) -> Flank {
+  Flank { word, edge: @edge, cue_words: @cue_words + cue_words, cue_count: @cue_count + 1 }
+}
+
+// Of the words that are drawn, only "#a", "a2" and "1b" can have a cue attached, and only "(b)"
+// has brackets to lose.
+fn PlainField.flanks_of_run(self, line: Line, first: Int, last: Int) -> (List<Flank>, List<Flank>) {
+  bracket = if first == last and line.word(first) == "(b)" { 1 } else { 0 }
+  start = line.words[first].start + bracket
+  var near: List<Flank> = [Flank { word: first, edge: start }]
+  if line.word(first) is "#a" | "a2" and is_cue(line.word(first)[..1], @leading) {
+    near.push(Flank { word: first, edge: start + 1, cue_count: 1 })
+  }
+
+  end = line.words[last].start + line.word(last).trim_suffix(",").size - bracket
+  var after = @cued_after(line, Flank { word: last, edge: end }, end)
+  if line.word(last) == "1b" and is_cue("b", @trailing) {
+    after.append(@cued_after(line, Flank { word: last, edge: end - 1, cue_count: 1 }, end))
+  }
+
+  (@cued_before(line, near), after)
+}
+
+fn PlainField.text_uses_in(self, line: Line, limit: Size, pins: [Pin]) -> List<Use> {
+  var found = List<Use>()
+  for first in 0..line.words.size {
+    for last in first..line.words.size {
+      run = Span { start: line.words[first].start, end: line.words[last].end }
+      if line.at(run).contains("«") { continue }
+      is_pinned = pins.any(pin => pin.field == @name and is_inside(run, pin.span))
+      has_comma = line.text[run.start..line.words[last].start].contains(",")
+      if not is_pinned and (has_comma or last - first >= limit) { continue }
+
+      (befores, afters) = @flanks_of_run(line, first, last)
+      for before in befores {
+        for after in afters { found.push(@text_use(line, before, after, last + 1 - first)) }
+      }
+    }
+  }
+
+  found.sorted_by(one => -one.score)
+}
+
+fn PlainField.text_use(self, line: Line, before: Flank, after: Flank, value_words: Int) -> Use {
+  span = Span { start: line.words[before.word].start, end: line.words[after.word].end }
+  value = Span { start: before.edge, end: after.edge }
+  cue_count = before.cue_count + after.cue_count
+  Use {
+    part: Part { field: @name, span, value },
+    call: "{@name}={line.at(value)}",
+    score: value_words + 10 * (before.cue_words + after.cue_words) + 5 * cue_count + @weight,
+    has_cue: cue_count > 0,
+  }
+}
+
 // Returns the pins, each widened to whole words.
 fn PlainForm.widened(self, line: Line, pins: [Pin]) -> List<Pin> fails ReadError {
   var wide = List<Pin>()
@@ -148,9 +242,14 @@ fn keeps_pin(part: Part, is_repeated: Bool, pin: Pin) -> Bool {
 fn PlainForm.uses_in(self, line: Line, pins: [Pin]) -> List<Use> {
   var found = List<Use>()
   for field in @fields {
-    for one in field.uses_in(line) {
+    uses_of_field = match field.text_limit {
+      some(limit) => field.text_uses_in(line, limit, pins)
+      none => field.uses_in(line)
+    }
+
+    for one in uses_of_field {
       is_pinned = pins.any(pin => share_a_byte(pin.span, one.part.span))
-      is_cued = one.has_cue or is_pinned or not field.needs_cue
+      is_cued = one.has_cue or is_pinned or not (field.needs_cue or field.text_limit is not none)
       is_new = not found.any(other => other.part.span == one.part.span and other.call == one.call)
       if is_cued and is_new and pins.all(pin => keeps_pin(one.part, field.is_repeated, pin)) {
         found.push(one)
