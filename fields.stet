@@ -46,7 +46,7 @@ pub fn recognizer<Value: Owned + Copy + Equal>(
 }
 
 // Returns a field whose value is what was typed, such as a name or a place. It needs a cue or a
-// pin, and takes up to `max_words` words, as far as a comma or a semicolon.
+// pin, and takes up to `max_words` words, as far as a comma or a semicolon, or one quotation.
 pub fn text_field(name: Str, max_words: Count = 8) -> Field<Text> {
   // The limit is only in the shape, since pinned words may run past it.
   Field<Text> {

@@ -22,9 +22,20 @@ spec fn goes_only_to(field: Str, word: Word, parts: [Part]) -> Bool {
   }
 }
 
-spec fn keep_quotations(parts: [Part], line_words: [Word], free_text_field: Str) -> Bool {
+// Whether this is the free text or a text field, which don't interpret what they're given.
+spec fn Form.keeps_as_typed(self, field: Str) -> Bool {
+  field == @free_text_field
+    or any slot in @slots { slot.shape.name == field and slot.shape.is_text }
+}
+
+// Whether a part that has any of a quotation keeps it as typed, and as all of its value.
+spec fn Form.keeps_quotations(self, parts: [Part], line_words: [Word]) -> Bool {
   every word in line_words {
-    if word.is_quoted { goes_only_to(free_text_field, word, parts) }
+    every part in parts {
+      if word.is_quoted and part.span.overlaps(word.span) {
+        @keeps_as_typed(part.field) and part.value == word.core
+      }
+    }
   }
 }
 
@@ -76,10 +87,10 @@ spec fn hold_every_character(parts: [Part], line: Str) -> Bool {
   }
 }
 
-spec fn keep_quoted_characters(parts: [Part], line: Str, free_text_field: Str) -> Bool {
+spec fn Form.keeps_quoted_characters(self, parts: [Part], line: Str) -> Bool {
   every at in 0..line.size {
     if words.is_quoted_at(line, at) {
-      any part in parts { part.field == free_text_field and part.value.has(at) }
+      any part in parts { @keeps_as_typed(part.field) and part.value.has(at) }
     }
   }
 }

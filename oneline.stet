@@ -142,11 +142,10 @@ pub fn Form.read(
     every reading in result { hold_every_word(reading.parts, words.split(line)) }
   }
 
-  // Quoted text is only ever free text, and a pinned word is only ever in its field.
+  // A quotation is only ever free text or all of a text field's value, and a pinned word is only
+  // ever in its field.
   claim if succeeds {
-    every reading in result {
-      keep_quotations(reading.parts, words.split(line), @free_text_field)
-    }
+    every reading in result { @keeps_quotations(reading.parts, words.split(line)) }
   }
 
   claim if succeeds {
@@ -157,7 +156,7 @@ pub fn Form.read(
   claim if succeeds {
     every reading in result {
       hold_every_character(reading.parts, line)
-        and keep_quoted_characters(reading.parts, line, @free_text_field)
+        and @keeps_quoted_characters(reading.parts, line)
         and keep_pinned_characters(reading.parts, line, pins)
     }
   }
@@ -209,6 +208,7 @@ pub fn Form.read(
         pins,
         @field_names(),
         @quotas(),
+        @take_quotations(),
         line,
         words.split(line),
       )
@@ -228,7 +228,14 @@ pub fn Form.read(
   claim if fails :out_of_steps(limit) { limit == max_steps }
 
   line_words = words.split(line)
-  anchors = pinning.anchor_all(pins, @field_names(), @quotas(), line, line_words) catch bad {
+  anchors = pinning.anchor_all(
+    pins,
+    @field_names(),
+    @quotas(),
+    @take_quotations(),
+    line,
+    line_words,
+  ) catch bad {
     fail :bad_pin(bad.index, bad.problem)
   }
 
@@ -236,7 +243,7 @@ pub fn Form.read(
   proof name_the_fills(self, found, @field_names(), line)
   for index, anchor in anchors {
     if not anchor.is_free_text and not found.any(candidate => anchor.is_exactly(candidate.phrase)) {
-      fail :bad_pin(index, :not_a_value)
+      fail :bad_pin(index, anchor.mismatch(line_words))
     }
   }
 
@@ -256,10 +263,8 @@ pub fn Form.read(
     from_words_to_characters(reading.parts, line, line_words, pins)
   }
 
-  prove every reading in readings {
-    keep_quoted_characters(reading.parts, line, @free_text_field)
-  } by {
-    quoted_text_is_kept(reading.parts, line, line_words, found, @field_names())
+  prove every reading in readings { @keeps_quoted_characters(reading.parts, line) } by {
+    quoted_text_is_kept(self, reading.parts, line, line_words, found, @field_names())
   }
 
   prove every reading in readings {
@@ -367,6 +372,8 @@ fn Form.field_names(self) -> List<Text> { @slots.map(slot => slot.shape.name) + 
 fn Form.quotas(self) -> List<Quota> {
   @slots.map(slot => slot.shape.quota) + [Quota { is_repeated: true }]
 }
+
+fn Form.take_quotations(self) -> List<Bool> { @slots.map(slot => slot.shape.is_text) + [true] }
 
 fn Form.reading(
   self,

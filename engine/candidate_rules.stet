@@ -56,6 +56,13 @@ spec fn Candidate.surrounds_value(self, words: [Word]) -> Bool {
       <= words[@phrase.end - 1].span.end
 }
 
+// Whether any quotation among the candidate's words is all of its value.
+pub spec fn Candidate.keeps_quotations_whole(self, words: [Word]) -> Bool {
+  every index, word in words {
+    if word.is_quoted and @phrase.holds(index) { @value == word.core }
+  }
+}
+
 // Whether the free text can have each word that isn't pinned to another field.
 pub spec fn offer_free_words<Record>(
   found: [Candidate<Record>],

@@ -65,6 +65,8 @@ pub fn find<Record>(
   claim every candidate in result {
     candidate.phrase.field == slots.size
       or is_unquoted(words, candidate.phrase.first, candidate.phrase.end)
+      or (slots.get(candidate.phrase.field)?.shape.is_text == true
+        and candidate.keeps_quotations_whole(words))
   }
 
   claim every candidate in result {
@@ -125,7 +127,7 @@ fn Slot.candidates(self, field: Size, line: Str, words: [Word]) -> List<Candidat
       if words[last].is_quoted { break }
       if words[first].is_only_separators() or words[last].is_only_separators() { continue }
       for candidate in @values_in(field, line, words, first, last) {
-        found.append(candidate.with_cue_words(@shape, line, words))
+        found.append(candidate.with_cue_words(@shape, line, words, candidate.trailing_edge(words)))
       }
     }
   }
@@ -172,12 +174,18 @@ fn Slot.values_in(
   found
 }
 
+// Returns where a cue that stands apart would start, after a candidate that ends in unquoted words.
+fn Candidate.trailing_edge(self, words: [Word]) -> Size {
+  max(words[@phrase.end - 1].core.end, @value.end)
+}
+
 // Returns the candidate with each choice of the cues that stand beside it, including none.
 fn Candidate.with_cue_words(
   self,
   shape: Shape,
   line: Str,
   words: [Word],
+  trailing_edge: Size,
 ) -> List<Candidate<Record>> {
   claim every candidate in result {
     candidate.value == @value and identical(candidate.fill, @fill)
@@ -195,7 +203,6 @@ fn Candidate.with_cue_words(
   }
 
   Phrase { first, end, .. } = @phrase
-  trailing_edge = max(words[end - 1].core.end, @value.end)
   var found = List<Candidate<Record>>()
   for before in or_no_cue(
     shape.leading.lengths_beside(line, words, first, words[first].span.start)

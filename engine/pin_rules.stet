@@ -29,6 +29,7 @@ pub spec fn has_problem(
   pins: [Pin],
   field_names: [Text],
   quotas: [Quota],
+  take_quotations: [Bool],
   line: Str,
   words: [Word],
 ) -> Bool {
@@ -38,11 +39,20 @@ pub spec fn has_problem(
     :outside_line => pin.span.end > line.size
     :no_words => every word in words { not word.span.overlaps(pin.span) }
     :quoted => field_names.last() != pin.field
-      and any word in words { word.is_quoted and word.span.overlaps(pin.span) }
+      and (any word in words { word.is_quoted and word.span.overlaps(pin.span) })
+      and (has_several_words(pin, words) or any field, name in field_names {
+        name == pin.field and take_quotations.get(field) == false
+      })
     :conflict => any earlier in 0..bad.index {
       clash(pins[earlier], pin, field_names, quotas, words)
     }
     :not_a_value => false
+  }
+}
+
+spec fn has_several_words(pin: Pin, words: [Word]) -> Bool {
+  any index in 1..words.size {
+    words[index - 1].span.overlaps(pin.span) and words[index].span.overlaps(pin.span)
   }
 }
 

@@ -14,7 +14,7 @@ pub table PinProblem | message: Str {
   unknown_field      | "names no field of the form"
   outside_line       | "isn't inside the line"
   no_words           | "has no words"
-  quoted             | "has quoted text, which can only be free text"
+  quoted             | "has quoted text, which can only be free text or a text field's whole value"
   conflict           | "contradicts an earlier pin"
   not_a_value        | "isn't a value of its field"
 }
@@ -31,16 +31,20 @@ pub data Anchor {
   is_repeated: Bool,
 }
 
-// The free text is the last of the fields.
+// The free text is the last of the fields. `take_quotations` says which of them can have one.
 pub fn anchor_all(
   pins: [Pin],
   field_names: [Text],
   quotas: [Quota],
+  take_quotations: [Bool],
   line: Str,
   words: [Word],
 ) -> List<Anchor> fails BadPin {
   spec is_well_formed = are_in_order(words) and are_distinct(field_names)
-  claim if is_well_formed and fails bad { has_problem(bad, pins, field_names, quotas, line, words) }
+  claim if is_well_formed and fails bad {
+    has_problem(bad, pins, field_names, quotas, take_quotations, line, words)
+  }
+
   claim if is_well_formed and succeeds {
     result.size == pins.size
       and every index, pin in pins { result[index].is_for(pin, field_names, quotas, words) }
@@ -51,7 +55,10 @@ pub fn anchor_all(
   var anchors = List<Anchor>()
   for index, pin in pins {
     if pin.span.end > line.size { fail BadPin { index, problem: :outside_line } }
-    anchor = pin.anchor(field_names, quotas, words) catch problem { fail BadPin { index, problem } }
+    anchor = pin.anchor(field_names, quotas, take_quotations, words) catch problem {
+      fail BadPin { index, problem }
+    }
+
     if anchors.any(earlier => earlier.contradicts(anchor)) {
       fail BadPin { index, problem: :conflict }
     }
@@ -62,8 +69,13 @@ pub fn anchor_all(
   anchors
 }
 
-fn Pin.anchor(self, field_names: [Text], quotas: [Quota], words: [Word]) -> Anchor
-    fails PinProblem {
+fn Pin.anchor(
+  self,
+  field_names: [Text],
+  quotas: [Quota],
+  take_quotations: [Bool],
+  words: [Word],
+) -> Anchor fails PinProblem {
   claim if are_in_order(words) and succeeds { result.is_for(self, field_names, quotas, words) }
 
   field = field_names.find(@field) else fail :unknown_field
@@ -71,7 +83,9 @@ fn Pin.anchor(self, field_names: [Text], quotas: [Quota], words: [Word]) -> Anch
   last = words.find_last_where(word => word.span.overlaps(@span)) else panic("one word overlaps")
 
   is_free_text = field == field_names.size - 1
-  if not is_free_text and words[first..last + 1].any(word => word.is_quoted) { fail :quoted }
+  if not take_quotations[field] and words[first..last + 1].any(word => word.is_quoted) {
+    fail :quoted
+  }
 
   span = Span { start: words[first].span.start, end: words[last].span.end }
   Anchor { field, first, end: last + 1, span, is_free_text, is_repeated: quotas[field].is_repeated }
@@ -86,6 +100,15 @@ fn Anchor.contradicts(self, other: Anchor) -> Bool {
 }
 
 pub fn Anchor.touches(self, phrase: Phrase) -> Bool { phrase.first < @end and @first < phrase.end }
+
+pub fn Anchor.has_quotation(self, words: [Word]) -> Bool {
+  words[@first..@end].any(word => word.is_quoted)
+}
+
+// Returns what's wrong with a pin whose words aren't a phrase of its field.
+pub fn Anchor.mismatch(self, words: [Word]) -> PinProblem {
+  if @end - @first > 1 and @has_quotation(words) { :quoted } else { :not_a_value }
+}
 
 // Says whether a phrase is the pinned words and no others.
 pub fn Anchor.is_exactly(self, phrase: Phrase) -> Bool {

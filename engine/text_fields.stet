@@ -18,11 +18,37 @@ fn Slot.text_candidates(
   runs.dedup()
 
   var found = List<Candidate<Record>>()
+  for index, word in words {
+    if word.is_quoted {
+      found.append(@quotation_candidates(field, line, words, index))
+    }
+  }
+
   for (first, last) in runs {
     if words[first].is_only_separators() or words[last].is_only_separators() { continue }
     for candidate in @values_in(field, line, words, first, last) {
-      found.append(candidate.with_cue_words(@shape, line, words))
+      found.append(candidate.with_cue_words(@shape, line, words, candidate.trailing_edge(words)))
     }
+  }
+
+  found
+}
+
+// Returns the quotation with this index as a value, with each choice of its cues.
+fn Slot.quotation_candidates(
+  self,
+  field: Size,
+  line: Str,
+  words: [Word],
+  index: Size,
+) -> List<Candidate<Record>> {
+  Word { span, core: value, .. } = words[index]
+  var found = List<Candidate<Record>>()
+  if value.of(line).is_blank() { return found }
+
+  phrase = Phrase { first: index, end: index + 1, field, score: @shape.value_score(1) }
+  for fill in @fills_for(value.of(line), 1) {
+    found.append(Candidate { phrase, value, fill }.with_cue_words(@shape, line, words, span.end))
   }
 
   found
@@ -56,7 +82,7 @@ fn Shape.cued_runs(self, line: Str, words: [Word]) -> List<(Size, Size)> {
 // Pinned words may run past separators and the limit. Those at either end may be cues.
 fn Shape.pinned_runs(self, anchor: Anchor, words: [Word]) -> List<(Size, Size)> {
   var runs = List<(Size, Size)>()
-  if words[anchor.first..anchor.end].any(word => word.is_quoted) { return runs }
+  if anchor.has_quotation(words) { return runs }
   for first in anchor.first..min(anchor.first + @leading.reach() + 1, anchor.end) {
     for last in max(anchor.end - 1 - @trailing.reach(), first)..anchor.end {
       runs.push((first, last))

@@ -20,14 +20,15 @@ proof fn from_words_to_characters(parts: [Part], line: Str, line_words: [Word], 
   claim keep_pinned_characters(parts, line, pins)
 }
 
-proof fn quoted_text_is_kept<Record>(
+proof fn quoted_text_is_kept<Record: Owned + Copy>(
+  form: Form<Record>,
   parts: [Part],
   line: Str,
   line_words: [Word],
   found: [Candidate<Record>],
   names: [Text],
 ) {
-  require names.size > 0,
+  require names == form.slots.map(slot => slot.shape.name) + [form.free_text_field],
     words.are_laid_out(line_words, line),
     words.hold_text_before(line_words, line, line.size)
   require every word in line_words { word.marks_quoted_text(line) }
@@ -36,10 +37,13 @@ proof fn quoted_text_is_kept<Record>(
     phrase = candidate.phrase
     candidate.holds_value(line_words, names.size - 1)
       and (phrase.field == names.size - 1
-        or words.is_unquoted(line_words, phrase.first, phrase.end))
+        or words.is_unquoted(line_words, phrase.first, phrase.end)
+        or (form.slots.get(phrase.field)?.shape.is_text == true
+          and candidate.keeps_quotations_whole(line_words)))
   }
 
-  claim keep_quoted_characters(parts, line, names[names.size - 1])
+  claim form.keeps_quotations(parts, line_words)
+  claim form.keeps_quoted_characters(parts, line)
 }
 
 proof fn pinned_phrase_is_kept<Record>(

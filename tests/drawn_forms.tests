@@ -49,11 +49,24 @@ fn draw_line(edit rng: Rng) -> Line {
   line
 }
 
+fn draw_quoted_line(edit rng: Rng) -> Line {
+  var line = Line {}
+  for _ in 0..rng.below(6) {
+    if rng.below(4) > 0 {
+      line.add(pick(edit rng, typed_words))
+      continue
+    }
+
+    line.add(pick(edit rng, ["«a»", "«a»", "« b, 1»", "« »"]))
+  }
+
+  line
+}
+
 // Each seed is tried without text fields, and then with some in place of the others.
 fn draw_case(edit rng: Rng) -> (PlainForm, Line) {
   var plain = draw_form(edit rng)
-  line = draw_line(edit rng)
-  if not each(false, true) { return (plain, line) }
+  if not each(false, true) { return (plain, draw_line(edit rng)) }
 
   for index, edit field in plain.fields {
     if index == 0 or rng.below(2) == 0 { field.text_limit = 1 + rng.below(3) }
@@ -61,7 +74,7 @@ fn draw_case(edit rng: Rng) -> (PlainForm, Line) {
 
   rng.shuffle(edit plain.fields)
   for index, edit field in plain.fields { field.name = "f{index}" }
-  (plain, line)
+  (plain, draw_quoted_line(edit rng))
 }
 
 // The span may be empty, backward or past the end, and may cut a word or a character.

@@ -177,9 +177,22 @@ fn PlainField.flanks_of_run(self, line: Line, first: Int, last: Int) -> (List<Fl
   (@cued_before(line, near), after)
 }
 
+fn PlainField.flanks_of_quotation(self, line: Line, word: Int) -> (List<Flank>, List<Flank>) {
+  Span { start, end } = line.words[word]
+  before = @cued_before(line, [Flank { word, edge: start + "«".size }])
+  (before, @cued_after(line, Flank { word, edge: end - "»".size }, end))
+}
+
 fn PlainField.text_uses_in(self, line: Line, limit: Size, pins: [Pin]) -> List<Use> {
   var found = List<Use>()
   for first in 0..line.words.size {
+    if line.word(first).starts_with("«") and line.word(first) != "« »" {
+      (befores, afters) = @flanks_of_quotation(line, first)
+      for before in befores {
+        for after in afters { found.push(@text_use(line, before, after, 1)) }
+      }
+    }
+
     for last in first..line.words.size {
       run = Span { start: line.words[first].start, end: line.words[last].end }
       if line.at(run).contains("«") { continue }
@@ -220,7 +233,10 @@ fn PlainForm.widened(self, line: Line, pins: [Pin]) -> List<Pin> fails ReadError
     if touched.is_empty() { fail :bad_pin(index, :no_words) }
 
     pin = Pin { field, span: Span { start: touched[0].start, end: touched[touched.size - 1].end } }
-    if field != "text" and line.at(pin.span).contains("«") { fail :bad_pin(index, :quoted) }
+    if known is some(one) and one.text_limit is none and line.at(pin.span).contains("«") {
+      fail :bad_pin(index, :quoted)
+    }
+
     for earlier in wide {
       if earlier == pin or (earlier.field == "text" and field == "text") { continue }
       is_full = earlier.field == field and known?.is_repeated == false
@@ -310,7 +326,8 @@ pub fn PlainForm.read(self, line: Line, pins: [Pin]) -> List<Reading<Calls>> fai
   found = @uses_in(line, wide)
   for index, pin in wide {
     if pin.field != "text" and not found.any(one => one.part.span == pin.span) {
-      fail :bad_pin(index, :not_a_value)
+      joins_quotation = line.at(pin.span).contains("«") and not line.words.has(pin.span)
+      fail :bad_pin(index, if joins_quotation { :quoted } else { :not_a_value })
     }
   }
 

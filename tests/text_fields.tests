@@ -132,3 +132,25 @@ test "a lone comma isn't the edge of a name, even if it's pinned" {
     :not_a_value,
   )
 }
+
+test "a quotation of any length is one word, and is kept as it was typed" {
+  expect read("mugs for:“Blue  Moon”")[0] == "16 customer=Blue  Moon|text=mugs"
+  expect read(`for " a, b; c d e." red`)[0] == "26 customer= a, b; c d e.|color=red"
+  expect read("for “the “big” one”")[0] == "16 customer=the “big” one"
+  expect read(`mugs for "Blue Moon`)[0] == "16 customer=Blue Moon|text=mugs"
+  expect read(`for "Ann" Lee`) == ["16 customer=Ann|text=Lee", "0 text=for Ann Lee"]
+  expect read("for ' \u{a0}'").size == 1
+}
+
+test "a quotation can be pinned to a text field, alone or with its cue" {
+  expect read(`red "Blue Moon" mugs`, [pin("customer", 4, 15)])[0]
+    == "11 color=red|customer=Blue Moon|text=mugs"
+  expect read(`for "Blue Moon"`, [pin("customer", 0, 15)]) == ["16 customer=Blue Moon"]
+}
+
+test "a quotation can't be pinned to another kind of field, or with other words" {
+  refused = each(pin("color", 4, 15), pin("customer", 4, 20), pin("customer", 0, 15))
+  expect read(`red "Blue Moon" mugs`, [refused]) fails :bad_pin(0, :quoted)
+  expect read(`"for" "Ann"`, [pin("customer", 0, 11)]) fails :bad_pin(0, :quoted)
+  expect read(`for ""`, [pin("customer", 4, 6)]) fails :bad_pin(0, :not_a_value)
+}
