@@ -242,7 +242,8 @@ pub fn Form.read(
   found = candidates.find(@slots, line, line_words, anchors)
   proof name_the_fills(self, found, @field_names(), line)
   for index, anchor in anchors {
-    if not anchor.is_free_text and not found.any(candidate => anchor.is_exactly(candidate.phrase)) {
+    if not anchor.is_free_text
+        and not found.any(candidate => anchor.is_matched_by(candidate.phrase, line, line_words)) {
       fail :bad_pin(index, anchor.mismatch(line_words))
     }
   }

@@ -5,7 +5,7 @@ part pin_rules
 
 import ./outlook { Quota }
 import ./paths { Phrase }
-import ./words { Span, Word, are_in_order }
+import ./words { Span, Word, are_in_order, closes_previous }
 
 // Fixes the words that `span` touches to a field, which may be the free text.
 pub data Pin { field: Text, span: Span }
@@ -110,9 +110,13 @@ pub fn Anchor.mismatch(self, words: [Word]) -> PinProblem {
   if @end - @first > 1 and @has_quotation(words) { :quoted } else { :not_a_value }
 }
 
-// Says whether a phrase is the pinned words and no others.
-pub fn Anchor.is_exactly(self, phrase: Phrase) -> Bool {
-  phrase.first == @first and phrase.end == @end
+// Says whether a phrase is the pinned words and no others, apart from the closing punctuation that
+// a quotation takes along.
+pub fn Anchor.is_matched_by(self, phrase: Phrase, line: Str, words: [Word]) -> Bool {
+  if phrase.first != @first or phrase.end < @end { return false }
+  phrase.end == @end
+    or (@has_quotation(words)
+      and every index in @end..phrase.end { closes_previous(line, words, index) })
 }
 
 // Says whether a reading can have this phrase and still keep the pin. The pinned words stay

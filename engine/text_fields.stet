@@ -20,7 +20,7 @@ fn Slot.text_candidates(
   var found = List<Candidate<Record>>()
   for index, word in words {
     if word.is_quoted {
-      found.append(@quotation_candidates(field, line, words, index))
+      found.append(@quotation_candidates(field, line, words, anchors, index))
     }
   }
 
@@ -40,13 +40,20 @@ fn Slot.quotation_candidates(
   field: Size,
   line: Str,
   words: [Word],
+  anchors: [Anchor],
   index: Size,
 ) -> List<Candidate<Record>> {
   Word { span, core: value, .. } = words[index]
   var found = List<Candidate<Record>>()
   if value.of(line).is_blank() { return found }
 
-  phrase = Phrase { first: index, end: index + 1, field, score: @shape.value_score(1) }
+  // Its closing punctuation goes with it and scores nothing, unless that has a pin of its own.
+  var end = index + 1
+  while closes_previous(line, words, end) and not anchors.any(anchor => anchor.first == end) {
+    end += 1
+  }
+
+  phrase = Phrase { first: index, end, field, score: @shape.value_score(1) }
   for fill in @fills_for(value.of(line), 1) {
     found.append(Candidate { phrase, value, fill }.with_cue_words(@shape, line, words, span.end))
   }

@@ -28,6 +28,14 @@ pub fn Word.is_only_separators(self) -> Bool { not @is_quoted and @core.start ==
 
 pub fn Word.ends_in_separator(self, line: Str) -> Bool { is_separator(Char(line[@span.end - 1])) }
 
+// Says whether the word with this index is just closing punctuation, and touches the one before it.
+pub fn closes_previous(line: Str, words: [Word], index: Size) -> Bool {
+  word = words.get(index) else return false
+  not word.is_quoted
+    and words.get(index - 1)?.span.end == word.span.start
+    and without_closing_punctuation(word.span.of(line)).is_empty()
+}
+
 pub fn split(line: Str) -> List<Word> {
   claim are_laid_out(result, line)
 

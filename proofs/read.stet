@@ -77,7 +77,9 @@ spec fn is_fallback(phrase: Phrase, anchors: [pinning.Anchor], free_text: Int) -
   if phrase.field == free_text {
     phrase.end == phrase.first + 1 and pinning.leave_free(anchors, phrase.first)
   } else {
-    any anchor in anchors { anchor.is_exactly(phrase) and anchor.field == phrase.field }
+    any anchor in anchors {
+      anchor.first == phrase.first and anchor.field == phrase.field
+    }
   }
 }
 
@@ -100,7 +102,7 @@ proof fn pins_leave_a_solution<Record>(
 
   require every anchor in anchors {
     anchor.is_free_text or any candidate in found {
-      anchor.is_exactly(candidate.phrase) and candidate.phrase.field == anchor.field
+      anchor.first == candidate.phrase.first and candidate.phrase.field == anchor.field
     }
   }
 

@@ -58,6 +58,9 @@ fn draw_quoted_line(edit rng: Rng) -> Line {
     }
 
     line.add(pick(edit rng, ["«a»", "«a»", "« b, 1»", "« »"]))
+    for closing in ["", "", "", ",", ",", ")", ",)", ",,"][rng.below(8)].chars {
+      line.attach("{closing}")
+    }
   }
 
   line

@@ -36,6 +36,12 @@ pub fn Line.add(edit self, word: Str) {
   @text.add("{word} ")
 }
 
+// Adds a word with no space before it. Only a quotation and its neighbors can touch like this.
+pub fn Line.attach(edit self, word: Str) {
+  _ = @text.pop()
+  @add(word)
+}
+
 fn Line.at(self, span: Span) -> Str { @text[span.start..span.end] }
 
 fn share_a_byte(a: Span, b: Span) -> Bool {
@@ -177,17 +183,32 @@ fn PlainField.flanks_of_run(self, line: Line, first: Int, last: Int) -> (List<Fl
   (@cued_before(line, near), after)
 }
 
-fn PlainField.flanks_of_quotation(self, line: Line, word: Int) -> (List<Flank>, List<Flank>) {
+// Returns the last word of a quotation's closing punctuation, which is only ever drawn touching it.
+fn Line.end_of_quotation(self, word: Int, pins: [Pin]) -> Int {
+  next = @words.get(word + 1) else return word
+  if @at(next) is not ("," | ")") or pins.any(pin => pin.span.start == next.start) { return word }
+  @end_of_quotation(word + 1, pins)
+}
+
+fn PlainField.flanks_of_quotation(
+  self,
+  line: Line,
+  word: Int,
+  pins: [Pin],
+) -> (List<Flank>, List<Flank>) {
   Span { start, end } = line.words[word]
   before = @cued_before(line, [Flank { word, edge: start + "«".size }])
-  (before, @cued_after(line, Flank { word, edge: end - "»".size }, end))
+  (
+    before,
+    @cued_after(line, Flank { word: line.end_of_quotation(word, pins), edge: end - "»".size }, end),
+  )
 }
 
 fn PlainField.text_uses_in(self, line: Line, limit: Size, pins: [Pin]) -> List<Use> {
   var found = List<Use>()
   for first in 0..line.words.size {
     if line.word(first).starts_with("«") and line.word(first) != "« »" {
-      (befores, afters) = @flanks_of_quotation(line, first)
+      (befores, afters) = @flanks_of_quotation(line, first, pins)
       for before in befores {
         for after in afters { found.push(@text_use(line, before, after, 1)) }
       }
@@ -195,7 +216,10 @@ fn PlainField.text_uses_in(self, line: Line, limit: Size, pins: [Pin]) -> List<U
 
     for last in first..line.words.size {
       run = Span { start: line.words[first].start, end: line.words[last].end }
-      if line.at(run).contains("«") { continue }
+      if line.at(run).contains("«") or line.word(first) == "," or line.word(last) == "," {
+        continue
+      }
+
       is_pinned = pins.any(pin => pin.field == @name and is_inside(run, pin.span))
       has_comma = line.text[run.start..line.words[last].start].contains(",")
       if not is_pinned and (has_comma or last - first >= limit) { continue }
@@ -311,9 +335,19 @@ fn reading_of(chosen: [Use], line: Line) -> Reading<Calls> {
   var calls = chosen.filter_map(one => one.call)
   leftover = parts.filter(part => part.field == "text")
   if leftover.last() is some(last) {
-    text = leftover.map(part => line.at(part.value)).join(" ")
-    has_hanging_comma = parts.last() != last and line.at(last.span).ends_with(",")
-    calls.push("text={if has_hanging_comma { text.trim_suffix(",") } else { text[..] }}")
+    var text = "", hanging = 0
+    for index, Part { span, value, .. } in leftover {
+      gap = if index > 0 and leftover[index - 1].span.end < span.start { " " } else { "" }
+      text.add("{gap}{line.at(value)}")
+
+      // This counts the bytes of the unquoted commas at the end, and the spaces before them.
+      hanging = match line.at(span) {
+        "," => hanging + gap.size + 1
+        word => if word.ends_with(",") { 1 } else { 0 }
+      }
+    }
+
+    calls.push("text={text[..text.size - if parts.last() == last { 0 } else { hanging }]}")
   }
 
   Reading { record: calls, score: chosen.sum(one => one.score), parts }
@@ -325,7 +359,14 @@ pub fn PlainForm.read(self, line: Line, pins: [Pin]) -> List<Reading<Calls>> fai
   wide = @widened(line, pins)
   found = @uses_in(line, wide)
   for index, pin in wide {
-    if pin.field != "text" and not found.any(one => one.part.span == pin.span) {
+    var span = copy pin.span
+    for word, typed in line.words {
+      if pin.field != "text" and is_inside(typed, span) and line.at(typed).starts_with("«") {
+        span.end = max(span.end, line.words[line.end_of_quotation(word, wide)].end)
+      }
+    }
+
+    if pin.field != "text" and not found.any(one => one.part.span == span) {
       joins_quotation = line.at(pin.span).contains("«") and not line.words.has(pin.span)
       fail :bad_pin(index, if joins_quotation { :quoted } else { :not_a_value })
     }

@@ -154,3 +154,36 @@ test "a quotation can't be pinned to another kind of field, or with other words"
   expect read(`"for" "Ann"`, [pin("customer", 0, 11)]) fails :bad_pin(0, :quoted)
   expect read(`for ""`, [pin("customer", 4, 6)]) fails :bad_pin(0, :not_a_value)
 }
+
+test "closing punctuation goes with a quotation, and scores nothing" {
+  line = `for "Red, White and Blue", 3 mugs`
+  expect read(line) == [
+    "26 customer=Red, White and Blue|quantity=3|text=mugs",
+    "16 customer=Red, White and Blue|text=3 mugs",
+    "10 quantity=3|text=for Red, White and Blue, mugs",
+    "0 text=for Red, White and Blue, 3 mugs",
+  ]
+
+  part = orders().read(line)[0].parts[0]
+  expect part.span == Span { start: 0, end: 26 } and part.value == Span { start: 5, end: 24 }
+  expect read(line, [part.pin()]) == read(line)[..2]
+  expect read(each(`mugs (for "Ann").`, `for "Ann"?!,)…;mugs`))[0] == "16 customer=Ann|text=mugs"
+}
+
+test "a quotation leaves punctuation that stands apart, begins a word or has its own pin" {
+  expect read(`for "Ann" . mugs`)[0] == "16 customer=Ann|text=. mugs"
+  expect read(`for "Ann".com`)[0] == "16 customer=Ann|text=.com"
+  expect read(`"Ann", mugs`, [pin("customer", 0, 5), pin("text", 5, 11)])
+    == ["1 customer=Ann|text=, mugs"]
+}
+
+test "a quotation takes its punctuation whether or not that was pinned with it" {
+  expect read(`"Ann",. mugs`, [pin("customer", 0, each(5, 6, 7))]) == ["1 customer=Ann|text=mugs"]
+}
+
+test "a cue after a quotation doesn't cross punctuation that it lacks" {
+  form = orders(text_field("customer").followed_by(["said", ", please"]))
+  expect form.read(each(`"Ann" said`, `"Ann", please`))[0].score == 16
+  expect form.read(each(`"Ann", said`, `"Ann". said`))
+    .all(one => not one.record.has("customer=Ann"))
+}
