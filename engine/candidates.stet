@@ -208,13 +208,18 @@ fn Candidate.with_cue_words(
     shape.leading.lengths_beside(line, words, first, words[first].span.start)
   ) {
     for after in or_no_cue(shape.trailing.lengths_beside(line, words, end - 1, trailing_edge)) {
-      added = [before, after].count(length => length > 0)
-      phrase = shape.with_cues(@phrase, before, after, added)
-      found.push(Candidate { ..self, phrase, cue_count: @cue_count + added })
+      found.push(@with_cues(shape, before, after))
     }
   }
 
   found
+}
+
+// Returns the candidate with a cue of `before` words before it, and one of `after` words after it.
+fn Candidate.with_cues(self, shape: Shape, before: Size, after: Size) -> Candidate<Record> {
+  added = [before, after].count(length => length > 0)
+  phrase = shape.with_cues(@phrase, before, after, added)
+  Candidate { ..self, phrase, cue_count: @cue_count + added }
 }
 
 // A cue of length 0 stands for having none on that side.

@@ -103,6 +103,19 @@ pub fn Cues.lengths_beside(self, line: Str, words: [Word], index: Size, edge: Si
   lengths
 }
 
+// Returns how many words each cue takes that's attached to the quotation with this index, as in
+// `@"Ann"`. Text that touches a quotation is a word of its own.
+pub fn Cues.lengths_touching(self, line: Str, words: [Word], index: Size) -> List<Size> {
+  span = words[index].span
+  match @side {
+    :leading if words.get(index - 1)?.span.end == span.start =>
+      @lengths_beside(line, words, index, span.start)
+    :trailing if words.get(index + 1)?.span.start == span.end =>
+      @lengths_beside(line, words, index, span.end)
+    else => []
+  }
+}
+
 spec fn Side.is_unquoted_beside(self, words: [Word], index: Int, length: Int) -> Bool {
   match self {
     :leading => is_unquoted(words, index - length, index)

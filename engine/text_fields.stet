@@ -54,8 +54,20 @@ fn Slot.quotation_candidates(
   }
 
   phrase = Phrase { first: index, end, field, score: @shape.value_score(1) }
+  attached_after = if end == index + 1 {
+    @shape.trailing.lengths_touching(line, words, index)
+  } else {
+    []
+  }
+
   for fill in @fills_for(value.of(line), 1) {
-    found.append(Candidate { phrase, value, fill }.with_cue_words(@shape, line, words, span.end))
+    for after in or_no_cue(attached_after) {
+      trailing_edge = if after > 0 { words[index + after].core.end } else { span.end }
+      for before in or_no_cue(@shape.leading.lengths_touching(line, words, index)) {
+        candidate = Candidate { phrase, value, fill }.with_cues(@shape, before, after)
+        found.append(candidate.with_cue_words(@shape, line, words, trailing_edge))
+      }
+    }
   }
 
   found

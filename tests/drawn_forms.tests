@@ -51,16 +51,24 @@ fn draw_line(edit rng: Rng) -> Line {
 
 fn draw_quoted_line(edit rng: Rng) -> Line {
   var line = Line {}
-  for _ in 0..rng.below(6) {
+  word_count = rng.below(6)
+  while line.words.size < word_count {
     if rng.below(4) > 0 {
       line.add(pick(edit rng, typed_words))
       continue
     }
 
-    line.add(pick(edit rng, ["«a»", "«a»", "« b, 1»", "« »"]))
-    for closing in ["", "", "", ",", ",", ")", ",)", ",,"][rng.below(8)].chars {
-      line.attach("{closing}")
+    quotation = pick(edit rng, ["«a»", "«a»", "« b, 1»", "« »"])
+    opening = pick(edit rng, ["", "", "", "#"])
+    if opening == "" {
+      line.add(quotation)
+    } else {
+      line.add(opening)
+      line.attach(quotation)
     }
+
+    closing = pick(edit rng, ["", "", "", ",", ",", ")", ",)", ",,", "#"])
+    for char in closing.chars { line.attach("{char}") }
   }
 
   line

@@ -197,11 +197,18 @@ fn PlainField.flanks_of_quotation(
   pins: [Pin],
 ) -> (List<Flank>, List<Flank>) {
   Span { start, end } = line.words[word]
-  before = @cued_before(line, [Flank { word, edge: start + "«".size }])
-  (
-    before,
-    @cued_after(line, Flank { word: line.end_of_quotation(word, pins), edge: end - "»".size }, end),
-  )
+  var near: List<Flank> = [Flank { word, edge: start + "«".size }]
+  if line.text[..start].ends_with("#") and is_cue("#", @leading) {
+    near.push(near[0].with_cue(word - 1, 1))
+  }
+
+  outer = Flank { word: line.end_of_quotation(word, pins), edge: end - "»".size }
+  var after = @cued_after(line, outer, end)
+  if line.text[end..].starts_with("#") and is_cue("#", @trailing) {
+    after.append(@cued_after(line, outer.with_cue(word + 1, 1), end + 1))
+  }
+
+  (@cued_before(line, near), after)
 }
 
 fn PlainField.text_uses_in(self, line: Line, limit: Size, pins: [Pin]) -> List<Use> {

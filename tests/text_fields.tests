@@ -187,3 +187,11 @@ test "a cue after a quotation doesn't cross punctuation that it lacks" {
   expect form.read(each(`"Ann", said`, `"Ann". said`))
     .all(one => not one.record.has("customer=Ann"))
 }
+
+test "a quotation can have one cue attached and one apart, on each side" {
+  expect read(`@"Ann Lee"`)[0] == "16 contact=Ann Lee"
+  expect read(`ask for @"Ann Lee"`)[0] == "41 contact=Ann Lee"
+
+  form = orders(text_field("customer").followed_by(["'s", "order"]))
+  expect form.read(`"Ann Lee"'s order`)[0].score == 31
+}
