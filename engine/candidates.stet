@@ -6,7 +6,9 @@ import ./cues { Cues }
 import ./outlook { Quota }
 import ./paths { Phrase }
 import ./pins { Anchor, leave_free }
-import ./words { Span, Word, are_laid_out, closes_previous, is_unquoted, value_of }
+import ./words {
+  Span, Word, are_laid_out, closes_previous, is_unquoted, start_of_opening, value_of,
+}
 
 // A phrase scores more than its words would apart, so that "New York" isn't a new thing in York.
 const first_word_score = 10

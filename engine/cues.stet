@@ -3,8 +3,8 @@
 
 import unicode
 import ./words {
-  Span, Word, is_alphanumeric, is_unquoted, key, split, without_closing_punctuation,
-  without_opening_punctuation,
+  Span, Word, is_alphanumeric, is_unquoted, key, split, start_of_opening,
+  without_closing_punctuation, without_opening_punctuation,
 }
 
 pub type Side = leading | trailing
@@ -106,13 +106,22 @@ pub fn Cues.lengths_beside(self, line: Str, words: [Word], index: Size, edge: Si
 // Returns how many words each cue takes that's attached to the quotation with this index, as in
 // `@"Ann"`. Text that touches a quotation is a word of its own.
 pub fn Cues.lengths_touching(self, line: Str, words: [Word], index: Size) -> List<Size> {
-  span = words[index].span
-  match @side {
-    :leading if words.get(index - 1)?.span.end == span.start =>
-      @lengths_beside(line, words, index, span.start)
-    :trailing if words.get(index + 1)?.span.start == span.end =>
-      @lengths_beside(line, words, index, span.end)
-    else => []
+  Span { start, end } = words[index].span
+  if @side is :trailing {
+    if words.get(index + 1)?.span.start != end { return [] }
+    return @lengths_beside(line, words, index, end)
+  }
+
+  previous = words.get(index - 1) else return []
+  if previous.span.end != start { return [] }
+  lengths = @lengths_beside(line, words, index, start)
+
+  // A bracket may open after the cue, as in `for:("Ann")`.
+  edge = start_of_opening(line, words, index)
+  if previous.span.start < edge < start {
+    lengths + @lengths_beside(line, words, index, edge)
+  } else {
+    lengths
   }
 }
 

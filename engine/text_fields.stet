@@ -17,6 +17,7 @@ fn Slot.text_candidates(
   runs.sort()
   runs.dedup()
 
+  // Quotations come first, so that `for ("Ann")` gives Ann ahead of the bracket that ties with it.
   var found = List<Candidate<Record>>()
   for index, word in words {
     if word.is_quoted {
@@ -43,30 +44,58 @@ fn Slot.quotation_candidates(
   anchors: [Anchor],
   index: Size,
 ) -> List<Candidate<Record>> {
-  Word { span, core: value, .. } = words[index]
+  value = words[index].core
   var found = List<Candidate<Record>>()
   if value.of(line).is_blank() { return found }
 
   // Its closing punctuation goes with it and scores nothing, unless that has a pin of its own.
   var end = index + 1
-  while closes_previous(line, words, end) and not anchors.any(anchor => anchor.first == end) {
-    end += 1
-  }
+  while closes_previous(line, words, end) and not is_pin_at(anchors, end) { end += 1 }
 
   phrase = Phrase { first: index, end, field, score: @shape.value_score(1) }
-  attached_after = if end == index + 1 {
-    @shape.trailing.lengths_touching(line, words, index)
-  } else {
-    []
+  for fill in @fills_for(value.of(line), 1) {
+    found.append(
+      Candidate { phrase, value, fill }.with_quotation_cues(@shape, line, words, anchors)
+    )
   }
 
-  for fill in @fills_for(value.of(line), 1) {
-    for after in or_no_cue(attached_after) {
-      trailing_edge = if after > 0 { words[index + after].core.end } else { span.end }
-      for before in or_no_cue(@shape.leading.lengths_touching(line, words, index)) {
-        candidate = Candidate { phrase, value, fill }.with_cues(@shape, before, after)
-        found.append(candidate.with_cue_words(@shape, line, words, trailing_edge))
-      }
+  found
+}
+
+fn is_pin_at(anchors: [Anchor], first: Size) -> Bool {
+  anchors.any(anchor => anchor.first == first)
+}
+
+// Returns a quotation's candidate with each choice of its cues, attached or apart, including none.
+fn Candidate.with_quotation_cues(
+  self,
+  shape: Shape,
+  line: Str,
+  words: [Word],
+  anchors: [Anchor],
+) -> List<Candidate<Record>> {
+  index = @phrase.first
+  has_punctuation = @phrase.end > index + 1
+  attached_after = if has_punctuation {
+    []
+  } else {
+    shape.trailing.lengths_touching(line, words, index)
+  }
+
+  var found = List<Candidate<Record>>()
+  for after in or_no_cue(attached_after) {
+    edge = if after > 0 { words[index + after].core.end } else { words[index].span.end }
+    for before in or_no_cue(shape.leading.lengths_touching(line, words, index)) {
+      found.append(@with_cues(shape, before, after).with_cue_words(shape, line, words, edge))
+    }
+
+    // A bracket that's a word of its own comes along with a cue or a pin, as in `for ("Ann")`.
+    if words.get(index - 1)?.span.start == start_of_opening(line, words, index) {
+      bracketed = Candidate { ..self, phrase: Phrase { ..@phrase, first: index - 1 } }
+      cued = bracketed.with_cues(shape, 0, after).with_cue_words(shape, line, words, edge)
+      found.append(
+        cued.filter(one => one.phrase.first < index - 1 or is_pin_at(anchors, index - 1))
+      )
     }
   }
 

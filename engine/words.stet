@@ -153,7 +153,15 @@ fn with_own_brackets(line: Str, core: Span, room: Span) -> Span {
 }
 
 pub fn without_opening_punctuation(text: Str) -> Str {
-  unicode.split_prefix_where(text, char => char is '(' | '[' | '¿' | '¡').1
+  unicode.split_prefix_where(text, is_opening_punctuation).1
+}
+
+fn is_opening_punctuation(char: Char) -> Bool { char is '(' | '[' | '¿' | '¡' }
+
+// Returns where the opening punctuation that runs up to the word with this index begins.
+pub fn start_of_opening(line: Str, words: [Word], index: Size) -> Size {
+  start = words[index].span.start
+  start - unicode.split_suffix_where(line[..start], is_opening_punctuation).1.size
 }
 
 pub fn without_closing_punctuation(text: Str) -> Str {

@@ -59,7 +59,7 @@ fn draw_quoted_line(edit rng: Rng) -> Line {
     }
 
     quotation = pick(edit rng, ["«a»", "«a»", "« b, 1»", "« »"])
-    opening = pick(edit rng, ["", "", "", "#"])
+    opening = pick(edit rng, ["", "", "", "#", "("])
     if opening == "" {
       line.add(quotation)
     } else {

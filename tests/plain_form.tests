@@ -202,13 +202,20 @@ fn PlainField.flanks_of_quotation(
     near.push(near[0].with_cue(word - 1, 1))
   }
 
+  var before = @cued_before(line, near)
+  if line.text[..start].ends_with("(") {
+    bracketed = @cued_before(line, [Flank { ..near[0], word: word - 1 }])
+    is_pinned = pins.any(pin => pin.span.start == start - 1)
+    before.append(bracketed.filter(flank => is_pinned or flank.cue_count > 0))
+  }
+
   outer = Flank { word: line.end_of_quotation(word, pins), edge: end - "»".size }
   var after = @cued_after(line, outer, end)
   if line.text[end..].starts_with("#") and is_cue("#", @trailing) {
     after.append(@cued_after(line, outer.with_cue(word + 1, 1), end + 1))
   }
 
-  (@cued_before(line, near), after)
+  (before, after)
 }
 
 fn PlainField.text_uses_in(self, line: Line, limit: Size, pins: [Pin]) -> List<Use> {

@@ -195,3 +195,10 @@ test "a quotation can have one cue attached and one apart, on each side" {
   form = orders(text_field("customer").followed_by(["'s", "order"]))
   expect form.read(`"Ann Lee"'s order`)[0].score == 31
 }
+
+test "a bracket may open between a cue and its quotation, or be pinned with the quotation" {
+  expect read(each(`mugs for ("Ann")`, `mugs for:(["Ann"])`))[0] == "16 customer=Ann|text=mugs"
+  expect read(`mugs @("Ann")`)[0] == "16 contact=Ann|text=mugs"
+  expect read(`mugs ("Ann")`, [pin("customer", 5, 12)]) == ["1 customer=Ann|text=mugs"]
+  expect read(`mugs ("Ann")`, [pin("customer", 6, 11)]) == ["1 customer=Ann|text=mugs ("]
+}
