@@ -1,7 +1,7 @@
 // Draws phrases, cues and lines from scraps of punctuation and odd characters, which the plain
 // version in plain_form.tests doesn't model.
 
-import oneline { Form, Pin, Span, integer, recognizer, vocabulary }
+import oneline { Field, Form, Part, Pin, Span, integer, recognizer, text_field, vocabulary }
 import random { Rng }
 import ./helpers { Calls, add, new_form }
 
@@ -124,4 +124,83 @@ test "however unquoted marks are curled, in the form or the line, the same words
     typed = recurled(edit rng, line)
     if not has_quotation(typed) { expect outlines(other_form, typed) == expected }
   }
+}
+
+// Returns a form with just this field, which gets those of the cues that can be used.
+fn form_of(take field: Field<Text>, leading: Str, trailing: Str) -> Form<Calls> {
+  var form = new_form()
+  for cued in [
+    field.preceded_by([leading]).followed_by([trailing]),
+    field.preceded_by([leading]),
+    field.followed_by([trailing]),
+    field,
+  ] {
+    add(edit form, cued) catch :unusable_phrase(_) { continue }
+    break
+  }
+
+  form
+}
+
+// Returns each part of the field that's in any reading.
+fn every_part(form: Form<Calls>, line: Str, pins: [Pin] = []) -> List<Part> {
+  form.read(line, pins, max_readings: 10_000).flat_map(reading => reading.parts_of("any"))
+}
+
+// Returns a leading cue, a trailing one, and a line that has them both.
+fn cued_scrawl(edit rng: Rng) -> (Text, Text, Text) {
+  leading = scrawl(edit rng, 3)
+  trailing = scrawl(edit rng, 3)
+  value = if rng.below(3) == 0 { "«{scrawl(edit rng, 3)}»" } else { scrawl(edit rng, 4) }
+  around = [scrawl(edit rng, 1), value, scrawl(edit rng, 2)].join("")
+  (leading, trailing, scrawl(edit rng, 3) + leading + around + trailing + scrawl(edit rng, 3))
+}
+
+test "in odd text, a text field holds what was typed, splits no quotation, and can be pinned" (
+  seed: u64,
+) {
+  var rng = random.new(seed)
+  (leading, trailing, line) = cued_scrawl(edit rng)
+  form = form_of(text_field("any", max_words: 2).repeated(), leading, trailing)
+  quotations = new_form().read(line)[0].parts.filter(part => part.value != part.span)
+  for reading in form.read(line) {
+    claimed = reading.parts_of("any")
+    expect reading.record[..claimed.size] == claimed.map(part => "any={part.value.of(line)}")
+    for quotation in quotations {
+      expect reading.parts.any(part => part.value == quotation.value)
+    }
+
+    expect form.read(line, reading.parts.map(part => part.pin()), max_readings: 10_000).has(reading)
+    for part in claimed {
+      expect part.span != part.value and not part.value.of(line).is_blank()
+      pinned = every_part(form, line, [Pin { field: "any", span: part.value }])
+      expect pinned.any(other => other.value.contains(part.value))
+    }
+  }
+}
+
+test "in odd text, a text field's unquoted values are those of a recognizer that needs a cue" (
+  seed: u64,
+) {
+  var rng = random.new(seed)
+  (leading, trailing, line) = cued_scrawl(edit rng)
+  all_words = new_form().read(line)[0].parts
+  recognized = every_part(
+    form_of(recognizer("any", as_typed, max_words: 3).only_with_cue(), leading, trailing),
+    line,
+  )
+  var expected = Set<(Span, Text)>(), actual = Set<(Span, Text)>()
+  for part in recognized {
+    run = all_words.filter(word => word.span.overlaps(part.value))
+    if run[..run.size - 1].all(word => line[word.span.end - 1] is not (',' | ';')) {
+      expected.add((part.span, part.value.of(line)))
+    }
+  }
+
+  for part in every_part(form_of(text_field("any", max_words: 3), leading, trailing), line) {
+    is_quoted = all_words.any(word => word.value != word.span and word.value == part.value)
+    if not is_quoted { actual.add((part.span, part.value.of(line))) }
+  }
+
+  expect actual == expected
 }
