@@ -16,6 +16,7 @@ data Order {
   due: Date? = none,
   budget: Usd? = none,
   tags: List<Text> = [],
+  customer: Text? = none,
   item: Text = "",
 }
 
@@ -25,6 +26,7 @@ fn set_color(edit order: Order, color: Color) { order.color = color }
 fn set_due(edit order: Order, due: Date) { order.due = due }
 fn set_budget(edit order: Order, budget: Usd) { order.budget = budget }
 fn add_tag(edit order: Order, tag: Text) { order.tags.push(tag) }
+fn set_customer(edit order: Order, customer: Text) { order.customer = customer }
 fn set_item(edit order: Order, item: Text) { order.item = item }
 
 fn order_form(today: Date) -> Form<Order> {
@@ -44,6 +46,7 @@ fn order_form(today: Date) -> Form<Order> {
   due = oneline.recognizer("due", recognize_day(_, today)).preceded_by(["by", "due"])
   budget = oneline.decimal<Usd>("budget", 0, 10_000).preceded_by(["$", "under"]).only_with_cue()
   tags = oneline.recognizer("tags", recognize_tag).preceded_by(["#"]).only_with_cue().repeated()
+  customer = oneline.text_field("customer").preceded_by(["for"])
 
   var form = Form.new(Order {}, "item", set_item)
   form.add(quantity, set_quantity)
@@ -52,6 +55,7 @@ fn order_form(today: Date) -> Form<Order> {
   form.add(due, set_due)
   form.add(budget, set_budget)
   form.add(tags, add_tag)
+  form.add(customer, set_customer)
 
   // The penalty is more than one word scores, so "1 orange" is a fruit and not a color.
   form.add_preference("names an item", names_an_item, penalty: 11)

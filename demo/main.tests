@@ -20,6 +20,12 @@ test "an order can have a budget, tags and a quoted name" {
     }
 }
 
+test "an order can have a customer" {
+  line = each("3 mugs for Blue Moon Ltd by Friday", `for "Blue Moon Ltd", 3 mugs by Friday`)
+  expect best(line).record
+    == Order { quantity: 3, due: january(8), customer: "Blue Moon Ltd", item: "mugs" }
+}
+
 test "an ordinary order takes only a few hundred steps" {
   line = "a dozen extra large light blue gift boxes by Friday under $50 #office #gift"
   expect order_form(january(6)).read(line, max_steps: 300)[0] == best(line)
