@@ -1,16 +1,42 @@
-// Reads a pasted page, a huge word, a deep quotation and a huge vocabulary within the default
-// number of steps. It declares no decimal type, so it also shows that the package builds in such a
-// program.
+// Reads a pasted page, a huge word, a deep quotation, a huge vocabulary and huge names within the
+// default number of steps. It declares no decimal type, so it also shows that the package builds in
+// such a program.
 
-import oneline { Form }
+import oneline { Form, Pin, Span }
 
-data Tally { values: List<Int> = [], text: Text = "" }
+data Tally { values: List<Int> = [], names: List<Text> = [], text: Text = "" }
 
 fn add_value(edit tally: Tally, value: Int) { tally.values.push(value) }
+fn add_name(edit tally: Tally, name: Text) { tally.names.push(name) }
 fn set_text(edit tally: Tally, text: Text) { tally.text = text }
 
-fn check(form: Form<Tally>, line: Str, expected: Tally) {
-  if form.read(line)[0].record != expected { panic("the best reading is wrong") }
+fn check(form: Form<Tally>, line: Str, expected: Tally, pins: [Pin] = []) {
+  if form.read(line, pins)[0].record != expected { panic("the best reading is wrong") }
+}
+
+fn check_text_fields() {
+  var form = Form.new(Tally {}, "text", set_text)
+  form.add(oneline.text_field("contact").preceded_by(["@"]).repeated(), add_name)
+  form.add(
+    oneline.text_field("note", max_words: 2_000).preceded_by(["note"]).followed_by(["he said"]),
+    add_name,
+  )
+
+  check(form, "@Ann Lee ".repeat(10_000), Tally { names: List.filled(10_000, "Ann Lee") })
+  check(form, `@"Ann", `.repeat(10_000), Tally { names: List.filled(10_000, "Ann") })
+  check(form, `@"Ann"` + ",".repeat(20_000), Tally { names: ["Ann"] })
+
+  // A high limit costs nothing away from the field's cues.
+  note = "word ".repeat(2_000)
+  page = "word ".repeat(40_000)
+  check(form, "note {note}{page}", Tally { names: [note.trim()], text: page.trim() })
+
+  name = "Smith, Jones ".repeat(20_000) + "and Sons"
+  check(form, "@“{name}”", Tally { names: [name] })
+  line = "note {name} he said"
+  check(form, line, Tally { names: [name] }, [
+    Pin { field: "note", span: Span { start: 0, end: line.size } },
+  ])
 }
 
 fn main() {
@@ -33,4 +59,5 @@ fn main() {
   nested = "“a’ ".repeat(200_000) + "1" + "”".repeat(200_000)
   check(form, "“{nested}” 2", Tally { values: [2], text: nested })
   check(form, "“{nested} 2", Tally { text: "{nested} 2" })
+  check_text_fields()
 }
