@@ -208,7 +208,7 @@ pub fn Form.read(
         pins,
         @field_names(),
         @quotas(),
-        @take_quotations(),
+        @are_text(),
         line,
         words.split(line),
       )
@@ -232,7 +232,7 @@ pub fn Form.read(
     pins,
     @field_names(),
     @quotas(),
-    @take_quotations(),
+    @are_text(),
     line,
     line_words,
   ) catch bad {
@@ -374,7 +374,7 @@ fn Form.quotas(self) -> List<Quota> {
   @slots.map(slot => slot.shape.quota) + [Quota { is_repeated: true }]
 }
 
-fn Form.take_quotations(self) -> List<Bool> { @slots.map(slot => slot.shape.is_text) + [true] }
+fn Form.are_text(self) -> List<Bool> { @slots.map(slot => slot.shape.is_text) }
 
 fn Form.reading(
   self,

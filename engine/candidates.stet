@@ -6,9 +6,7 @@ import ./cues { Cues }
 import ./outlook { Quota }
 import ./paths { Phrase }
 import ./pins { Anchor, leave_free }
-import ./words {
-  Span, Word, are_laid_out, closes_previous, is_unquoted, start_of_opening, value_of,
-}
+import ./words { Span, Word, are_laid_out, closes_previous, follows_opening, is_unquoted, value_of }
 
 // A phrase scores more than its words would apart, so that "New York" isn't a new thing in York.
 const first_word_score = 10
@@ -202,6 +200,10 @@ fn Candidate.with_cue_words(
     every candidate in result {
       is_unquoted(words, candidate.phrase.first, candidate.phrase.end)
     }
+  }
+
+  claim if @keeps_quotations_whole(words) {
+    every candidate in result { candidate.keeps_quotations_whole(words) }
   }
 
   Phrase { first, end, .. } = @phrase

@@ -106,6 +106,11 @@ pub fn Cues.lengths_beside(self, line: Str, words: [Word], index: Size, edge: Si
 // Returns how many words each cue takes that's attached to the quotation with this index, as in
 // `@"Ann"`. Text that touches a quotation is a word of its own.
 pub fn Cues.lengths_touching(self, line: Str, words: [Word], index: Size) -> List<Size> {
+  claim every length in result { @side.is_unquoted_beside(words, index, length) }
+  claim every length in result {
+    if @side is :leading { length <= index } else { index + length < words.size }
+  }
+
   Span { start, end } = words[index].span
   if @side is :trailing {
     if words.get(index + 1)?.span.start != end { return [] }

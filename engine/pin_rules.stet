@@ -29,7 +29,7 @@ pub spec fn has_problem(
   pins: [Pin],
   field_names: [Text],
   quotas: [Quota],
-  take_quotations: [Bool],
+  are_text: [Bool],
   line: Str,
   words: [Word],
 ) -> Bool {
@@ -40,9 +40,8 @@ pub spec fn has_problem(
     :no_words => every word in words { not word.span.overlaps(pin.span) }
     :quoted => field_names.last() != pin.field
       and (any word in words { word.is_quoted and word.span.overlaps(pin.span) })
-      and (has_several_words(pin, words) or any field, name in field_names {
-        name == pin.field and take_quotations.get(field) == false
-      })
+      and (has_several_words(pin, words)
+        or any field, name in field_names { name == pin.field and are_text.get(field) == false })
     :conflict => any earlier in 0..bad.index {
       clash(pins[earlier], pin, field_names, quotas, words)
     }

@@ -31,18 +31,18 @@ pub data Anchor {
   is_repeated: Bool,
 }
 
-// The free text is the last of the fields. `take_quotations` says which of them can have one.
+// The free text is the last of the fields. `are_text` says which of the others are text fields.
 pub fn anchor_all(
   pins: [Pin],
   field_names: [Text],
   quotas: [Quota],
-  take_quotations: [Bool],
+  are_text: [Bool],
   line: Str,
   words: [Word],
 ) -> List<Anchor> fails BadPin {
   spec is_well_formed = are_in_order(words) and are_distinct(field_names)
   claim if is_well_formed and fails bad {
-    has_problem(bad, pins, field_names, quotas, take_quotations, line, words)
+    has_problem(bad, pins, field_names, quotas, are_text, line, words)
   }
 
   claim if is_well_formed and succeeds {
@@ -55,7 +55,7 @@ pub fn anchor_all(
   var anchors = List<Anchor>()
   for index, pin in pins {
     if pin.span.end > line.size { fail BadPin { index, problem: :outside_line } }
-    anchor = pin.anchor(field_names, quotas, take_quotations, words) catch problem {
+    anchor = pin.anchor(field_names, quotas, are_text, words) catch problem {
       fail BadPin { index, problem }
     }
 
@@ -69,13 +69,8 @@ pub fn anchor_all(
   anchors
 }
 
-fn Pin.anchor(
-  self,
-  field_names: [Text],
-  quotas: [Quota],
-  take_quotations: [Bool],
-  words: [Word],
-) -> Anchor fails PinProblem {
+fn Pin.anchor(self, field_names: [Text], quotas: [Quota], are_text: [Bool], words: [Word]) -> Anchor
+    fails PinProblem {
   claim if are_in_order(words) and succeeds { result.is_for(self, field_names, quotas, words) }
 
   field = field_names.find(@field) else fail :unknown_field
@@ -83,7 +78,9 @@ fn Pin.anchor(
   last = words.find_last_where(word => word.span.overlaps(@span)) else panic("one word overlaps")
 
   is_free_text = field == field_names.size - 1
-  if not take_quotations[field] and words[first..last + 1].any(word => word.is_quoted) {
+  if not is_free_text
+      and not are_text[field]
+      and words[first..last + 1].any(word => word.is_quoted) {
     fail :quoted
   }
 

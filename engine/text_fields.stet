@@ -9,6 +9,14 @@ fn Slot.text_candidates(
   words: [Word],
   anchors: [Anchor],
 ) -> List<Candidate<Record>> {
+  claim every candidate in result { @offers(line, candidate.value, candidate.fill) }
+  claim every candidate in result { candidate.phrase.field == field }
+  claim if are_laid_out(words, line) {
+    every candidate in result { candidate.surrounds_value(words) }
+  }
+
+  claim every candidate in result { candidate.keeps_quotations_whole(words) }
+
   var runs = @shape.cued_runs(line, words)
   for anchor in anchors {
     if anchor.field == field { runs.append(@shape.pinned_runs(anchor, words)) }
@@ -16,6 +24,7 @@ fn Slot.text_candidates(
 
   runs.sort()
   runs.dedup()
+  prove every (first, last) in runs { is_unquoted(words, first, last + 1) }
 
   // Quotations come first, so that `for ("Ann")` gives Ann ahead of the bracket that ties with it.
   var found = List<Candidate<Record>>()
@@ -44,6 +53,14 @@ fn Slot.quotation_candidates(
   anchors: [Anchor],
   index: Size,
 ) -> List<Candidate<Record>> {
+  claim every candidate in result { @offers(line, candidate.value, candidate.fill) }
+  claim every candidate in result { candidate.phrase.field == field }
+  claim if are_laid_out(words, line) {
+    every candidate in result { candidate.surrounds_value(words) }
+  }
+
+  claim every candidate in result { candidate.keeps_quotations_whole(words) }
+
   value = words[index].core
   var found = List<Candidate<Record>>()
   if value.of(line).is_blank() { return found }
@@ -54,6 +71,7 @@ fn Slot.quotation_candidates(
 
   phrase = Phrase { first: index, end, field, score: @shape.value_score(1) }
   for fill in @fills_for(value.of(line), 1) {
+    proof is_offered_for(self, line, value, 1, fill)
     found.append(
       Candidate { phrase, value, fill }.with_quotation_cues(@shape, line, words, anchors)
     )
@@ -74,6 +92,19 @@ fn Candidate.with_quotation_cues(
   words: [Word],
   anchors: [Anchor],
 ) -> List<Candidate<Record>> {
+  claim every candidate in result {
+    candidate.value == @value and identical(candidate.fill, @fill)
+  }
+
+  claim every candidate in result { candidate.phrase.field == @phrase.field }
+  claim if are_laid_out(words, line) and @surrounds_value(words) {
+    every candidate in result { candidate.surrounds_value(words) }
+  }
+
+  claim if @keeps_quotations_whole(words) {
+    every candidate in result { candidate.keeps_quotations_whole(words) }
+  }
+
   index = @phrase.first
   has_punctuation = @phrase.end > index + 1
   attached_after = if has_punctuation {
@@ -90,7 +121,7 @@ fn Candidate.with_quotation_cues(
     }
 
     // A bracket that's a word of its own comes along with a cue or a pin, as in `for ("Ann")`.
-    if words.get(index - 1)?.span.start == start_of_opening(line, words, index) {
+    if follows_opening(line, words, index) {
       bracketed = Candidate { ..self, phrase: Phrase { ..@phrase, first: index - 1 } }
       cued = bracketed.with_cues(shape, 0, after).with_cue_words(shape, line, words, edge)
       found.append(
@@ -105,6 +136,8 @@ fn Candidate.with_quotation_cues(
 // Returns the first and last words of the runs that may have a cue. Any words could be a value, so
 // it starts from the cues, or a field with a high limit would copy a long line many times over.
 fn Shape.cued_runs(self, line: Str, words: [Word]) -> List<(Size, Size)> {
+  claim every (first, last) in result { is_unquoted(words, first, last + 1) }
+
   var runs = List<(Size, Size)>()
   for index in 0..words.size {
     if @leading.may_flank(line, words, index) {
@@ -129,6 +162,8 @@ fn Shape.cued_runs(self, line: Str, words: [Word]) -> List<(Size, Size)> {
 
 // Pinned words may run past separators and the limit. Those at either end may be cues.
 fn Shape.pinned_runs(self, anchor: Anchor, words: [Word]) -> List<(Size, Size)> {
+  claim every (first, last) in result { is_unquoted(words, first, last + 1) }
+
   var runs = List<(Size, Size)>()
   if anchor.has_quotation(words) { return runs }
   for first in anchor.first..min(anchor.first + @leading.reach() + 1, anchor.end) {

@@ -36,6 +36,14 @@ pub fn closes_previous(line: Str, words: [Word], index: Size) -> Bool {
     and without_closing_punctuation(word.span.of(line)).is_empty()
 }
 
+// Says whether the word with this index has a word of just opening punctuation touching its start.
+pub fn follows_opening(line: Str, words: [Word], index: Size) -> Bool {
+  previous = words.get(index - 1) else return false
+  not previous.is_quoted
+    and previous.span.end == words[index].span.start
+    and without_opening_punctuation(previous.span.of(line)).is_empty()
+}
+
 pub fn split(line: Str) -> List<Word> {
   claim are_laid_out(result, line)
 

@@ -72,14 +72,25 @@ spec fn puzzle_of<Record>(
   Puzzle { phrases: found.map(candidate => candidate.phrase), word_count: line_words.size, quotas }
 }
 
-// Whether a phrase is pinned to its field, or is a word of free text that no such pin touches.
-spec fn is_fallback(phrase: Phrase, anchors: [pinning.Anchor], free_text: Int) -> Bool {
+// Whether a phrase is the first that begins at a pin, other than a pin to the free text.
+spec fn is_first_for_pin(phrase: Phrase, phrases: [Phrase], anchors: [pinning.Anchor]) -> Bool {
+  (any anchor in anchors { not anchor.is_free_text and anchor.first == phrase.first })
+    and phrases.first_where(other => other.first == phrase.first) == phrase
+}
+
+// Whether a phrase is the first for a pin, or is a word of free text that no such phrase holds.
+spec fn is_fallback(
+  phrase: Phrase,
+  phrases: [Phrase],
+  anchors: [pinning.Anchor],
+  free_text: Int,
+) -> Bool {
   if phrase.field == free_text {
-    phrase.end == phrase.first + 1 and pinning.leave_free(anchors, phrase.first)
-  } else {
-    any anchor in anchors {
-      anchor.first == phrase.first and anchor.field == phrase.field
+    phrase.end == phrase.first + 1 and every other in phrases {
+      not (other.holds(phrase.first) and is_first_for_pin(other, phrases, anchors))
     }
+  } else {
+    is_first_for_pin(phrase, phrases, anchors)
   }
 }
 
@@ -100,10 +111,14 @@ proof fn pins_leave_a_solution<Record>(
       and quotas.get(anchor.field)?.is_repeated == anchor.is_repeated
   }
 
+  require words.are_in_order(line_words), every anchor in anchors { anchor.fits(line_words) }
+  require every candidate in found { candidate.holds_value(line_words, quotas.size - 1) }
+  require every candidate in found {
+    every anchor in anchors { anchor.allows(candidate.phrase, candidate.value) }
+  }
+
   require every anchor in anchors {
-    anchor.is_free_text or any candidate in found {
-      anchor.first == candidate.phrase.first and candidate.phrase.field == anchor.field
-    }
+    anchor.is_free_text or any candidate in found { anchor.first == candidate.phrase.first }
   }
 
   claim if every quota in quotas { not quota.is_required } {
@@ -111,10 +126,29 @@ proof fn pins_leave_a_solution<Record>(
   }
 
   puzzle = puzzle_of(found, line_words, quotas)
-  chosen = puzzle.phrases.filter(phrase => is_fallback(phrase, anchors, quotas.size - 1))
+  phrases = puzzle.phrases
+  chosen = phrases.filter(phrase => is_fallback(phrase, phrases, anchors, quotas.size - 1))
+
+  // A phrase can run past its pin, but never into another, since its value is inside each.
+  prove every phrase in phrases {
+    every a in anchors {
+      every b in anchors {
+        if not a.is_free_text and a.touches(phrase) and b.touches(phrase) { a == b }
+      }
+    }
+  }
+
+  prove every anchor in anchors {
+    anchor.is_free_text or any phrase in phrases {
+      is_first_for_pin(phrase, phrases, anchors)
+        and phrase.first == anchor.first
+        and anchor.end <= phrase.end
+    }
+  }
+
   prove every word in 0..line_words.size {
-    any candidate in found {
-      candidate.phrase.holds(word) and is_fallback(candidate.phrase, anchors, quotas.size - 1)
+    any phrase in phrases {
+      phrase.holds(word) and is_fallback(phrase, phrases, anchors, quotas.size - 1)
     }
   }
 
