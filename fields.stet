@@ -48,9 +48,18 @@ pub fn recognizer<Value: Owned + Copy + Equal>(
 // Returns a field whose value is what was typed, such as a name or a place. It needs a cue or a
 // pin, and takes up to `max_words` words, as far as a comma or a semicolon, or one quotation.
 pub fn text_field(name: Str, max_words: Count = 8) -> Field<Text> {
+  // Its only value for any phrase is that phrase.
+  claim result.shape.is_text and every phrase: Text {
+    if words.key(phrase) returns _ {
+      every word_count: Size {
+        every value in result.values_of(phrase, word_count) { value == phrase }
+      }
+    }
+  }
+
   // The limit is only in the shape, since pinned words may run past it.
   Field<Text> {
-    shape: Shape { name, max_words, needs_cue: true, is_text: true },
+    shape: Shape { name, max_words, is_text: true },
     recognizers: [Recognizer { max_words: Size.max_items(), recognize: as_typed }],
   }
 }

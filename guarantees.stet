@@ -39,6 +39,18 @@ spec fn Form.keeps_quotations(self, parts: [Part], line_words: [Word]) -> Bool {
   }
 }
 
+// Whether each part of a text field has one of its cues, or words that are pinned to it.
+spec fn Form.fills_no_text_field_unasked(self, parts: [Part], line: Str, pins: [Pin]) -> Bool {
+  every part in parts {
+    every slot in @slots {
+      if slot.shape.is_text and slot.shape.name == part.field {
+        slot.shape.has_cue(line, part.span, part.value)
+          or any pin in pins { pin.field == part.field and pin.span.overlaps(part.span) }
+      }
+    }
+  }
+}
+
 spec fn keep_leftovers_whole(parts: [Part], line_words: [Word], free_text_field: Str) -> Bool {
   every part in parts {
     part.field != free_text_field or any word in line_words {

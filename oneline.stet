@@ -161,6 +161,11 @@ pub fn Form.read(
     }
   }
 
+  // A text field takes nothing without its cue or a pin.
+  claim if succeeds {
+    every reading in result { @fills_no_text_field_unasked(reading.parts, line, pins) }
+  }
+
   // Each value comes from its own part's stretch of the line.
   claim if succeeds {
     every reading in result { hold_their_values(reading.parts, line) }

@@ -63,6 +63,26 @@ pub spec fn Candidate.keeps_quotations_whole(self, words: [Word]) -> Bool {
   }
 }
 
+// Whether one of the field's cues is typed in `span`, on its own side of `value`.
+pub spec fn Shape.has_cue(self, line: Str, span: Span, value: Span) -> Bool {
+  @leading.lie_between(line, span.start, value.start)
+    or @trailing.lie_between(line, value.end, span.end)
+}
+
+pub spec fn Candidate.has_cue(self, shape: Shape, line: Str, words: [Word]) -> Bool {
+  @phrase.end <= words.size
+    and shape.has_cue(
+      line,
+      Span { start: words[@phrase.first].span.start, end: words[@phrase.end - 1].span.end },
+      @value,
+    )
+}
+
+// Whether the candidate only counts cues if it has one.
+spec fn Candidate.counts_real_cues(self, shape: Shape, line: Str, words: [Word]) -> Bool {
+  @cue_count == 0 or @has_cue(shape, line, words)
+}
+
 // Whether the free text can have each word that isn't pinned to another field.
 pub spec fn offer_free_words<Record>(
   found: [Candidate<Record>],

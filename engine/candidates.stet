@@ -73,6 +73,15 @@ pub fn find<Record>(
     every anchor in anchors { anchor.allows(candidate.phrase, candidate.value) }
   }
 
+  claim if are_laid_out(words, line) {
+    every candidate in result {
+      if slots.get(candidate.phrase.field) is some(slot) and slot.shape.is_text {
+        candidate.has_cue(slot.shape, line, words)
+          or any anchor in anchors { anchor.touches(candidate.phrase) }
+      }
+    }
+  }
+
   var found = List<Candidate<Record>>()
   for field, slot in slots {
     var of_field = if slot.shape.is_text {
@@ -103,7 +112,7 @@ pub fn find<Record>(
 }
 
 fn Candidate.is_cued_enough(self, shape: Shape) -> Bool {
-  not @has_partial_cue and (@cue_count > 0 or not shape.needs_cue)
+  not @has_partial_cue and (@cue_count > 0 or not (shape.needs_cue or shape.is_text))
 }
 
 fn Candidate.keeps(self, anchors: [Anchor]) -> Bool {
@@ -148,6 +157,10 @@ fn Slot.values_in(
   claim every candidate in result { candidate.phrase.field == field }
   claim if are_laid_out(words, line) {
     every candidate in result { candidate.surrounds_value(words) }
+  }
+
+  claim if are_laid_out(words, line) {
+    every candidate in result { candidate.counts_real_cues(@shape, line, words) }
   }
 
   claim if is_unquoted(words, first, last + 1) {
@@ -206,13 +219,39 @@ fn Candidate.with_cue_words(
     every candidate in result { candidate.keeps_quotations_whole(words) }
   }
 
+  claim if are_laid_out(words, line)
+      and @surrounds_value(words)
+      and @value.end <= trailing_edge
+      and @counts_real_cues(shape, line, words) {
+    every candidate in result { candidate.counts_real_cues(shape, line, words) }
+  }
+
   Phrase { first, end, .. } = @phrase
   var found = List<Candidate<Record>>()
   for before in or_no_cue(
     shape.leading.lengths_beside(line, words, first, words[first].span.start)
   ) {
     for after in or_no_cue(shape.trailing.lengths_beside(line, words, end - 1, trailing_edge)) {
-      found.push(@with_cues(shape, before, after))
+      cued = @with_cues(shape, before, after)
+      prove if are_laid_out(words, line) and @surrounds_value(words) {
+        start = words[first - before].span.start
+        finish = words[end - 1 + after].span.end
+        start <= words[first].span.start
+          and words[end - 1].span.end <= finish
+          and (before == 0 or shape.leading.lie_between(line, start, @value.start))
+          and (after == 0
+            or trailing_edge < @value.end
+            or shape.trailing.lie_between(line, @value.end, finish))
+      }
+
+      prove if are_laid_out(words, line)
+          and @surrounds_value(words)
+          and @value.end <= trailing_edge
+          and @counts_real_cues(shape, line, words) {
+        cued.counts_real_cues(shape, line, words)
+      }
+
+      found.push(cued)
     }
   }
 

@@ -84,6 +84,8 @@ pub fn Cues.lengths_beside(self, line: Str, words: [Word], index: Size, edge: Si
     if @side is :leading { length <= index } else { index + length < words.size }
   }
 
+  claim every length in result { @lie_beside(line, words, index, length, edge) }
+
   var lengths = List<Size>()
   for length in 1..=@max_words {
     invariant @side.is_unquoted_beside(words, index, length - 1)
@@ -111,6 +113,11 @@ pub fn Cues.lengths_touching(self, line: Str, words: [Word], index: Size) -> Lis
     if @side is :leading { length <= index } else { index + length < words.size }
   }
 
+  claim every length in result {
+    edge = if @side is :leading { words[index].span.start } else { words[index].span.end }
+    @lie_beside(line, words, index, length, edge)
+  }
+
   Span { start, end } = words[index].span
   if @side is :trailing {
     if words.get(index + 1)?.span.start != end { return [] }
@@ -127,6 +134,40 @@ pub fn Cues.lengths_touching(self, line: Str, words: [Word], index: Size) -> Lis
     lengths + @lengths_beside(line, words, index, edge)
   } else {
     lengths
+  }
+}
+
+// Whether one of the cues is typed between these two bytes.
+pub spec fn Cues.lie_between(self, line: Str, start: Int, end: Int) -> Bool {
+  any stretch: Span {
+    start <= stretch.start and stretch.end <= end and @lie_at(line, stretch)
+  }
+}
+
+spec fn Cues.lie_at(self, line: Str, stretch: Span) -> Bool {
+  opaque
+
+  text = line.slice(stretch.start, stretch.end) else return false
+  @has_as_typed(text) == true or @has_once_trimmed(text) == true
+}
+
+// Only claims call these two. They're optional so that claims needn't assume that `has` returns.
+fn Cues.has_as_typed(self, text: Str) -> Bool? { @has(text) }
+fn Cues.has_once_trimmed(self, text: Str) -> Bool? { @has(unicode.trim(text)) }
+
+// Whether a cue is typed between `edge` and the far end of the words on this side of `index`.
+spec fn Cues.lie_beside(
+  self,
+  line: Str,
+  words: [Word],
+  index: Int,
+  length: Int,
+  edge: Int,
+) -> Bool {
+  match @side {
+    :leading =>
+      words.get(index - length) is some(word) and @lie_between(line, word.core.start, edge)
+    :trailing => words.get(index + length) is some(word) and @lie_between(line, edge, word.core.end)
   }
 }
 
@@ -160,20 +201,30 @@ pub fn Cues.attachments(self, line: Str, words: [Word], index: Size) -> List<Att
     }
   }
 
+  claim every one in result {
+    core = words[index].core
+    edge = if @side is :leading { core.start + one.size } else { core.end - one.size }
+    not one.is_whole_cue() or @lie_beside(line, words, index, one.further_words, edge)
+  }
+
   core = words[index].core
-  word = core.of(line)
-  var chars = word.char_list(), found = List<Attachment>(), size = 0
+  var chars = core.of(line).char_list(), found = List<Attachment>(), size = 0
   if @side is :trailing { chars.reverse() }
   for count in 1..min(@max_chars + 1, chars.size) {
     size += chars[count - 1].utf8_size()
     if not can_touch(chars[count - 1], chars[count]) { continue }
 
     (piece, edge) = match @side {
-      :leading => (word.first_bytes(size), core.start + size)
-      :trailing => (word.last_bytes(size), core.end - size)
+      :leading => (Span { start: core.start, end: core.start + size }, core.start + size)
+      :trailing => (Span { start: core.end - size, end: core.end }, core.end - size)
     }
 
-    if @has(piece) { found.push(Attachment { size }) }
+    if @has(piece.of(line)) {
+      prove @lie_at(line, piece)
+      prove @lie_beside(line, words, index, 0, edge)
+      found.push(Attachment { size })
+    }
+
     for further_words in @lengths_beside(line, words, index, edge) {
       found.push(Attachment { size, further_words })
       found.push(Attachment { size, is_partial: true })

@@ -16,6 +16,9 @@ fn Slot.text_candidates(
   }
 
   claim every candidate in result { candidate.keeps_quotations_whole(words) }
+  claim if are_laid_out(words, line) {
+    every candidate in result { candidate.counts_real_cues(@shape, line, words) }
+  }
 
   var runs = @shape.cued_runs(line, words)
   for anchor in anchors {
@@ -60,6 +63,9 @@ fn Slot.quotation_candidates(
   }
 
   claim every candidate in result { candidate.keeps_quotations_whole(words) }
+  claim if are_laid_out(words, line) {
+    every candidate in result { candidate.counts_real_cues(@shape, line, words) }
+  }
 
   value = words[index].core
   var found = List<Candidate<Record>>()
@@ -103,6 +109,13 @@ fn Candidate.with_quotation_cues(
 
   claim if @keeps_quotations_whole(words) {
     every candidate in result { candidate.keeps_quotations_whole(words) }
+  }
+
+  claim if are_laid_out(words, line)
+      and @surrounds_value(words)
+      and @value == words[@phrase.first].core
+      and @cue_count == 0 {
+    every candidate in result { candidate.counts_real_cues(shape, line, words) }
   }
 
   index = @phrase.first

@@ -109,6 +109,8 @@ fn core_of(line: Str, word: Span) -> Span {
 pub fn value_of(line: Str, first: Word, last: Word, before: Size, after: Size) -> Span? {
   claim if first.is_inside(line) and last.is_inside(line) and result is some(value) {
     first.span.start <= value.start < value.end <= last.span.end
+      and (before == 0 or first.core.start + before <= value.start)
+      and (after == 0 or value.end <= last.core.end - after)
   }
 
   var core = Span { start: first.core.start + before, end: last.core.end - after }
