@@ -1,7 +1,7 @@
 # Notes
 
 ## Open questions
-- The ticket on text fields only speaks of the punctuation that closes a quotation. Should an opening bracket go with it too? For now it does if it follows the cue, as in `for ("Ann")`, or is pinned with the quotation. So pinning just `"Ann"` in `mugs ("Ann")` leaves `mugs (` in the free text.
+- The ticket on negations doesn't speak of pins. Should a pin beat a negation? For now it does, by rule 4, and since a value that I pinned wasn't picked for me. It frees only its own words, so pinning just `Friday` in `mugs not by Friday` leaves `mugs not by` in the free text.
 
 ## Rules that must always hold
 1. No word that I type is used by two fields.
@@ -14,6 +14,8 @@
 8. Whether my keyboard curls an apostrophe or an inch mark never changes which phrase or cue an unquoted word matches.
 9. The free text and the spans show my line just as I typed it.
 10. A text field takes nothing unless I gave its cue or pinned the words, and it holds exactly what I typed at its value's span.
+11. A value that I negated is never picked for me.
+12. A form that lists no negations treats `not` like any other word, and spends no time on negations.
 
 ## Other rules
 - A quotation in double marks that isn't closed runs to the end of the line. There are no escapes, so a mark is quoted by using another kind.
@@ -37,5 +39,11 @@
 - A cue that's pinned along with a text field's words may also be read as part of the value. So pinning `for Ann` gives `Ann`, and then `for Ann` with a lower score.
 - A cue that touches a quotation is attached to it, but scores as a word of its own: `@"Ann"` scores 16, and `ask for @"Ann"` has two cues.
 - A text field's quotation takes its closing punctuation even if it was pinned alone. It leaves any that's pinned to something else, or that begins a longer word, as in `"Ann".com`.
+- A bracket that opens just before a quotation goes with it if it follows the cue, as in `for ("Ann")`, or is pinned with the quotation. So pinning just `"Ann"` in `mugs ("Ann")` leaves `mugs (` in the free text.
 - A text field can take a quotation that isn't closed, and its value then runs to the end of the line.
 - A pin to a text field is refused as `not_a_value` if it's just a blank quotation, and as `quoted` if it has a quotation and other words that together aren't a phrase of the field.
+- What a negation covers doesn't depend on pins. So pinning `not` or `light` to the free text in `not light blue` doesn't bring back `blue`.
+- A phrase needs the exception from each negation that covers any of its words. So `not not started` has no status, even if `not started` is listed.
+- A negation in a text field's cue earns the exception, unless any of it is in the value.
+- Like a cue, a negation may have a label's sign, as in `not: blue`, or a bracket between it and a quotation. It's never attached, so `no12` and `color:not blue` have no negation.
+- A negation is refused if it could only match as an attached cue, as `'no'` could. If one in a list is refused, none of that list is added.
