@@ -5,6 +5,8 @@ pub module
 part fields, guarantees, readings, record_rules, proofs/read
 
 import ./engine/candidates { Candidate, Shape, Slot }
+import ./engine/cues { Cues }
+import ./engine/negations { Negations }
 import ./engine/numbers
 import ./engine/outlook { Quota, meet_quotas }
 import ./engine/paths { Phrase, is_cover }
@@ -71,6 +73,7 @@ pub type Form<Record: Owned + Copy> {
   free_text_field: Text,
   set_free_text: fn(edit Record, Text),
   slots: List<Slot<Record>> = [],
+  listed_negations: Cues = Cues.new(:leading),
   rules: List<Rule<Record>> = [],
   preferences: List<Preference<Record>> = [],
 }
@@ -110,6 +113,17 @@ pub fn Form.add<Record: Owned + Copy, Value: Owned + Copy + Equal>(
   if field.mistake is some(mistake) { fail mistake }
   if @field_names().has(field.shape.name) { fail :duplicate_field(field.shape.name) }
   @slots.push(field.into_slot(set))
+}
+
+// Adds words such as "not" and "anything but", which keep the phrase after them out of the fields.
+// If one could never match, none is added.
+pub fn Form.add_negations(edit self, phrases: [Str]) fails FormError {
+  var listed = @listed_negations
+  for phrase in phrases {
+    if not listed.add(phrase, must_stand_apart: true) { fail :unusable_phrase(phrase) }
+  }
+
+  @listed_negations = listed
 }
 
 // Rules out the readings whose records fail a test, such as that a trip ends after it starts.
@@ -244,7 +258,8 @@ pub fn Form.read(
     fail :bad_pin(bad.index, bad.problem)
   }
 
-  found = candidates.find(@slots, line, line_words, anchors)
+  negated = negations.find(@listed_negations, @slots, line, line_words)
+  found = candidates.find(@slots, line, line_words, anchors, negated)
   proof name_the_fills(self, found, @field_names(), line)
   for index, anchor in anchors {
     if not anchor.is_free_text

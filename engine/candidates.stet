@@ -3,6 +3,7 @@
 part candidate_rules, text_fields
 
 import ./cues { Cues }
+import ./negations { Negations }
 import ./outlook { Quota }
 import ./paths { Phrase }
 import ./pins { Anchor, leave_free }
@@ -49,6 +50,7 @@ pub fn find<Record>(
   line: Str,
   words: [Word],
   anchors: [Anchor],
+  negated: Negations,
 ) -> List<Candidate<Record>> {
   claim if are_laid_out(words, line) {
     every candidate in result { candidate.holds_value(words, slots.size) }
@@ -84,20 +86,10 @@ pub fn find<Record>(
 
   var found = List<Candidate<Record>>()
   for field, slot in slots {
-    var of_field = if slot.shape.is_text {
-      slot.text_candidates(field, line, words, anchors)
-    } else {
-      slot.candidates(field, line, words)
-    }
+    var of_field = slot.cued_candidates(field, line, words, anchors)
 
-    // A pin says what's meant as clearly as a cue does.
-    of_field.retain(
-      candidate => candidate.is_cued_enough(slot.shape)
-        or anchors.any(anchor => anchor.touches(candidate.phrase))
-    )
-
-    // Pins come first, or a candidate could be dropped for a rival that a pin then rules out.
-    of_field.retain(candidate => candidate.keeps(anchors))
+    // These come first, or a candidate could be dropped for a rival that they then rule out.
+    of_field.retain(candidate => candidate.keeps(anchors) and negated.allow(candidate.phrase))
     found.append(without_repeats(of_field))
   }
 
@@ -107,6 +99,29 @@ pub fn find<Record>(
     candidate = Candidate<Record> { phrase, value, fill: none }
     if candidate.keeps(anchors) { found.push(candidate) }
   }
+
+  found
+}
+
+// Returns the field's candidates, apart from those that lack a cue which they need.
+pub fn Slot.cued_candidates(
+  self,
+  field: Size,
+  line: Str,
+  words: [Word],
+  anchors: [Anchor],
+) -> List<Candidate<Record>> {
+  var found = if @shape.is_text {
+    @text_candidates(field, line, words, anchors)
+  } else {
+    @candidates(field, line, words)
+  }
+
+  // A pin says what's meant as clearly as a cue does.
+  found.retain(
+    candidate => candidate.is_cued_enough(@shape)
+      or anchors.any(anchor => anchor.touches(candidate.phrase))
+  )
 
   found
 }

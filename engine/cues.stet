@@ -20,8 +20,8 @@ pub type Cues {
 pub fn Cues.new(side: Side) -> Cues { Cues { side } }
 
 // Returns false for a cue that could never match, because it's blank, would open a quotation or has
-// stray punctuation.
-pub fn Cues.add(edit self, cue: Str) -> Bool {
+// stray punctuation. With `must_stand_apart`, it isn't enough to match when attached.
+pub fn Cues.add(edit self, cue: Str, must_stand_apart: Bool = false) -> Bool {
   (core, attached, apart) = match @side {
     :leading => (without_opening_punctuation(unicode.trim(cue)), "{cue}1", "{cue} 1")
     :trailing => (without_closing_punctuation(unicode.trim(cue)), "1{cue}", "1 {cue}")
@@ -43,7 +43,8 @@ pub fn Cues.add(edit self, cue: Str) -> Bool {
     max_chars: unicode.nfd(cue_key).char_count() + 1,
   }
 
-  if not alone.are_found_in(attached) and not alone.are_found_in(apart) { return false }
+  can_attach = not must_stand_apart and alone.are_found_in(attached)
+  if not can_attach and not alone.are_found_in(apart) { return false }
 
   @keys.add(cue_key)
   @max_words = max(@max_words, alone.max_words)

@@ -1,0 +1,111 @@
+import oneline { Field, Form, integer, text_field, vocabulary }
+import ./helpers { Calls, add, best, new_form }
+
+fn words_field(name: Str, terms: [Str]) -> Field<Text> {
+  vocabulary<Text>(name, terms.map(term => (term, "{term}")))
+}
+
+fn color() -> Field<Text> { words_field("color", ["blue", "light blue", "red"]) }
+
+fn orders(
+  take color_field: Field<Text> = color(),
+  negations: [Str] = ["not", "no", "anything but"],
+) -> Form<Calls> {
+  var form = new_form()
+  form.add_negations(negations)
+  add(edit form, integer("quantity", 1, 999))
+  add(edit form, color_field)
+  add(edit form, words_field("due", ["Monday", "Friday"]).preceded_by(["by"]))
+  add(edit form, words_field("status", ["started", "not started"]))
+  add(edit form, integer("order", 1, 9999).preceded_by(["no"]).only_with_cue())
+  add(edit form, text_field("customer").preceded_by(["for"]))
+  form
+}
+
+// Returns every reading, as its score and its setters' calls.
+fn read(line: Str, form: Form<Calls> = orders()) -> List<Text> {
+  form.read(line, max_readings: 99).map(reading => "{reading.score} {reading.record.join("|")}")
+}
+
+test "a negated value goes to the free text, and scores nothing" {
+  expect read("3 mugs not blue") == ["10 quantity=3|text=mugs not blue", "0 text=3 mugs not blue"]
+}
+
+test "a form that lists no negations reads past them" {
+  expect read("3 mugs not blue", orders(negations: []))[0]
+    == "20 quantity=3|color=blue|text=mugs not"
+}
+
+test "a negation covers the longest phrase after it, with its cues" {
+  line = each(
+    "mugs not light blue",
+    "mugs NOT (blue)",
+    "mugs anything but red",
+    "mugs not by Friday",
+    "mugs not not blue",
+    "mugs (not blue)",
+    "mugs not: blue",
+    "mugs not = blue",
+  )
+  expect read(line) == ["0 text={line}"]
+}
+
+test "a negation with no phrase right after it is an ordinary word" {
+  expect read("no, blue mugs")[0] == "10 color=blue|text=no, mugs"
+  expect read("knot blue")[0] == "10 color=blue|text=knot"
+  expect read("not many blue mugs")[0] == "10 color=blue|text=not many mugs"
+  expect read("blue or not")[0] == "10 color=blue|text=or not"
+  expect read(`"not" blue`)[0] == "10 color=blue|text=not"
+  expect read("mugs for Dr No")[0] == "17 customer=Dr No|text=mugs"
+
+  // An order's number is only a phrase if it has its cue.
+  expect read("for Not 5000")[0] == "17 customer=Not 5000"
+}
+
+test "a negation reaches no further than one phrase" {
+  expect read("mugs not blue, red by Monday")[0] == "37 color=red|due=Monday|text=mugs not blue"
+  expect read("mugs not blue or red")[0] == "10 color=red|text=mugs not blue or"
+}
+
+test "a negation covers only the shortest phrase of a text field" {
+  expect read("mugs not for resale by Friday")[0] == "27 due=Friday|text=mugs not for resale"
+  expect read(`mugs not for "Ann Lee"`) == ["0 text=mugs not for Ann Lee"]
+}
+
+test "a text field's shortest phrase doesn't cut short another field's" {
+  line = "not for light blue"
+  expect read(line, orders(color().preceded_by(["for"]))) == ["0 text={line}"]
+}
+
+test "a text field stops at a negation" {
+  expect read("mugs for Ann not blue")
+    == ["16 customer=Ann|text=mugs not blue", "0 text=mugs for Ann not blue"]
+}
+
+test "a required field is missing if its only value is negated" {
+  form = orders(color().required())
+  expect form.read("mugs not blue") fails :missing("color")
+  expect read("red mugs not blue", form) == ["10 color=red|text=mugs not blue"]
+}
+
+fn is_dark(calls: Calls) -> Bool { not calls.has("color=light blue") }
+
+test "a negation covers a phrase that a rule forbids" {
+  var form = orders()
+  form.add_rule("is dark", is_dark)
+  expect read("not light blue", form) == ["0 text=not light blue"]
+}
+
+test "a negation that could never match is refused, along with the rest of its list" {
+  var form = orders(negations: [])
+  unusable = each("", "  ", "(", `"no"`, "'no'", "(, no")
+  expect form.add_negations(["not", unusable]) fails :unusable_phrase(phrase) and phrase == unusable
+  expect best(form, "not blue") == "color=blue text=not"
+}
+
+test "negations can be added to those that are listed" {
+  var form = orders()
+  form.add_negations(["isn't"])
+  line = each("isn’t blue", "not blue")
+  expect read(line, form) == ["0 text={line}"]
+}
