@@ -89,7 +89,7 @@ pub fn find<Record>(
     var of_field = slot.cued_candidates(field, line, words, anchors)
 
     // These come first, or a candidate could be dropped for a rival that they then rule out.
-    of_field.retain(candidate => candidate.keeps(anchors) and negated.allow(candidate.phrase))
+    of_field.retain(candidate => candidate.keeps(anchors) and candidate.heeds(negated, slot.shape))
     found.append(without_repeats(of_field))
   }
 
@@ -132,6 +132,10 @@ fn Candidate.is_cued_enough(self, shape: Shape) -> Bool {
 
 fn Candidate.keeps(self, anchors: [Anchor]) -> Bool {
   anchors.all(anchor => anchor.allows(@phrase, @value))
+}
+
+fn Candidate.heeds(self, negated: Negations, shape: Shape) -> Bool {
+  negated.allow(@phrase, if shape.is_text { @value } else { none })
 }
 
 fn Slot.candidates(self, field: Size, line: Str, words: [Word]) -> List<Candidate<Record>> {

@@ -3,10 +3,11 @@
 import ./candidates { Slot }
 import ./cues { Cues }
 import ./paths { Phrase }
-import ./words { Word }
+import ./words { Span, Word }
 
-// A negation's own words run from `first` up to `next`, and those that it covers up to `end`.
-pub data Negation { first: Size, next: Size, end: Size }
+// A negation's own words run from `first` up to `next`, and those that it covers up to `end`. Its
+// span is that of its own words.
+pub data Negation { first: Size, next: Size, end: Size, span: Span }
 
 // The negations that cover each word of a line. It's empty if the line has none.
 pub type Negations { covering: List<List<Negation>> = [] }
@@ -27,7 +28,9 @@ pub fn find<Record>(listed: Cues, slots: [Slot<Record>], line: Str, words: [Word
   for (first, next) in typed {
     end = ends[next]
     if end == next { continue }
-    for word in first..end { covering[word].push(Negation { first, next, end }) }
+
+    span = Span { start: words[first].span.start, end: words[next - 1].span.end }
+    for word in first..end { covering[word].push(Negation { first, next, end, span }) }
   }
 
   Negations { covering }
@@ -50,7 +53,17 @@ fn phrase_ends<Record>(slots: [Slot<Record>], line: Str, words: [Word]) -> List<
   longest
 }
 
-// Says whether a field may take this phrase.
-pub fn Negations.allow(self, phrase: Phrase) -> Bool {
-  @covering.is_empty() or every word in phrase.first..phrase.end { @covering[word].is_empty() }
+// Says whether a field may take this phrase. `text_value` is its value, if that's a text field's.
+pub fn Negations.allow(self, phrase: Phrase, text_value: Span?) -> Bool {
+  @covering.is_empty() or every word in phrase.first..phrase.end {
+    @covering[word].all(negation => negation.is_part_of(phrase, text_value))
+  }
+}
+
+// Says whether the phrase gives the negation a meaning of its own, as "not started" and "no 12"
+// may. A text field's value doesn't, since any words would do for that.
+fn Negation.is_part_of(self, phrase: Phrase, text_value: Span?) -> Bool {
+  phrase.first <= @first
+    and @next < phrase.end
+    and not (text_value is some(value) and value.overlaps(@span))
 }

@@ -109,3 +109,28 @@ test "negations can be added to those that are listed" {
   line = each("isn’t blue", "not blue")
   expect read(line, form) == ["0 text={line}"]
 }
+
+test "a phrase may have both the negation and the word after it" {
+  expect read("mugs not started") == ["22 status=not started|text=mugs", "0 text=mugs not started"]
+  expect read("mugs no 12") == ["27 order=12|text=mugs", "0 text=mugs no 12"]
+}
+
+test "a phrase that has a negation can itself be negated" {
+  line = each("not not started", "not no 12", "anything but no 5000")
+  expect read(line) == ["0 text={line}"]
+}
+
+test "a phrase that has only some of a negation gets no exception" {
+  form = orders(color().preceded_by(["but"]).followed_by(["anything but"]))
+  expect read("anything but red", form) == ["0 text=anything but red"]
+  expect read("blue anything but 3", form)
+    == ["10 color=blue|text=anything but 3", "0 text=blue anything but 3"]
+}
+
+test "a negation earns the exception in a text field's cue, but not in its value" {
+  var form = orders()
+  add(edit form, text_field("barred").preceded_by(["not for", "anything"]))
+  expect read("not for Ann", form) == ["26 barred=Ann", "0 text=not for Ann"]
+  expect read("anything but red", form) == ["0 text=anything but red"]
+  expect read("for not blue", form) == ["0 text=for not blue"]
+}
