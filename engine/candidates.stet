@@ -89,7 +89,8 @@ pub fn find<Record>(
     var of_field = slot.cued_candidates(field, line, words, anchors)
 
     // These come first, or a candidate could be dropped for a rival that they then rule out.
-    of_field.retain(candidate => candidate.keeps(anchors) and candidate.heeds(negated, slot.shape))
+    of_field.retain(candidate => candidate.keeps(anchors))
+    of_field.retain(candidate => candidate.heeds(negated, slot.shape, line, words, anchors))
     found.append(without_repeats(of_field))
   }
 
@@ -134,8 +135,17 @@ fn Candidate.keeps(self, anchors: [Anchor]) -> Bool {
   anchors.all(anchor => anchor.allows(@phrase, @value))
 }
 
-fn Candidate.heeds(self, negated: Negations, shape: Shape) -> Bool {
-  negated.allow(@phrase, if shape.is_text { @value } else { none })
+fn Candidate.heeds(
+  self,
+  negated: Negations,
+  shape: Shape,
+  line: Str,
+  words: [Word],
+  anchors: [Anchor],
+) -> Bool {
+  // A pinned quotation has to take its closing punctuation, even if that's covered and not pinned.
+  negated.allow(@phrase, if shape.is_text { @value } else { none }, anchors)
+    or anchors.any(anchor => anchor.is_matched_by(@phrase, line, words))
 }
 
 fn Slot.candidates(self, field: Size, line: Str, words: [Word]) -> List<Candidate<Record>> {

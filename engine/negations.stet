@@ -3,6 +3,7 @@
 import ./candidates { Slot }
 import ./cues { Cues }
 import ./paths { Phrase }
+import ./pins { Anchor }
 import ./words { Span, Word }
 
 // A negation's own words run from `first` up to `next`, and those that it covers up to `end`. Its
@@ -54,9 +55,11 @@ fn phrase_ends<Record>(slots: [Slot<Record>], line: Str, words: [Word]) -> List<
 }
 
 // Says whether a field may take this phrase. `text_value` is its value, if that's a text field's.
-pub fn Negations.allow(self, phrase: Phrase, text_value: Span?) -> Bool {
+// A pin frees its own words, but not a cue beside them.
+pub fn Negations.allow(self, phrase: Phrase, text_value: Span?, anchors: [Anchor]) -> Bool {
   @covering.is_empty() or every word in phrase.first..phrase.end {
     @covering[word].all(negation => negation.is_part_of(phrase, text_value))
+      or anchors.any(anchor => anchor.first <= word < anchor.end)
   }
 }
 

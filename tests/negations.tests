@@ -1,4 +1,4 @@
-import oneline { Field, Form, integer, text_field, vocabulary }
+import oneline { Field, Form, Pin, Span, integer, text_field, vocabulary }
 import ./helpers { Calls, add, best, new_form }
 
 fn words_field(name: Str, terms: [Str]) -> Field<Text> {
@@ -23,8 +23,9 @@ fn orders(
 }
 
 // Returns every reading, as its score and its setters' calls.
-fn read(line: Str, form: Form<Calls> = orders()) -> List<Text> {
-  form.read(line, max_readings: 99).map(reading => "{reading.score} {reading.record.join("|")}")
+fn read(line: Str, form: Form<Calls> = orders(), pins: [Pin] = []) -> List<Text> {
+  form.read(line, pins, max_readings: 99)
+    .map(reading => "{reading.score} {reading.record.join("|")}")
 }
 
 test "a negated value goes to the free text, and scores nothing" {
@@ -133,4 +134,30 @@ test "a negation earns the exception in a text field's cue, but not in its value
   expect read("not for Ann", form) == ["26 barred=Ann", "0 text=not for Ann"]
   expect read("anything but red", form) == ["0 text=anything but red"]
   expect read("for not blue", form) == ["0 text=for not blue"]
+}
+
+fn read_pinned(line: Str, words: Str, field: Str) -> List<Text> {
+  start = line.find_bytes(words) else panic("the line has those words")
+  read(line, pins: [Pin { field, span: Span { start, end: start + words.size } }])
+}
+
+test "a negated value that I pin is in its field in every reading" {
+  expect read_pinned("mugs not blue", "blue", "color") == ["10 color=blue|text=mugs not"]
+  expect read_pinned("not light blue", "blue", "color") == ["10 color=blue|text=not light"]
+  expect read_pinned("not by Friday", "by Friday", "due") == ["27 due=Friday|text=not"]
+  expect read_pinned(`not for "Ann", mugs`, `"Ann"`, "customer")
+    == ["1 customer=Ann|text=not for mugs"]
+}
+
+test "a pinned value gains a cue only if the cue isn't covered, or has the exception" {
+  expect read_pinned("mugs not by Friday", "Friday", "due") == ["10 due=Friday|text=mugs not by"]
+  expect read_pinned("for Dr No 2", "Dr No 2", "customer")
+    == ["18 customer=Dr No 2", "3 customer=Dr No 2|text=for"]
+  expect read_pinned("no 12", "12", "order") == ["27 order=12", "10 order=12|text=no"]
+}
+
+test "a pin on other words doesn't bring back a negated value" {
+  expect read_pinned("not light blue", each("not", "light"), "text") == ["0 text=not light blue"]
+  expect read_pinned("not started", "not", "text") == ["0 text=not started"]
+  expect read_pinned("not light blue", "light", "customer") == ["1 customer=light|text=not blue"]
 }
