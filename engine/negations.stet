@@ -4,7 +4,7 @@ import ./candidates { Slot }
 import ./cues { Cues }
 import ./paths { Phrase }
 import ./pins { Anchor }
-import ./words { Span, Word }
+import ./words { Span, Word, follows_opening }
 
 // A negation's own words run from `first` up to `next`, and those that it covers up to `end`. Its
 // span is that of its own words.
@@ -48,6 +48,11 @@ fn phrase_ends<Record>(slots: [Slot<Record>], line: Str, words: [Word]) -> List<
       end = (if slot.shape.is_text { ends.min() } else { ends.max() })
         else panic("no group is empty")
       longest[first] = max(longest[first], end)
+
+      // A bracket before a quotation is a word of its own, as in `not ("Ann" said)`.
+      if words[first].is_quoted and follows_opening(line, words, first) {
+        longest[first - 1] = max(longest[first - 1], end)
+      }
     }
   }
 

@@ -161,3 +161,10 @@ test "a pin on other words doesn't bring back a negated value" {
   expect read_pinned("not started", "not", "text") == ["0 text=not started"]
   expect read_pinned("not light blue", "light", "customer") == ["1 customer=light|text=not blue"]
 }
+
+test "a bracket may open between a negation and a quotation" {
+  var form = orders()
+  add(edit form, text_field("source").followed_by(["said"]))
+  expect read(`not ("Ann" said)`, form) == ["0 text=not (Ann said)"]
+  expect read(`for Not ("Ann")`, form)[0] == "17 customer=Not (|text=Ann)"
+}
