@@ -74,9 +74,14 @@ fn draw_quoted_line(edit rng: Rng) -> Line {
   line
 }
 
-// Each seed is tried without text fields, and then with some in place of the others.
+// Each seed is tried without text fields, and then with some in place of the others. Both are tried
+// with and without negations.
 fn draw_case(edit rng: Rng) -> (PlainForm, Line) {
   var plain = draw_form(edit rng)
+  if each(false, true) {
+    plain.negations = List.filled_by(1 + rng.below(3), _ => pick(edit rng, cues))
+  }
+
   if not each(false, true) { return (plain, draw_line(edit rng)) }
 
   for index, edit field in plain.fields {
@@ -119,6 +124,7 @@ fn real_form(plain: PlainForm) -> Form<Calls> {
     }
   }
 
+  form.add_negations(plain.negations.map(negation => negation[..]))
   for rule in plain.rules { form.add_rule(rule.name, meets(_, rule)) }
   for wish in plain.preferences { form.add_preference(wish.name, meets(_, wish), wish.penalty) }
   form

@@ -26,7 +26,12 @@ pub fn meets(calls: Calls, wish: Wish) -> Bool {
   calls.any(call => call.starts_with(wish.name)) == wish.is_wanted
 }
 
-pub data PlainForm { fields: List<PlainField>, rules: List<Wish>, preferences: List<Wish> }
+pub data PlainForm {
+  fields: List<PlainField>,
+  rules: List<Wish>,
+  preferences: List<Wish>,
+  negations: List<Text> = [],
+}
 
 // A line is built from its words, so nothing has to split it.
 pub data Line { text: Text = "", words: List<Span> = [] }
@@ -293,21 +298,82 @@ fn keeps_pin(part: Part, is_repeated: Bool, pin: Pin) -> Bool {
   part.field == "text" or (is_inside(pin.span, part.span) and is_inside(part.value, pin.span))
 }
 
-fn PlainForm.uses_in(self, line: Line, pins: [Pin]) -> List<Use> {
-  var found = List<Use>()
-  for field in @fields {
-    uses_of_field = match field.text_limit {
-      some(limit) => field.text_uses_in(line, limit, pins)
-      none => field.uses_in(line)
+fn PlainField.cued_uses_in(self, line: Line, pins: [Pin]) -> List<Use> {
+  all = match @text_limit {
+    some(limit) => @text_uses_in(line, limit, pins)
+    none => @uses_in(line)
+  }
+
+  all.filter(one => {
+    is_pinned = pins.any(pin => share_a_byte(pin.span, one.part.span))
+    one.has_cue or is_pinned or not (@needs_cue or @text_limit is not none)
+  })
+}
+
+// A negation as it was typed, the word after it, and all that it covers.
+data Negated { negation: Span, next_word: Span, covered: Span }
+
+fn PlainForm.negated_in(self, line: Line) -> List<Negated> {
+  phrases = @fields.map(field => field.cued_uses_in(line, []).map(one => one.part.span))
+  var found = List<Negated>()
+  for next, next_word in line.words {
+    // A lone bracket is only ever drawn touching a quotation.
+    start = if line.word(next) == "(" { next_word.end } else { next_word.start }
+    var ends = List<Size>()
+    for index, field in @fields {
+      of_field = phrases[index].filter(span => span.start == start).map(span => span.end).sorted()
+      ends.extend(if field.text_limit is none { of_field[..] } else { of_field.first_items(1) })
     }
 
-    for one in uses_of_field {
-      is_pinned = pins.any(pin => share_a_byte(pin.span, one.part.span))
-      is_cued = one.has_cue or is_pinned or not (field.needs_cue or field.text_limit is not none)
-      is_new = not found.any(other => other.part.span == one.part.span and other.call == one.call)
-      if is_cued and is_new and pins.all(pin => keeps_pin(one.part, field.is_repeated, pin)) {
-        found.push(one)
+    end = ends.max() else continue
+    for word in line.words[..next] {
+      negation = Span { start: word.start, end: next_word.start }
+      if is_cue(line.at(negation).trim_prefix("("), @negations) {
+        found.push(Negated { negation, next_word, covered: Span { start: word.start, end } })
       }
+    }
+  }
+
+  found
+}
+
+fn Negated.rules_out(self, part: Part, is_text: Bool, line: Line, pins: [Pin]) -> Bool {
+  has_both = is_inside(@negation, part.span) and is_inside(@next_word, part.span)
+  if has_both and not (is_text and share_a_byte(@negation, part.value)) { return false }
+  if pins.any(pin => line.with_closing_punctuation(pin, pins) == part.span) { return false }
+
+  line.words.any(
+    word => is_inside(word, part.span)
+      and is_inside(word, @covered)
+      and not pins.any(pin => is_inside(word, pin.span))
+  )
+}
+
+// Returns the pin's span, and the punctuation that a quotation in it takes along.
+fn Line.with_closing_punctuation(self, pin: Pin, pins: [Pin]) -> Span {
+  var span = copy pin.span
+  for word, typed in @words {
+    if pin.field != "text" and is_inside(typed, span) and @at(typed).starts_with("«") {
+      span.end = max(span.end, @words[@end_of_quotation(word, pins)].end)
+    }
+  }
+
+  span
+}
+
+fn PlainForm.uses_in(self, line: Line, pins: [Pin]) -> List<Use> {
+  negated = if @negations.is_empty() { [] } else { @negated_in(line) }
+  var found = List<Use>()
+  for field in @fields {
+    for one in field.cued_uses_in(line, pins) {
+      if negated.any(
+        stretch => stretch.rules_out(one.part, field.text_limit is not none, line, pins)
+      ) {
+        continue
+      }
+
+      is_new = not found.any(other => other.part.span == one.part.span and other.call == one.call)
+      if is_new and pins.all(pin => keeps_pin(one.part, field.is_repeated, pin)) { found.push(one) }
     }
   }
 
@@ -373,13 +439,7 @@ pub fn PlainForm.read(self, line: Line, pins: [Pin]) -> List<Reading<Calls>> fai
   wide = @widened(line, pins)
   found = @uses_in(line, wide)
   for index, pin in wide {
-    var span = copy pin.span
-    for word, typed in line.words {
-      if pin.field != "text" and is_inside(typed, span) and line.at(typed).starts_with("«") {
-        span.end = max(span.end, line.words[line.end_of_quotation(word, wide)].end)
-      }
-    }
-
+    span = line.with_closing_punctuation(pin, wide)
     if pin.field != "text" and not found.any(one => one.part.span == span) {
       joins_quotation = line.at(pin.span).contains("«") and not line.words.has(pin.span)
       fail :bad_pin(index, if joins_quotation { :quoted } else { :not_a_value })
