@@ -88,10 +88,17 @@ pub fn find<Record>(
   for field, slot in slots {
     var of_field = slot.cued_candidates(field, line, words, anchors)
 
-    // These come first, or a candidate could be dropped for a rival that they then rule out.
+    // Pins and negations come first, or a candidate could be dropped for a rival that they rule
+    // out.
     of_field.retain(candidate => candidate.keeps(anchors))
-    of_field.retain(candidate => candidate.heeds(negated, slot.shape, line, words, anchors))
-    found.append(without_repeats(of_field))
+
+    // A pinned quotation has to take its closing punctuation, even if that's covered and not
+    // pinned.
+    of_field.retain(
+      candidate => candidate.heeds(negated, slot.shape, anchors)
+        or anchors.any(anchor => anchor.is_matched_by(candidate.phrase, line, words))
+    )
+    found.append(without_repeats(of_field, negated, slot.shape))
   }
 
   for first, word in words {
@@ -135,17 +142,8 @@ fn Candidate.keeps(self, anchors: [Anchor]) -> Bool {
   anchors.all(anchor => anchor.allows(@phrase, @value))
 }
 
-fn Candidate.heeds(
-  self,
-  negated: Negations,
-  shape: Shape,
-  line: Str,
-  words: [Word],
-  anchors: [Anchor],
-) -> Bool {
-  // A pinned quotation has to take its closing punctuation, even if that's covered and not pinned.
+fn Candidate.heeds(self, negated: Negations, shape: Shape, anchors: [Anchor]) -> Bool {
   negated.allow(@phrase, if shape.is_text { @value } else { none }, anchors)
-    or anchors.any(anchor => anchor.is_matched_by(@phrase, line, words))
 }
 
 fn Slot.candidates(self, field: Size, line: Str, words: [Word]) -> List<Candidate<Record>> {
@@ -311,8 +309,13 @@ fn Shape.with_cues(self, phrase: Phrase, before: Size, after: Size, cue_count: S
 }
 
 // Keeps only the best of a field's candidates that give the same words the same value, as when "$"
-// is a cue and a recognizer accepts "$5" too.
-fn without_repeats<Record>(candidates: [Candidate<Record>]) -> List<Candidate<Record>> {
+// is a cue and a recognizer accepts "$5" too. One that a pin has freed from a negation comes last,
+// so that pinning a part doesn't replace it.
+fn without_repeats<Record>(
+  candidates: [Candidate<Record>],
+  negated: Negations,
+  shape: Shape,
+) -> List<Candidate<Record>> {
   claim every one in result {
     any candidate in candidates { identical(candidate, one) }
   }
@@ -322,7 +325,9 @@ fn without_repeats<Record>(candidates: [Candidate<Record>]) -> List<Candidate<Re
     candidate => (candidate.phrase.first, candidate.phrase.end)
   ) {
     group_start = kept.size
-    for candidate in rivals.sorted_by(rival => -rival.phrase.score) {
+    for candidate in rivals.sorted_by(
+      rival => (not rival.heeds(negated, shape, []), -rival.phrase.score)
+    ) {
       prove any given in candidates { identical(given, candidate) }
       if kept[group_start..].all(other => other.fill != candidate.fill) { kept.push(candidate) }
     }

@@ -168,3 +168,13 @@ test "a bracket may open between a negation and a quotation" {
   expect read(`not ("Ann" said)`, form) == ["0 text=not (Ann said)"]
   expect read(`for Not ("Ann")`, form)[0] == "17 customer=Not (|text=Ann)"
 }
+
+test "pinning a part doesn't swap it for a negated one with the same words and value" {
+  var form = new_form()
+  form.add_negations(["no"])
+  add(edit form, text_field("answer").preceded_by(["no"]).followed_by(["no"]))
+  line = `no no "thanks"`
+  shown = form.read(line)[0]
+  expect shown.parts[0].value == Span { start: 3, end: 5 }
+  expect form.read(line, [shown.parts[0].pin()]).has(shown)
+}

@@ -365,13 +365,11 @@ fn PlainForm.uses_in(self, line: Line, pins: [Pin]) -> List<Use> {
   negated = if @negations.is_empty() { [] } else { @negated_in(line) }
   var found = List<Use>()
   for field in @fields {
-    for one in field.cued_uses_in(line, pins) {
-      if negated.any(
-        stretch => stretch.rules_out(one.part, field.text_limit is not none, line, pins)
-      ) {
-        continue
-      }
-
+    is_text = field.text_limit is not none
+    negated_last = field.cued_uses_in(line, pins)
+      .sorted_by(one => negated.any(stretch => stretch.rules_out(one.part, is_text, line, [])))
+    for one in negated_last {
+      if negated.any(stretch => stretch.rules_out(one.part, is_text, line, pins)) { continue }
       is_new = not found.any(other => other.part.span == one.part.span and other.call == one.call)
       if is_new and pins.all(pin => keeps_pin(one.part, field.is_repeated, pin)) { found.push(one) }
     }
