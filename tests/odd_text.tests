@@ -204,3 +204,43 @@ test "in odd text, a text field's unquoted values are those of a recognizer that
 
   expect actual == expected
 }
+
+test "in odd text, no field takes the word after a negation without the negation" (seed: u64) {
+  var rng = random.new(seed)
+  (leading, trailing, rest) = cued_scrawl(edit rng)
+  field = each(recognizer("any", as_typed, max_words: 2), text_field("any", max_words: 2))
+  var form = form_of(field.repeated(), leading, trailing)
+  line = "{scrawl(edit rng, 3)} not {rest}"
+  all_words = new_form().read(line)[0].parts
+  negation = all_words.find_where(word => word.span.of(line) == "not") else return
+  next = all_words.get(negation + 1) else return
+
+  form.add_negations(["not"])
+  for reading in form.read(line, max_readings: 50) {
+    expect reading.parts_of("any").all(part => part.span.start != next.span.start)
+    expect form.read(line, reading.parts.map(part => part.pin()), max_readings: 10_000).has(reading)
+  }
+}
+
+test "a negation that a form accepts matches, just where that cue would stand apart" (seed: u64) {
+  var rng = random.new(seed), negating = new_form(), cued = new_form()
+  negation = scrawl(edit rng, 4)
+  negating.add_negations([negation]) catch :unusable_phrase(_) { return }
+  add(edit negating, integer("n", 7, 7))
+  add(edit cued, integer("n", 7, 7).preceded_by([negation]).only_with_cue())
+  expect not negating.read("{negation} 7")[0].record.has("n=7")
+
+  line = "{scrawl(edit rng, 2)}{negation}{scrawl(edit rng, 2)} 7"
+  is_quoted = not new_form().read(line)[0].parts.any(word => word.span.of(line) == "7")
+  is_negated = not is_quoted and not negating.read(line)[0].record.has("n=7")
+  expect is_negated == cued.read(line)[0].record.has("n=7")
+}
+
+test "a negation that isn't in the line changes none of its readings" (seed: u64) {
+  var rng = random.new(seed)
+  (leading, trailing, line) = cued_scrawl(edit rng)
+  var form = form_of(text_field("any", max_words: 2).repeated(), leading, trailing)
+  expected = form.read(line)
+  form.add_negations(["not", "anything but"])
+  expect form.read(line) == expected
+}
