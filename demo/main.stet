@@ -56,6 +56,7 @@ fn order_form(today: Date) -> Form<Order> {
   form.add(budget, set_budget)
   form.add(tags, add_tag)
   form.add(customer, set_customer)
+  form.add_negations(["not", "no"])
 
   // The penalty is more than one word scores, so "1 orange" is a fruit and not a color.
   form.add_preference("names an item", names_an_item, penalty: 11)

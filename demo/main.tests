@@ -26,6 +26,12 @@ test "an order can have a customer" {
     == Order { quantity: 3, due: january(8), customer: "Blue Moon Ltd", item: "mugs" }
 }
 
+test "a negated value stays in the item" {
+  expect best("3 mugs not blue").record == Order { quantity: 3, item: "mugs not blue" }
+  expect best("red mugs no xl not by Friday").record
+    == Order { color: :red, item: "mugs no xl not by Friday" }
+}
+
 test "an ordinary order takes only a few hundred steps" {
   line = "a dozen extra large light blue gift boxes by Friday under $50 #office #gift"
   expect order_form(january(6)).read(line, max_steps: 300)[0] == best(line)
