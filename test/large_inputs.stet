@@ -1,6 +1,6 @@
-// Reads a pasted page, a huge word, a deep quotation, a huge vocabulary and huge names within the
-// default number of steps. It declares no decimal type, so it also shows that the package builds in
-// such a program.
+// Reads a pasted page, a huge word, a deep quotation, a huge vocabulary, huge names and many
+// negations within the default number of steps. It declares no decimal type, so it also shows that
+// the package builds in such a program.
 
 import oneline { Form, Pin, Span }
 
@@ -39,6 +39,28 @@ fn check_text_fields() {
   ])
 }
 
+fn check_negations() {
+  var form = Form.new(Tally {}, "text", set_text)
+  form.add_negations(["not", "anything but"])
+  form.add(oneline.integer("count", 1, 9).repeated(), add_value)
+  form.add(oneline.text_field("note", max_words: 2_000).followed_by(["he said"]), add_name)
+
+  text = "not 1 anything but 2 ".repeat(10_000)
+  check(form, "not 1 3 anything but 2 ".repeat(10_000), Tally {
+    values: List.filled(10_000, 3),
+    text: text.trim(),
+  })
+
+  // Each of these negations covers all that follows it.
+  line = "not ".repeat(2_000) + "he said"
+  check(form, line, Tally { text: line })
+
+  name = "not 1 ".repeat(20_000) + "more"
+  check(form, name, Tally { names: [name] }, [
+    Pin { field: "note", span: Span { start: 0, end: name.size } },
+  ])
+}
+
 fn main() {
   depots = List.filled_by(100_000, number => ("depot d{number}", number))
   var form = Form.new(Tally {}, "text", set_text)
@@ -60,4 +82,5 @@ fn main() {
   check(form, "“{nested}” 2", Tally { values: [2], text: nested })
   check(form, "“{nested} 2", Tally { text: "{nested} 2" })
   check_text_fields()
+  check_negations()
 }
