@@ -51,6 +51,65 @@ spec fn Form.fills_no_text_field_unasked(self, parts: [Part], line: Str, pins: [
   }
 }
 
+// Whether a field's part only has a word of a negation, or of a phrase right after one, if it's
+// pinned or has the exception.
+spec fn Form.heeds_negations(
+  self,
+  parts: [Part],
+  line: Str,
+  line_words: [Word],
+  pins: [Pin],
+) -> Bool {
+  opaque
+
+  every part in parts {
+    part.field == @free_text_field
+      or (any pin in pins { pin.field == part.field and pin.span.overlaps(part.span) })
+      or every next in 0..line_words.size {
+        every first in 0..next {
+          every word in first..line_words.size {
+            if negations.is_typed(@listed_negations, line, line_words, first, next)
+                and negations.is_in_reach(@slots, line, line_words, next, word)
+                and part.span.overlaps(line_words[word].span) {
+              @has_exception(
+                part,
+                Span { start: line_words[first].span.start, end: line_words[next - 1].span.end },
+                line_words[next],
+              )
+            }
+          }
+        }
+      }
+  }
+}
+
+// Whether a part has a negation and the word after it, with the negation outside any typed text.
+spec fn Form.has_exception(self, part: Part, negation: Span, next: Word) -> Bool {
+  part.span.contains(negation)
+    and part.span.contains(next.span)
+    and not (@keeps_as_typed(part.field) and part.value.overlaps(negation))
+}
+
+spec fn Form.picks_nothing_after_a_negation(
+  self,
+  parts: [Part],
+  line: Str,
+  line_words: [Word],
+) -> Bool {
+  opaque
+
+  every part in parts {
+    every next, word in line_words {
+      every first in 0..next {
+        if negations.is_typed(@listed_negations, line, line_words, first, next)
+            and part.span.start == word.span.start {
+          part.field == @free_text_field
+        }
+      }
+    }
+  }
+}
+
 spec fn keep_leftovers_whole(parts: [Part], line_words: [Word], free_text_field: Str) -> Bool {
   every part in parts {
     part.field != free_text_field or any word in line_words {

@@ -180,6 +180,20 @@ pub fn Form.read(
     every reading in result { @fills_no_text_field_unasked(reading.parts, line, pins) }
   }
 
+  // A negated phrase stays out of the fields, unless a pin or the exception puts it in one.
+  claim if succeeds {
+    every reading in result {
+      @heeds_negations(reading.parts, line, words.split(line), pins)
+    }
+  }
+
+  // Whatever a negation is taken to cover, what directly follows it is never picked for me.
+  claim if succeeds and pins.is_empty() {
+    every reading in result {
+      @picks_nothing_after_a_negation(reading.parts, line, words.split(line))
+    }
+  }
+
   // Each value comes from its own part's stretch of the line.
   claim if succeeds {
     every reading in result { hold_their_values(reading.parts, line) }
@@ -286,6 +300,25 @@ pub fn Form.read(
 
   prove every reading in readings { @keeps_quoted_characters(reading.parts, line) } by {
     quoted_text_is_kept(self, reading.parts, line, line_words, found, @field_names())
+  }
+
+  prove every reading in readings {
+    @heeds_negations(reading.parts, line, line_words, pins)
+      and if pins.is_empty() {
+        @picks_nothing_after_a_negation(reading.parts, line, line_words)
+      }
+  } by {
+    negations_are_heeded(
+      self,
+      reading.parts,
+      line,
+      line_words,
+      found,
+      @field_names(),
+      negated,
+      pins,
+      anchors,
+    )
   }
 
   prove every reading in readings {

@@ -84,6 +84,20 @@ pub fn find<Record>(
     }
   }
 
+  claim every candidate in result {
+    if slots.get(candidate.phrase.field) is some(slot) {
+      negated.spare(candidate.phrase, if slot.shape.is_text { candidate.value } else { none })
+        or any anchor in anchors { anchor.touches(candidate.phrase) }
+    }
+  }
+
+  claim if anchors.is_empty() {
+    every candidate in result {
+      candidate.phrase.field == slots.size
+        or negations.is_in_reach(slots, line, words, candidate.phrase.first, candidate.phrase.first)
+    }
+  }
+
   var found = List<Candidate<Record>>()
   for field, slot in slots {
     var of_field = slot.cued_candidates(field, line, words, anchors)

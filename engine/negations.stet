@@ -1,6 +1,8 @@
 // Finds the words that negations cover, as in "not light blue", and keeps them from the fields.
 
-import ./candidates { Slot }
+part negation_rules
+
+import ./candidates { Candidate, Slot }
 import ./cues { Cues }
 import ./paths { Phrase }
 import ./pins { Anchor }
@@ -15,18 +17,20 @@ pub type Negations { covering: List<List<Negation>> = [] }
 
 // Pins play no part here, or pinning "light" to the free text would bring back "blue".
 pub fn find<Record>(listed: Cues, slots: [Slot<Record>], line: Str, words: [Word]) -> Negations {
-  var typed = List<(Size, Size)>()
-  for next, word in words {
-    for length in listed.lengths_beside(line, words, next, word.span.start) {
-      typed.push((next - length, next))
-    }
-  }
+  claim result.are_complete(listed, slots, line, words)
 
+  typed = typed_in(listed, line, words)
   if typed.is_empty() { return Negations {} }
 
   ends = phrase_ends(slots, line, words)
   var covering = List.filled(words.size, List<Negation>())
-  for (first, next) in typed {
+  for done, (first, next) in typed {
+    invariant covering.size == words.size and every one in typed[..done] {
+      every word in one.0..ends[one.1] {
+        if one.0 < one.1 < ends[one.1] { is_noted(covering, words, one.0, one.1, word) }
+      }
+    }
+
     end = ends[next]
     if end == next { continue }
 
@@ -37,16 +41,70 @@ pub fn find<Record>(listed: Cues, slots: [Slot<Record>], line: Str, words: [Word
   Negations { covering }
 }
 
+// Returns the first word of each negation in the line, and the word after it.
+fn typed_in(listed: Cues, line: Str, words: [Word]) -> List<(Size, Size)> {
+  claim every next in 0..words.size {
+    every first in 0..next {
+      if is_typed(listed, line, words, first, next) {
+        any one in result { one.0 == first and one.1 == next }
+      }
+    }
+  }
+
+  var typed = List<(Size, Size)>()
+  for next, word in words {
+    invariant every earlier in 0..next {
+      every first in 0..earlier {
+        if is_typed(listed, line, words, first, earlier) {
+          any one in typed { one.0 == first and one.1 == earlier }
+        }
+      }
+    }
+
+    lengths = listed.lengths_beside(line, words, next, word.span.start)
+    spec before = typed
+    for done, length in lengths {
+      invariant before.is_prefix_of(typed) and typed.size == before.size + done
+      invariant every i in 0..done {
+        typed[before.size + i].0 == next - lengths[i] and typed[before.size + i].1 == next
+      }
+
+      typed.push((next - length, next))
+    }
+  }
+
+  typed
+}
+
 // Returns the end of the longest phrase that begins at each word, or that word if none does. A text
 // field could run on over any words, so only its shortest phrase counts.
 fn phrase_ends<Record>(slots: [Slot<Record>], line: Str, words: [Word]) -> List<Size> {
+  claim result.size == words.size and every next, end in result {
+    every word in 0..words.size {
+      if is_in_reach(slots, line, words, next, word) { next < end and word < end }
+    }
+  }
+
   var longest = List<Size>.filled_by(words.size, word => word)
   for field, slot in slots {
-    phrases = slot.cued_candidates(field, line, words, []).map(candidate => candidate.phrase)
-    for first, rivals in phrases.group_by(phrase => phrase.first) {
-      ends = rivals.map(phrase => phrase.end)
-      end = (if slot.shape.is_text { ends.min() } else { ends.max() })
-        else panic("no group is empty")
+    invariant longest.size == words.size and every next, end in longest {
+      every word in 0..words.size {
+        if any earlier in 0..field { can_reach(slots[earlier], earlier, line, words, next, word) } {
+          next < end and word < end
+        }
+      }
+    }
+
+    all = slot.cued_candidates(field, line, words, []).map(candidate => candidate.phrase)
+    phrases = if slot.shape.is_text { shortest_at_each_word(all) } else { all }
+    spec before = longest
+    for done, Phrase { first, end, .. } in phrases {
+      invariant longest.size == before.size
+        and every word, least in before { least <= longest[word] }
+      invariant every phrase in phrases[..done] {
+        phrase.first < longest.size and phrase.end <= longest[phrase.first]
+      }
+
       longest[first] = max(longest[first], end)
 
       // A bracket before a quotation is a word of its own, as in `not ("Ann" said)`.
@@ -59,9 +117,34 @@ fn phrase_ends<Record>(slots: [Slot<Record>], line: Str, words: [Word]) -> List<
   longest
 }
 
+fn shortest_at_each_word(phrases: [Phrase]) -> List<Phrase> {
+  claim every phrase in phrases {
+    any kept in result { kept.first == phrase.first }
+  }
+
+  var shortest = Map<Size, Phrase>()
+  for done, phrase in phrases {
+    invariant every first, kept in shortest { kept.first == first }
+    invariant every earlier in phrases[..done] { shortest.has(earlier.first) }
+
+    edit rival = shortest.get_or_insert(phrase.first, phrase)
+    if phrase.end < rival.end { rival = phrase }
+  }
+
+  prove every phrase in phrases {
+    shortest.get(phrase.first) is some(kept) and shortest.values().has(kept)
+  }
+
+  shortest.values()
+}
+
 // Says whether a field may take this phrase. `text_value` is its value, if that's a text field's.
 // A pin frees its own words, but not a cue beside them.
 pub fn Negations.allow(self, phrase: Phrase, text_value: Span?, anchors: [Anchor]) -> Bool {
+  claim if result {
+    @spare(phrase, text_value) or any anchor in anchors { anchor.touches(phrase) }
+  }
+
   @covering.is_empty() or every word in phrase.first..phrase.end {
     @covering[word].all(negation => negation.is_part_of(phrase, text_value))
       or anchors.any(anchor => anchor.first <= word < anchor.end)

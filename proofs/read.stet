@@ -64,6 +64,52 @@ proof fn pinned_phrase_is_kept<Record>(
   claim keep_phrase(parts, line_words, pin)
 }
 
+proof fn negations_are_heeded<Record: Owned + Copy>(
+  form: Form<Record>,
+  parts: [Part],
+  line: Str,
+  line_words: [Word],
+  found: [Candidate<Record>],
+  names: [Text],
+  negated: Negations,
+  pins: [Pin],
+  anchors: [pinning.Anchor],
+) {
+  require names == form.slots.map(slot => slot.shape.name) + [form.free_text_field]
+  require words.are_in_order(line_words), come_from(parts, found, names, line_words)
+  require negated.are_complete(form.listed_negations, form.slots, line, line_words)
+  require anchors.size == pins.size,
+    every index, anchor in anchors {
+      names.get(anchor.field) == pins[index].field
+        and anchor.fits(line_words)
+        and every at, word in line_words {
+          word.span.overlaps(pins[index].span) == (anchor.first <= at < anchor.end)
+        }
+    }
+
+  require every candidate in found {
+    every anchor in anchors { anchor.allows(candidate.phrase, candidate.value) }
+  }
+
+  require every candidate in found {
+    if form.slots.get(candidate.phrase.field) is some(slot) {
+      negated.spare(candidate.phrase, if slot.shape.is_text { candidate.value } else { none })
+        or any anchor in anchors { anchor.touches(candidate.phrase) }
+    }
+  }
+
+  require if anchors.size == 0 {
+    every candidate in found {
+      first = candidate.phrase.first
+      candidate.phrase.field == form.slots.size
+        or negations.is_in_reach(form.slots, line, line_words, first, first)
+    }
+  }
+
+  claim form.heeds_negations(parts, line, line_words, pins)
+  claim if pins.size == 0 { form.picks_nothing_after_a_negation(parts, line, line_words) }
+}
+
 spec fn puzzle_of<Record>(
   found: [Candidate<Record>],
   line_words: [Word],
