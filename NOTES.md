@@ -15,7 +15,7 @@
 9. The free text and the spans show my line just as I typed it.
 10. A text field takes nothing unless I gave its cue or pinned the words, and it holds exactly what I typed at its value's span.
 11. A value that I negated is never picked for me.
-12. A form that lists no negations treats `not` like any other word, and spends no time on negations.
+12. A form that lists no negations treats `not` like any other word, and isn't slowed by looking for them.
 
 ## Other rules
 - A quotation in double marks that isn't closed runs to the end of the line. There are no escapes, so a mark is quoted by using another kind.
@@ -45,5 +45,5 @@
 - What a negation covers doesn't depend on pins. So pinning `not` or `light` to the free text in `not light blue` doesn't bring back `blue`.
 - A phrase needs the exception from each negation that covers any of its words. So `not not started` has no status, even if `not started` is listed.
 - A negation in a text field's cue earns the exception, unless any of it is in the value.
-- Like a cue, a negation may have a label's sign, as in `not: blue`, or a bracket between it and a quotation. It's never attached, so `no12` and `color:not blue` have no negation.
+- Like a cue, a negation may have a label's sign, as in `not: blue`, or a bracket between it and a quotation. It's never cut out of a word, so `no12` and `color:not blue` have no negation.
 - A negation is refused if it could only match as an attached cue, as `'no'` could. If one in a list is refused, none of that list is added.
