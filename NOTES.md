@@ -16,6 +16,7 @@
 10. A text field takes nothing unless I gave its cue or pinned the words, and it holds exactly what I typed at its value's span.
 11. A value that I negated is never picked for me.
 12. A form that lists no negations treats `not` like any other word, and isn't slowed by looking for them.
+13. A larger table behind a field, or behind the free text, costs a reading no more than the lookups in it.
 
 ## Other rules
 - A quotation in double marks that isn't closed runs to the end of the line. There are no escapes, so a mark is quoted by using another kind.

@@ -168,12 +168,25 @@ fn Field.into_slot<Value: Owned + Copy + Equal, Record: Owned + Copy>(
   take self,
   take set: fn(edit Record, Value),
 ) -> Slot<Record> {
-  Slot { shape: @shape, fills_for: fills_for(Binding { field: self, set }, _, _) }
+  setter = Setter { field_name: @shape.name, function: Frozen.of(set) }
+  Slot { shape: @shape, fills_for: fills_for(Binding { field: self, setter }, _, _) }
 }
 
 type Binding<Record: Owned + Copy, Value: Owned + Copy + Equal> {
   field: Field<Value>,
-  set: fn(edit Record, Value),
+  setter: Setter<Record, Value>,
+}
+
+// A field's setter, whose context may be a large table. Each value that's found in a line holds
+// one, and those get copied and compared, so neither may touch the context.
+type Setter<Record: Owned + Copy, Value: Owned + Copy + Equal> {
+  field_name: Text,
+  function: Frozen<fn(edit Record, Value)>,
+}
+
+// A form has one setter for each name.
+Setter<Record, Value> is Equal {
+  fn equals(self, other: Self) -> Bool { @field_name == other.field_name }
 }
 
 fn fills_for<Record: Owned + Copy, Value: Owned + Copy + Equal>(
@@ -190,14 +203,19 @@ fn Binding.fill(self, value: Value) -> fn(edit Record) {
   // It does to any record just what the setter does, given this value.
   claim every record: Record {
     if after_fill(record, result) is some(filled)
-        and after_setter(record, @set, value) is some(expected) {
+        and after_setter(record, @setter.function.value, value) is some(expected) {
       identical(filled, expected)
     }
   }
 
-  set_value(_, @set, value)
+  set_value(_, @setter, value)
 }
 
-fn set_value<Record, Value>(edit record: Record, set: fn(edit Record, Value), value: Value) {
+fn set_value<Record: Owned + Copy, Value: Owned + Copy + Equal>(
+  edit record: Record,
+  setter: Setter<Record, Value>,
+  value: Value,
+) {
+  set = setter.function.value
   set(edit record, value)
 }

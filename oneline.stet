@@ -105,9 +105,10 @@ pub fn Form.add<Record: Owned + Copy, Value: Owned + Copy + Equal>(
   claim fails == (field.mistake is not none or (old self).has_field(field.shape.name))
   claim if fails { identical(self, old self) }
   claim if succeeds {
+    setter = Setter { field_name: field.shape.name, function: Frozen.of(set) }
     @slots.last() is some(slot)
       and identical(@slots, old @slots + [slot])
-      and is_slot_of(slot, Binding { field, set })
+      and is_slot_of(slot, Binding { field, setter })
   }
 
   if field.mistake is some(mistake) { fail mistake }
