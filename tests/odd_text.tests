@@ -3,6 +3,7 @@
 
 import oneline { Field, Form, Part, Pin, Span, integer, recognizer, text_field, vocabulary }
 import random { Rng }
+import unicode
 import ./helpers { Calls, add, new_form }
 
 const scraps = "    aa1½ßé\u{301}😀\u{a0},;:=.#!¿…()[]'’\"«»"
@@ -222,7 +223,24 @@ test "in odd text, no field takes the word after a negation without the negation
   }
 }
 
-test "a negation that a form accepts matches, just where that cue would stand apart" (seed: u64) {
+// Returns the line with a space after one sign that can join a negation, for each such sign. A cue
+// may have opening punctuation before it, but a negation has to come right after the sign.
+fn spaced_after_signs(line: Str) -> List<Text> {
+  var spaced = List<Text>()
+  for (at, char) in unicode.char_indices(line) {
+    end = at + char.utf8_size()
+    if char is ':' | '=' | '(' | '[' | '–' | '—'
+        and line[end..].char_list().first() is not some('(' | '[' | '¿' | '¡') {
+      spaced.push("{line[..end]} {line[end..]}")
+    }
+  }
+
+  spaced
+}
+
+test "a negation that a form accepts matches just where that cue would stand apart, or after a sign" (
+  seed: u64,
+) {
   var rng = random.new(seed), negating = new_form(), cued = new_form()
   negation = scrawl(edit rng, 4)
   negating.add_negations([negation]) catch :unusable_phrase(_) { return }
@@ -230,10 +248,16 @@ test "a negation that a form accepts matches, just where that cue would stand ap
   add(edit cued, integer("n", 7, 7).preceded_by([negation]).only_with_cue())
   expect not negating.read("{negation} 7")[0].record.has("n=7")
 
-  line = "{scrawl(edit rng, 2)}{negation}{scrawl(edit rng, 2)} 7"
-  is_quoted = not new_form().read(line)[0].parts.any(word => word.span.of(line) == "7")
-  is_negated = not is_quoted and not negating.read(line)[0].record.has("n=7")
-  expect is_negated == cued.read(line)[0].record.has("n=7")
+  before = scrawl(edit rng, 2)
+  after = scrawl(edit rng, 2)
+  for sign in ["", ":", "=", "(", "[", "–", "—", "-", "/", ".", ")"] {
+    for line in ["{before}{sign}{negation}{after} 7", "a{before}{sign}{negation} 7"] {
+      is_quoted = not new_form().read(line)[0].parts.any(word => word.span.of(line) == "7")
+      is_negated = not is_quoted and not negating.read(line)[0].record.has("n=7")
+      expect is_negated
+        == (spaced_after_signs(line) + [line]).any(one => cued.read(one)[0].record.has("n=7"))
+    }
+  }
 }
 
 test "a negation that isn't in the line changes none of its readings" (seed: u64) {

@@ -327,7 +327,9 @@ fn PlainForm.negated_in(self, line: Line) -> List<Negated> {
 
     end = ends.max() else continue
     for word in line.words[..next] {
-      negation = Span { start: word.start, end: next_word.start }
+      // Of the signs that join a negation to a word, only this one is drawn.
+      joined = line.at(word).cut_text("—").1 else line.at(word)
+      negation = Span { start: word.end - joined.size, end: next_word.start }
       if is_cue(line.at(negation).trim_prefix("("), @negations) {
         found.push(Negated { negation, next_word, covered: Span { start: word.start, end } })
       }
