@@ -1,7 +1,7 @@
 # Notes
 
 ## Open questions
-- The ticket on negations doesn't speak of pins. Should a pin beat a negation? For now it does, by rule 4, and since a value that I pinned wasn't picked for me. It frees only its own words, so pinning just `Friday` in `mugs not by Friday` leaves `mugs not by` in the free text.
+- Does anyone need a form in a `const`? One that has fields can't be, since rule 13 is kept by sharing each setter through a `Frozen`. The other way to keep it is to call the recognizers again for each reading that's tried, which is slower.
 
 ## Rules that must always hold
 1. No word that I type is used by two fields.
@@ -43,8 +43,9 @@
 - A bracket that opens just before a quotation goes with it if it follows the cue, as in `for ("Ann")`, or is pinned with the quotation. So pinning just `"Ann"` in `mugs ("Ann")` leaves `mugs (` in the free text.
 - A text field can take a quotation that isn't closed, and its value then runs to the end of the line.
 - A pin to a text field is refused as `not_a_value` if it's just a blank quotation, and as `quoted` if it has a quotation and other words that together aren't a phrase of the field.
+- A pin beats a negation, and frees only its own words. So pinning just `Friday` in `mugs not by Friday` leaves `mugs not by` in the free text.
 - What a negation covers doesn't depend on pins. So pinning `not` or `light` to the free text in `not light blue` doesn't bring back `blue`.
 - A phrase needs the exception from each negation that covers any of its words. So `not not started` has no status, even if `not started` is listed.
-- A negation in a text field's cue earns the exception, unless any of it is in the value.
-- Like a cue, a negation may have a label's sign, as in `not: blue`, or a bracket between it and a quotation. It's never cut out of a word, so `no12` and `color:not blue` have no negation.
+- A negation in a text field's cue earns the exception, unless any of it is in the value. The text that it's joined to may be, so the cue `(no red)` gives `Ann` in `Ann(no red)`.
+- Like a cue, a negation may have a label's sign, as in `not: blue`, or a bracket between it and a quotation. It has to end where a word does, so `no12` has no negation.
 - A negation is refused if it could only match as an attached cue, as `'no'` could. If one in a list is refused, none of that list is added.

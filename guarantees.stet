@@ -68,14 +68,11 @@ spec fn Form.heeds_negations(
       or every next in 0..line_words.size {
         every first in 0..next {
           every word in first..line_words.size {
-            if negations.is_typed(@listed_negations, line, line_words, first, next)
+            if negations.typed_at(@listed_negations, line, line_words, first, next)
+                  is some(negation)
                 and negations.is_in_reach(@slots, line, line_words, next, word)
                 and part.span.overlaps(line_words[word].span) {
-              @has_exception(
-                part,
-                Span { start: line_words[first].span.start, end: line_words[next - 1].span.end },
-                line_words[next],
-              )
+              @has_exception(part, negation, line_words[first], line_words[next])
             }
           }
         }
@@ -83,9 +80,10 @@ spec fn Form.heeds_negations(
   }
 }
 
-// Whether a part has a negation and the word after it, with the negation outside any typed text.
-spec fn Form.has_exception(self, part: Part, negation: Span, next: Word) -> Bool {
-  part.span.contains(negation)
+// Whether a part runs from a negation's first word to the word after it, with the negation outside
+// any typed text.
+spec fn Form.has_exception(self, part: Part, negation: Span, first: Word, next: Word) -> Bool {
+  part.span.contains(first.span)
     and part.span.contains(next.span)
     and not (@keeps_as_typed(part.field) and part.value.overlaps(negation))
 }
@@ -101,7 +99,7 @@ spec fn Form.picks_nothing_after_a_negation(
   every part in parts {
     every next, word in line_words {
       every first in 0..next {
-        if negations.is_typed(@listed_negations, line, line_words, first, next)
+        if negations.typed_at(@listed_negations, line, line_words, first, next) is not none
             and part.span.start == word.span.start {
           part.field == @free_text_field
         }

@@ -13,8 +13,8 @@ pub type Side = leading | trailing
 pub type Cues {
   pub readonly side: Side,
   keys: Set<Text> = Set(),
-  max_words: Size = 0,
-  max_chars: Size = 0,
+  pub readonly max_words: Size = 0,
+  pub readonly max_chars: Size = 0,
 }
 
 pub fn Cues.new(side: Side) -> Cues { Cues { side } }
@@ -236,7 +236,7 @@ pub fn Cues.attachments(self, line: Str, words: [Word], index: Size) -> List<Att
   found
 }
 
-fn Cues.has(self, text: Str) -> Bool {
+pub fn Cues.has(self, text: Str) -> Bool {
   is_label = @side is :leading and (text.ends_with(":") or text.ends_with("="))
   @keys.has(key(text)) or (is_label and @keys.has(key(text[..text.size - 1])))
 }

@@ -2,11 +2,27 @@
 
 part of negations
 
-// Whether the words from `first` up to `next` are one of the listed negations.
-pub spec fn is_typed(listed: Cues, line: Str, words: [Word], first: Int, next: Int) -> Bool {
-  0 <= first < next < words.size <= Size.max_items()
-    and lengths_before(listed, line, words, next) is some(lengths)
-    and any length in lengths { length == next - first }
+// The span of the listed negation that begins in the word `first` and ends before the word `next`.
+pub spec fn typed_at(listed: Cues, line: Str, words: [Word], first: Int, next: Int) -> Span? {
+  if 0 <= first < next < words.size <= Size.max_items() and next - first <= listed.max_words {
+    span_in(listed, line, words[first..next])
+  } else {
+    none
+  }
+}
+
+// Whether `typed` has the negation between these words, if there is one.
+spec fn is_among(
+  typed: [(Size, Size, Span)],
+  listed: Cues,
+  line: Str,
+  words: [Word],
+  first: Int,
+  next: Int,
+) -> Bool {
+  if typed_at(listed, line, words, first, next) is some(span) {
+    any one in typed { one.0 == first and one.1 == next and one.2 == span }
+  }
 }
 
 // Whether some field has a phrase that begins at `next`, and doesn't end before `word`. Of a text
@@ -36,11 +52,7 @@ spec fn can_reach<Record>(
   }
 }
 
-// Only claims call these two. They're optional so that claims needn't assume that they return.
-fn lengths_before(listed: Cues, line: Str, words: [Word], next: Size) -> List<Size>? {
-  listed.lengths_beside(line, words, next, words[next].span.start)
-}
-
+// Only claims call this. It's optional so that they needn't assume that it returns.
 fn unpinned_candidates<Record>(
   slot: Slot<Record>,
   field: Size,
@@ -51,18 +63,9 @@ fn unpinned_candidates<Record>(
 }
 
 // Whether the negation whose own words run from `first` up to `next` is noted as covering `word`.
-spec fn is_noted(
-  covering: [List<Negation>],
-  words: [Word],
-  first: Int,
-  next: Int,
-  word: Int,
-) -> Bool {
-  0 <= first < next < words.size and covering.get(word) is some(noted) and any negation in noted {
-    negation.first == first
-      and negation.next == next
-      and negation.span.start == words[first].span.start
-      and negation.span.end == words[next - 1].span.end
+spec fn is_noted(covering: [List<Negation>], first: Int, next: Int, span: Span, word: Int) -> Bool {
+  covering.get(word) is some(noted) and any negation in noted {
+    negation.first == first and negation.next == next and negation.span == span
   }
 }
 
@@ -76,9 +79,9 @@ pub spec fn Negations.are_complete<Record>(
   every next in 0..words.size {
     every first in 0..next {
       every word in first..words.size {
-        if is_typed(listed, line, words, first, next)
+        if typed_at(listed, line, words, first, next) is some(span)
             and is_in_reach(slots, line, words, next, word) {
-          is_noted(@covering, words, first, next, word)
+          is_noted(@covering, first, next, span, word)
         }
       }
     }

@@ -6,10 +6,10 @@ import ./candidates { Candidate, Slot }
 import ./cues { Cues }
 import ./paths { Phrase }
 import ./pins { Anchor }
-import ./words { Span, Word, follows_opening }
+import ./words { Span, Word, char_before, follows_opening }
 
 // A negation's own words run from `first` up to `next`, and those that it covers up to `end`. Its
-// span is that of its own words.
+// span leaves out any text that it's joined to, such as the label in "due:not".
 pub data Negation { first: Size, next: Size, end: Size, span: Span }
 
 // The negations that cover each word of a line. It's empty if the line has none.
@@ -24,56 +24,77 @@ pub fn find<Record>(listed: Cues, slots: [Slot<Record>], line: Str, words: [Word
 
   ends = phrase_ends(slots, line, words)
   var covering = List.filled(words.size, List<Negation>())
-  for done, (first, next) in typed {
+  for done, (first, next, span) in typed {
     invariant covering.size == words.size and every one in typed[..done] {
       every word in one.0..ends[one.1] {
-        if one.0 < one.1 < ends[one.1] { is_noted(covering, words, one.0, one.1, word) }
+        if one.0 < one.1 < ends[one.1] { is_noted(covering, one.0, one.1, one.2, word) }
       }
     }
 
     end = ends[next]
     if end == next { continue }
 
-    span = Span { start: words[first].span.start, end: words[next - 1].span.end }
     for word in first..end { covering[word].push(Negation { first, next, end, span }) }
   }
 
   Negations { covering }
 }
 
-// Returns the first word of each negation in the line, and the word after it.
-fn typed_in(listed: Cues, line: Str, words: [Word]) -> List<(Size, Size)> {
+// Returns the first word of each negation in the line, the word after it, and its span.
+fn typed_in(listed: Cues, line: Str, words: [Word]) -> List<(Size, Size, Span)> {
   claim every next in 0..words.size {
-    every first in 0..next {
-      if is_typed(listed, line, words, first, next) {
-        any one in result { one.0 == first and one.1 == next }
-      }
-    }
+    every first in 0..next { is_among(result, listed, line, words, first, next) }
   }
 
-  var typed = List<(Size, Size)>()
-  for next, word in words {
+  var typed = List<(Size, Size, Span)>()
+  for next in 0..words.size {
     invariant every earlier in 0..next {
-      every first in 0..earlier {
-        if is_typed(listed, line, words, first, earlier) {
-          any one in typed { one.0 == first and one.1 == earlier }
-        }
-      }
+      every first in 0..earlier { is_among(typed, listed, line, words, first, earlier) }
     }
 
-    lengths = listed.lengths_beside(line, words, next, word.span.start)
-    spec before = typed
-    for done, length in lengths {
-      invariant before.is_prefix_of(typed) and typed.size == before.size + done
-      invariant every i in 0..done {
-        typed[before.size + i].0 == next - lengths[i] and typed[before.size + i].1 == next
+    for first in max(next - listed.max_words, 0)..next {
+      invariant every earlier in 0..=next {
+        every done in 0..earlier {
+          if earlier < next or done < first { is_among(typed, listed, line, words, done, earlier) }
+        }
       }
 
-      typed.push((next - length, next))
+      if span_in(listed, line, words[first..next]) is some(span) { typed.push((first, next, span)) }
     }
   }
 
   typed
+}
+
+// Returns the longest negation that has just these words, apart from any text that it's joined to.
+fn span_in(listed: Cues, line: Str, words: [Word]) -> Span? {
+  claim if result is some(span) {
+    (span.start == words[0].span.start or words[0].core.start < span.start < words[0].span.end)
+      and span.end == words[words.size - 1].span.end
+  }
+
+  if words.any(word => word.is_quoted) { return none }
+
+  first = words[0]
+  end = words[words.size - 1].span.end
+  if listed.has(line[first.core.start..end]) { return Span { start: first.span.start, end } }
+
+  // Only the end of a long word could be a negation, and trying all of its signs would be slow.
+  earliest = max(first.core.start + 1, first.span.end - listed.max_chars * max_char_size)
+  for start in earliest..first.span.end {
+    if follows_joining_sign(line, start) and listed.has(line[start..end]) {
+      return Span { start, end }
+    }
+  }
+
+  none
+}
+
+const max_char_size = 4
+
+// A hyphen isn't one, or "forget-me-not" would be a negation.
+fn follows_joining_sign(line: Str, at: Size) -> Bool {
+  line.is_boundary(at) and char_before(line, at) is some(':' | '=' | '(' | '[' | '–' | '—')
 }
 
 // Returns the end of the longest phrase that begins at each word, or that word if none does. A text

@@ -362,7 +362,7 @@ fn is_between_digits(line: Str, separator_at: Size) -> Bool {
 
 fn char_at(line: Str, at: Int) -> Char? { (try line.bytes.decode_char(at)).0 }
 
-fn char_before(line: Str, at: Size) -> Char? {
+pub fn char_before(line: Str, at: Size) -> Char? {
   claim result == previous_character(line, at)
 
   for start in reverse 0..at {

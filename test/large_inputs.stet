@@ -51,6 +51,13 @@ fn check_negations() {
     text: text.trim(),
   })
 
+  for joined in [
+    "a:not 1 a—anything but 2 ".repeat(10_000).trim(),
+    ":".repeat(1_000_000) + "not 1",
+  ] {
+    check(form, joined, Tally { text: joined })
+  }
+
   // Each of these negations covers all that follows it.
   line = "not ".repeat(2_000) + "he said"
   check(form, line, Tally { text: line })
