@@ -166,7 +166,7 @@ test "a bracket may open between a negation and a quotation" {
   var form = orders()
   add(edit form, text_field("source").followed_by(["said"]))
   expect read(`not ("Ann" said)`, form) == ["0 text=not (Ann said)"]
-  expect read(`for Not ("Ann")`, form)[0] == "17 customer=Not (|text=Ann)"
+  expect read(`for Not ("Ann")`, form)[0] == "16 customer=Not|text=(Ann)"
 }
 
 test "pinning a part doesn't swap it for a negated one with the same words and value" {

@@ -1,0 +1,38 @@
+// Which punctuation an unquoted name may have at its ends.
+
+import ./orders { orders, read, read_pinned }
+
+test "a name doesn't end in the bracket that opens a quotation" {
+  expect read(`3 mugs for Ann ("urgent") by Friday`)[0]
+    == "53 quantity=3|customer=Ann|due=Friday|text=mugs (urgent)"
+  expect read(`mugs for ("Ann")`) == ["16 customer=Ann|text=mugs", "0 text=mugs for (Ann)"]
+  expect orders(needs_customer: true).read(`mugs for ("")`) fails :missing("customer")
+}
+
+test "a name doesn't begin with the punctuation that closes a quotation" {
+  expect read(`mugs marked "fragile". Ann said`)[0] == "16 source=Ann|text=mugs marked fragile."
+  expect read(`mugs ("urgent") Ann said`)[0] == "16 source=Ann|text=mugs (urgent)"
+}
+
+test "a name loses a quotation's punctuation even if it's in the name's own word" {
+  expect read(`mugs for Ann("urgent")`)
+    == ["16 customer=Ann|text=mugs urgent)", "0 text=mugs for Ann(urgent)"]
+  expect read(`for Co(UK):["urgent"]`)[0] == "16 customer=Co(UK)|text=urgent]"
+  expect read(`mugs "fragile".Ann said`)[0] == "16 source=Ann|text=mugs fragile"
+}
+
+test "a negation covers a bracketed quotation after a cue" {
+  expect read(`mugs not for ("Ann" said)`) == ["0 text=mugs not for (Ann said)"]
+}
+
+test "pinned words keep a quotation's punctuation" {
+  expect read_pinned(`for Ann ("x")`, "Ann (", "customer")
+    == ["17 customer=Ann (|text=x)", "2 customer=Ann (|text=for x)"]
+  expect read_pinned(`for Ann("x")`, "Ann(", "customer")
+    == ["16 customer=Ann(|text=x)", "1 customer=Ann(|text=for x)"]
+}
+
+test "pinning a part that lost a quotation's punctuation doesn't take its reading away" {
+  expect read_pinned(`for Ann("x")`, "for Ann(", "customer")
+    == ["16 customer=Ann(|text=x)", "16 customer=Ann|text=x)", "2 customer=for Ann(|text=x)"]
+}
