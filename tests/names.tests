@@ -1,5 +1,6 @@
 // Which punctuation an unquoted name may have at its ends.
 
+import random { Rng }
 import ./orders { orders, read, read_pinned }
 
 test "a name doesn't end in the bracket that opens a quotation" {
@@ -35,4 +36,28 @@ test "pinned words keep a quotation's punctuation" {
 test "pinning a part that lost a quotation's punctuation doesn't take its reading away" {
   expect read_pinned(`for Ann("x")`, "for Ann(", "customer")
     == ["16 customer=Ann(|text=x)", "16 customer=Ann|text=x)", "2 customer=for Ann(|text=x)"]
+}
+
+fn draw(edit rng: Rng, most: Size, pieces: [Str], between: Str = "") -> Text {
+  List.filled_by(1 + rng.below(most), _ => pieces[rng.below(pieces.size)]).join(between)
+}
+
+// Returns each unquoted name that's in any reading.
+fn names(line: Str) -> Set<Text> {
+  parts = orders().read(line, max_readings: 999).flat_map(reading => reading.parts)
+  Set.of(
+    parts
+      .filter(part => part.field is "customer" | "source" and not part.span.of(line).contains("«"))
+      .map(part => "{part.value.of(line)}")
+  )
+}
+
+test "a quotation's punctuation makes no difference to the names beside it" (seed: u64) {
+  var rng = random.new(seed)
+  name = draw(edit rng, 3, ["Ann", "Lee.", "(UK)", "f(x)", "[é", "a)", "Co,", "b-"], " ")
+  opening = draw(edit rng, 3, ["(", "[", "¿", "¡"])
+  closing = draw(edit rng, 3, [")", "]", ".", ",", ";", ":", "!", "?", "…"])
+  gap = each("", " ")
+  expect names("for {name}{gap}{opening}«x»") == names("for {name} «x»")
+  expect names("«x»{closing}{gap}{name} Jr said") == names("«x» {name} Jr said")
 }

@@ -180,7 +180,20 @@ test "in odd text, a text field holds what was typed, splits no quotation, and c
   }
 }
 
-test "in odd text, a text field's unquoted values are those of a recognizer that needs a cue" (
+fn is_opening(char: Char) -> Bool { "([¿¡".contains("{char}") }
+fn is_closing(char: Char) -> Bool { ")].,;:!?…".contains("{char}") }
+
+// Says whether an unquoted value has punctuation at one end that a name mustn't have.
+fn has_stray_end(value: Span, line: Str, all_words: [Part]) -> Bool {
+  all_words.filter(word => word.value != word.span).any(quotation => {
+    Span { start, end } = quotation.span
+    opening = unicode.split_suffix_where(line[..start], is_opening).1
+    closing = unicode.split_prefix_where(line[end..], is_closing).0
+    value.overlaps(Span { start: start - opening.size, end: end + closing.size })
+  })
+}
+
+test "in odd text, a text field's unquoted values are a cued recognizer's, without stray ends" (
   seed: u64,
 ) {
   var rng = random.new(seed)
@@ -190,17 +203,25 @@ test "in odd text, a text field's unquoted values are those of a recognizer that
     form_of(recognizer("any", as_typed, max_words: 3).only_with_cue(), leading, trailing),
     line,
   )
-  var expected = Set<(Span, Text)>(), actual = Set<(Span, Text)>()
+  var expected = Set<(Span, Text)>(), actual = Set<(Span, Text)>(), untidy = List<Part>()
   for part in recognized {
     run = all_words.filter(word => word.span.overlaps(part.value))
-    if run[..run.size - 1].all(word => line[word.span.end - 1] is not (',' | ';')) {
+    if run[..run.size - 1].any(word => line[word.span.end - 1] is ',' | ';') { continue }
+    if has_stray_end(part.value, line, all_words) {
+      untidy.push(part)
+    } else {
       expected.add((part.span, part.value.of(line)))
     }
   }
 
   for part in every_part(form_of(text_field("any", max_words: 3), leading, trailing), line) {
     is_quoted = all_words.any(word => word.value != word.span and word.value == part.value)
-    if not is_quoted { actual.add((part.span, part.value.of(line))) }
+    if is_quoted { continue }
+
+    expect not has_stray_end(part.value, line, all_words)
+    name: (Span, Text) = (part.span, part.value.of(line))
+    is_tidied = untidy.any(one => one.span == part.span and one.value.contains(part.value))
+    if expected.has(name) or not is_tidied { actual.add(name) }
   }
 
   expect actual == expected

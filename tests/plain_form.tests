@@ -223,6 +223,9 @@ fn PlainField.flanks_of_quotation(
   (before, after)
 }
 
+// A lone bracket is only ever drawn as part of a quotation's punctuation.
+fn Line.is_stray(self, word: Int) -> Bool { @word(word) is "(" | ")" }
+
 fn PlainField.text_uses_in(self, line: Line, limit: Size, pins: [Pin]) -> List<Use> {
   var found = List<Use>()
   for first in 0..line.words.size {
@@ -241,7 +244,8 @@ fn PlainField.text_uses_in(self, line: Line, limit: Size, pins: [Pin]) -> List<U
 
       is_pinned = pins.any(pin => pin.field == @name and is_inside(run, pin.span))
       has_comma = line.text[run.start..line.words[last].start].contains(",")
-      if not is_pinned and (has_comma or last - first >= limit) { continue }
+      has_stray_end = line.is_stray(first) or line.is_stray(last)
+      if not is_pinned and (has_comma or has_stray_end or last - first >= limit) { continue }
 
       (befores, afters) = @flanks_of_run(line, first, last)
       for before in befores {
