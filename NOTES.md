@@ -2,6 +2,7 @@
 
 ## Open questions
 - Does anyone need a form in a `const`? One that has fields can't be, since rule 13 is kept by sharing each setter through a `Frozen`. The other way to keep it is to call the recognizers again for each reading that's tried, which is slower.
+- Should pinning a part keep the name that it was shown with? In `for Ann("urgent")` the name is `Ann`, but pinned words keep their punctuation, so pinning that part gives `Ann(` first. `Ann` comes next, with the same score.
 
 ## Rules that must always hold
 1. No word that I type is used by two fields.
@@ -17,6 +18,7 @@
 11. A value that I negated is never picked for me.
 12. A form that lists no negations treats `not` like any other word, and isn't slowed by looking for them.
 13. A larger table behind a field, or behind the free text, costs a reading no more than the lookups in it.
+14. A name that's picked for me never begins or ends with stray punctuation.
 
 ## Other rules
 - A quotation in double marks that isn't closed runs to the end of the line. There are no escapes, so a mark is quoted by using another kind.
@@ -37,6 +39,7 @@
 - A pinned phrase may gain a cue, but its value doesn't grow: with `blue` pinned, no reading has `light blue`.
 - Pins are refused if they overlap, unless they're the same or both for the free text, or if two name a field that isn't repeated.
 - A text field's unquoted value doesn't begin or end with a lone comma or semicolon, even if it's pinned, just as a recognizer's doesn't.
+- A quotation's punctuation is any run of `([¿¡` that touches its start, or of `)].,;:!?…` that touches its end. If that's in a name's own word, it goes with the part but not the value. So `mugs for Ann("urgent")` leaves `mugs urgent)`, and `"Ann".com said` gives `com`.
 - A cue that's pinned along with a text field's words may also be read as part of the value. So pinning `for Ann` gives `Ann`, and then `for Ann` with a lower score.
 - A cue that touches a quotation is attached to it, but scores as a word of its own: `@"Ann"` scores 16, and `ask for @"Ann"` has two cues.
 - A text field's quotation takes its closing punctuation even if it was pinned alone. It leaves any that's pinned to something else, or that begins a longer word, as in `"Ann".com`.

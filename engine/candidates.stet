@@ -3,6 +3,7 @@
 part candidate_rules, text_fields
 
 import ./cues { Cues }
+import ./names
 import ./negations { Negations }
 import ./outlook { Quota }
 import ./paths { Phrase }

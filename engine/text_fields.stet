@@ -29,7 +29,6 @@ fn Slot.text_candidates(
   runs.dedup()
   prove every (first, last) in runs { is_unquoted(words, first, last + 1) }
 
-  // Quotations come first, so that `for ("Ann")` gives Ann ahead of the bracket that ties with it.
   var found = List<Candidate<Record>>()
   for index, word in words {
     if word.is_quoted {
@@ -37,11 +36,57 @@ fn Slot.text_candidates(
     }
   }
 
+  of_quotations = names.punctuation_of_quotations(line, words)
   for (first, last) in runs {
     if words[first].is_only_separators() or words[last].is_only_separators() { continue }
     for candidate in @values_in(field, line, words, first, last) {
-      found.append(candidate.with_cue_words(@shape, line, words, candidate.trailing_edge(words)))
+      cued = candidate.with_cue_words(@shape, line, words, candidate.trailing_edge(words))
+      name = names.tidy(line, candidate.value, words[first], words[last], of_quotations)
+      if name == candidate.value {
+        found.append(cued)
+      } else {
+        for one in cued {
+          found.append(@tidied(one, name, last + 1 - first, line, words, anchors))
+        }
+      }
     }
+  }
+
+  found
+}
+
+// Returns what's left of a candidate whose value has stray punctuation around `name`, or has no
+// name in it. Pinned words keep their punctuation.
+fn Slot.tidied(
+  self,
+  candidate: Candidate<Record>,
+  name: Span?,
+  word_count: Size,
+  line: Str,
+  words: [Word],
+  anchors: [Anchor],
+) -> List<Candidate<Record>> {
+  claim every one in result {
+    identical(one, candidate)
+      or (name == one.value
+        and one.phrase == candidate.phrase
+        and one.cue_count == candidate.cue_count
+        and @offers(line, one.value, one.fill))
+  }
+
+  var found = List<Candidate<Record>>()
+  if anchors.first_where(anchor => anchor.touches(candidate.phrase)) is some(pin) {
+    found.push(candidate)
+
+    // The pin may be a part that was shown with the name, and it mustn't take that reading away.
+    is_whole_part = pin.is_matched_by(candidate.phrase, line, words)
+    if not (is_whole_part and candidate.is_cued_enough(@shape)) { return found }
+  }
+
+  value = name else return found
+  for fill in @fills_for(value.of(line), word_count) {
+    proof is_offered_for(self, line, value, word_count, fill)
+    found.push(Candidate { ..candidate, value, fill })
   }
 
   found

@@ -17,11 +17,20 @@ pub fn Span.of(self, line: Str) -> Str {
 pub fn Span.overlaps(self, other: Span) -> Bool { max(@start, other.start) < min(@end, other.end) }
 pub fn Span.contains(self, other: Span) -> Bool { @start <= other.start and other.end <= @end }
 
+pub fn Span.shared_with(self, other: Span) -> Span? {
+  if not @overlaps(other) { return none }
+  Span { start: max(@start, other.start), end: min(@end, other.end) }
+}
+
 pub data Word {
   span: Span,
   // The word without the punctuation or the quotation marks around it.
   core: Span,
   is_quoted: Bool,
+}
+
+pub fn Word.plain(line: Str, span: Span) -> Word {
+  Word { span, core: core_of(line, span), is_quoted: false }
 }
 
 pub fn Word.is_only_separators(self) -> Bool { not @is_quoted and @core.start == @core.end }
@@ -175,10 +184,17 @@ pub fn start_of_opening(line: Str, words: [Word], index: Size) -> Size {
 }
 
 pub fn without_closing_punctuation(text: Str) -> Str {
-  unicode.split_suffix_where(
-    text,
-    char => is_separator(char) or char is ')' | ']' | '.' | ':' | '!' | '?' | '…',
-  ).0
+  unicode.split_suffix_where(text, is_closing_punctuation).0
+}
+
+fn is_closing_punctuation(char: Char) -> Bool {
+  is_separator(char) or char is ')' | ']' | '.' | ':' | '!' | '?' | '…'
+}
+
+// Returns where the closing punctuation that runs on from the word with this index ends.
+pub fn end_of_closing(line: Str, words: [Word], index: Size) -> Size {
+  end = words[index].span.end
+  end + unicode.split_prefix_where(line[end..], is_closing_punctuation).0.size
 }
 
 pub fn without_separators(word: Str) -> Str {
@@ -229,8 +245,7 @@ fn Scanner.plain_word_at(self, start: Size) -> Word {
     if ends_word { break }
   }
 
-  span = Span { start, end }
-  Word { span, core: core_of(@line, span), is_quoted: false }
+  Word.plain(@line, Span { start, end })
 }
 
 // A quotation that isn't closed runs to the end of the line, since it's still being typed.
