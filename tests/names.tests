@@ -38,6 +38,40 @@ test "pinning a part that lost a quotation's punctuation doesn't take its readin
     == ["16 customer=Ann(|text=x)", "16 customer=Ann|text=x)", "2 customer=for Ann(|text=x)"]
 }
 
+test "a name doesn't begin or end with a word that's only punctuation" {
+  expect read("mugs for Ann - 3 blue")[0] == "36 customer=Ann|quantity=3|color=blue|text=mugs -"
+  stray = each("-", "–", "—", "(", "]", "...", "(?)", "--!", "()")
+  expect read("for Ann {stray}") == ["16 customer=Ann|text={stray}", "0 text=for Ann {stray}"]
+  expect read("{stray} Ann said") == ["16 source=Ann|text={stray}", "0 text={stray} Ann said"]
+}
+
+test "stray punctuation after a cue leaves no name" {
+  line = each("mugs for - Ann", "mugs for:- Ann", "mugs for ( Ann", "mugs for ?", "mugs for ( )")
+  expect read(line) == ["0 text={line}"]
+}
+
+test "a word that's only punctuation stays inside a name, and scores" {
+  expect read("mugs for Ann - Sales") == [
+    "18 customer=Ann - Sales|text=mugs",
+    "16 customer=Ann|text=mugs - Sales",
+    "0 text=mugs for Ann - Sales",
+  ]
+}
+
+test "a lone bracket stays if its partner is in the name" {
+  expect read("mugs for Ann ( Sales )")[0] == "19 customer=Ann ( Sales )|text=mugs"
+  expect read("for [ Sales ] Ann")[0] == "19 customer=[ Sales ] Ann"
+  expect read("for ( Ann )")[0] == "18 customer=( Ann )"
+  expect read(each("for Ann ( Sales ).", "(for Ann ( Sales ))"))[0] == "19 customer=Ann ( Sales )"
+  expect read("for Ann ( Sales ]")[0] == "18 customer=Ann ( Sales|text=]"
+}
+
+test "a quoted or pinned name keeps a word that's only punctuation" {
+  expect read(`mugs for "-"`)[0] == "16 customer=-|text=mugs"
+  expect read_pinned("mugs for Ann - 3 blue", "Ann -", "customer")[0]
+    == "37 customer=Ann -|quantity=3|color=blue|text=mugs"
+}
+
 fn draw(edit rng: Rng, most: Size, pieces: [Str], between: Str = "") -> Text {
   List.filled_by(1 + rng.below(most), _ => pieces[rng.below(pieces.size)]).join(between)
 }
