@@ -11,7 +11,7 @@ const cues: List<Text> = ["a", "b", "#", "a b", "é‘s"]
 
 const typed_words: List<Text> = [
   "a", "a", "a", "b", "b", "b", "A", "a,", "(b)", "1", "2", "#", "#a", "a2", "1b", "é", "«a  1,»",
-  "é's", "é’s", "««a» b»", "é—a", "é—b",
+  "é's", "é’s", "««a» b»", "é—a", "é—b", "-",
 ]
 
 fn pick(edit rng: Rng, choices: [Text]) -> Text { choices[rng.below(choices.size)] }

@@ -6,7 +6,7 @@ import random { Rng }
 import unicode
 import ./helpers { Calls, add, new_form }
 
-const scraps = "    aa1½ßé\u{301}😀\u{a0},;:=.#!¿…()[]'’\"«»"
+const scraps = "    aa1½ßé\u{301}😀\u{a0},;:=.#!¿…-—()[]'’\"«»"
 
 fn scrawl(edit rng: Rng, most: Size) -> Text {
   chars = scraps.char_list()
@@ -183,8 +183,31 @@ test "in odd text, a text field holds what was typed, splits no quotation, and c
 fn is_opening(char: Char) -> Bool { "([¿¡".contains("{char}") }
 fn is_closing(char: Char) -> Bool { ")].,;:!?…".contains("{char}") }
 
+fn has_only(text: Str, chars: Str) -> Bool { text.chars.all(char => chars.contains("{char}")) }
+
+fn is_balanced(chars: [Char]) -> Bool {
+  var brackets = chars.map(char => "{char}").filter(char => "()[]".contains(char)).join("")
+  for _ in chars { brackets = brackets.replace("()", "").replace("[]", "") }
+  brackets.is_empty()
+}
+
+// Says whether a name is only punctuation, or has such a word at one end that isn't paired
+// brackets.
+fn has_lone_punctuation(name: Str) -> Bool {
+  stray = "-–—()[].,;:!?…"
+  name_words = unicode.words(name)
+  (first, last) = (name_words[0], name_words[name_words.size - 1])
+  chars = name.char_list()
+  opens_pair = has_only(first, "([") and any end in 1..=chars.size { is_balanced(chars[..end]) }
+  closes_pair = has_only(last, ")]") and any start in 0..chars.size { is_balanced(chars[start..]) }
+  name_words.all(word => has_only(word, stray))
+    or (has_only(first, stray) and not opens_pair)
+    or (has_only(last, stray) and not closes_pair)
+}
+
 // Says whether an unquoted value has punctuation at one end that a name mustn't have.
 fn has_stray_end(value: Span, line: Str, all_words: [Part]) -> Bool {
+  if has_lone_punctuation(value.of(line)) { return true }
   all_words.filter(word => word.value != word.span).any(quotation => {
     Span { start, end } = quotation.span
     opening = unicode.split_suffix_where(line[..start], is_opening).1
@@ -193,14 +216,26 @@ fn has_stray_end(value: Span, line: Str, all_words: [Part]) -> Bool {
   })
 }
 
+// Like `cued_scrawl`, but most of the words between the cues are only punctuation.
+fn cued_punctuation(edit rng: Rng) -> (Text, Text, Text) {
+  pieces = "a a a (a a) ( ( ) ) [ ] (( )) ). -) (- -( (?) - – … ? & «a» («a»)".words().list()
+  run = List.filled_by(1 + rng.below(4), _ => pieces[rng.below(pieces.size)]).join(" ")
+  ("for", "said", ["for {run}", "for:{run}", "{run} said"][rng.below(3)])
+}
+
 test "in odd text, a text field's unquoted values are a cued recognizer's, without stray ends" (
   seed: u64,
 ) {
   var rng = random.new(seed)
-  (leading, trailing, line) = cued_scrawl(edit rng)
+  (leading, trailing, line) = if each(true, false) {
+    cued_scrawl(edit rng)
+  } else {
+    cued_punctuation(edit rng)
+  }
+
   all_words = new_form().read(line)[0].parts
   recognized = every_part(
-    form_of(recognizer("any", as_typed, max_words: 3).only_with_cue(), leading, trailing),
+    form_of(recognizer("any", as_typed, max_words: 4).only_with_cue(), leading, trailing),
     line,
   )
   var expected = Set<(Span, Text)>(), actual = Set<(Span, Text)>(), untidy = List<Part>()
@@ -214,7 +249,7 @@ test "in odd text, a text field's unquoted values are a cued recognizer's, witho
     }
   }
 
-  for part in every_part(form_of(text_field("any", max_words: 3), leading, trailing), line) {
+  for part in every_part(form_of(text_field("any", max_words: 4), leading, trailing), line) {
     is_quoted = all_words.any(word => word.value != word.span and word.value == part.value)
     if is_quoted { continue }
 

@@ -223,8 +223,8 @@ fn PlainField.flanks_of_quotation(
   (before, after)
 }
 
-// A lone bracket is only ever drawn as part of a quotation's punctuation.
-fn Line.is_stray(self, word: Int) -> Bool { @word(word) is "(" | ")" }
+// A lone bracket is only ever drawn as a quotation's punctuation, so it has no partner in a name.
+fn Line.is_stray(self, word: Int) -> Bool { @word(word) is "(" | ")" | "-" }
 
 fn PlainField.text_uses_in(self, line: Line, limit: Size, pins: [Pin]) -> List<Use> {
   var found = List<Use>()
