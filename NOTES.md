@@ -40,6 +40,8 @@
 - Pins are refused if they overlap, unless they're the same or both for the free text, or if two name a field that isn't repeated.
 - A text field's unquoted value doesn't begin or end with a lone comma or semicolon, even if it's pinned, just as a recognizer's doesn't.
 - A quotation's punctuation is any run of `([¿¡` that touches its start, or of `)].,;:!?…` that touches its end. If that's in a name's own word, it goes with the part but not the value. So `mugs for Ann("urgent")` leaves `mugs urgent)`, and `"Ann".com said` gives `com`.
+- Of a word that's only punctuation, a name's end keeps just the brackets that enclose other words of it. So `Ann ( Sales ).` gives `Ann ( Sales )`, `Ann (?)` gives `Ann`, and `( )` isn't a name.
+- A name has to be next to its cue, so `for - Ann` has none. Likewise `not - Ann said` negates nothing, just as `not - blue` doesn't.
 - A cue that's pinned along with a text field's words may also be read as part of the value. So pinning `for Ann` gives `Ann`, and then `for Ann` with a lower score.
 - A cue that touches a quotation is attached to it, but scores as a word of its own: `@"Ann"` scores 16, and `ask for @"Ann"` has two cues.
 - A text field's quotation takes its closing punctuation even if it was pinned alone. It leaves any that's pinned to something else, or that begins a longer word, as in `"Ann".com`.

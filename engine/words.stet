@@ -187,7 +187,7 @@ pub fn without_closing_punctuation(text: Str) -> Str {
   unicode.split_suffix_where(text, is_closing_punctuation).0
 }
 
-fn is_closing_punctuation(char: Char) -> Bool {
+pub fn is_closing_punctuation(char: Char) -> Bool {
   is_separator(char) or char is ')' | ']' | '.' | ':' | '!' | '?' | '…'
 }
 
