@@ -279,19 +279,16 @@ test "in odd text, no field takes the word after a negation without the negation
   }
 }
 
-// Returns the line with a space after one sign that can join a negation, for each such sign. A cue
-// may have opening punctuation before it, but a negation has to come right after the sign.
-fn spaced_after_signs(line: Str) -> List<Text> {
-  var spaced = List<Text>()
-  for (at, char) in unicode.char_indices(line) {
+// Says whether a cue would begin right after a sign that can join a negation, if that had a space
+// after it. Opening punctuation doesn't count as the cue's beginning.
+fn has_cue_after_sign(cued: Form<Calls>, line: Str) -> Bool {
+  unicode.char_indices(line).any(((at, char)) => {
     end = at + char.utf8_size()
-    if char is ':' | '=' | '(' | '[' | '–' | '—'
-        and line[end..].char_list().first() is not some('(' | '[' | '¿' | '¡') {
-      spaced.push("{line[..end]} {line[end..]}")
-    }
-  }
-
-  spaced
+    char is ':' | '=' | '(' | '[' | '–' | '—'
+      and not (line[end..].char_list().first() is some(next) and is_opening(next))
+      and cued.read("{line[..end]} {line[end..]}")
+        .any(reading => reading.parts_of("n").any(part => part.span.start == end + 1))
+  })
 }
 
 test "a negation that a form accepts matches just where that cue would stand apart, or after a sign" (
@@ -310,8 +307,7 @@ test "a negation that a form accepts matches just where that cue would stand apa
     for line in ["{before}{sign}{negation}{after} 7", "a{before}{sign}{negation} 7"] {
       is_quoted = not new_form().read(line)[0].parts.any(word => word.span.of(line) == "7")
       is_negated = not is_quoted and not negating.read(line)[0].record.has("n=7")
-      expect is_negated
-        == (spaced_after_signs(line) + [line]).any(one => cued.read(one)[0].record.has("n=7"))
+      expect is_negated == (cued.read(line)[0].record.has("n=7") or has_cue_after_sign(cued, line))
     }
   }
 }
