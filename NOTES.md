@@ -24,12 +24,13 @@
 - A quotation in double marks that isn't closed runs to the end of the line. There are no escapes, so a mark is quoted by using another kind.
 - A `"`, `'` or `''` just after a number, even one such as `½`, marks feet or inches. It never opens a quotation, so `2"big blue box"` needs a space after the 2.
 - A single quote opens a quotation if it has no letter or number before it, and a later one has none after it.
+- An emoji isn't a letter or a number there, or at the edge of a cue, even if it's `ℹ️` or `1️⃣`. An accent is part of the letter that it follows.
 - A quotation is a word of its own even if it touches other text, so `blue"berry"` has a color.
 - Where quotations cross, a pair of double marks wins over single quotes, as in `'90s "kids' blue toys"`. That holds up to its last closing mark even if it's short of one, as in `'90s “kids' “big” blue toys`. A mark that's alone in single quotes, as in `'"'`, pairs with nothing, unless it's inside double marks. Between two kinds of double mark, the first wins.
 - A double mark that's left unclosed stops any other kind from pairing after it. So in `'90s “the “big” "kids' red toys"` the two apostrophes pair up, and `red` is interpreted.
 - The free text has one space wherever its words were apart. It drops the commas and semicolons at its end if the line ends in claimed words.
 - If no word is left over, the free text's setter isn't called. A lone comma counts as a word, so for `blue , large` it gets an empty text.
-- Matching ignores case and how an accent was typed, but `cafe` isn't `café`.
+- Matching ignores case and how an accent was typed, but `cafe` isn't `café`. An emoji with U+FE0F isn't the one without it, so the cue `☎` doesn't match in `☎️Ann`.
 - Whether a listed phrase or cue has a quotation, and so is refused, goes by its marks as they're listed. So `rock 'n' roll` is refused, and `rock ’n’ roll` isn't.
 - A vocabulary's phrase or a cue doesn't cross punctuation that it lacks: `light, blue` isn't `light blue`. But a value may open with a bracket after its cue, as in `by (Friday)` and `due:(Friday)`.
 - A cue can be attached to its value if a symbol of the cue touches the value, or a letter of it touches a digit. Each side can have one attached cue and one that stands apart, as in `under $5`.

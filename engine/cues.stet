@@ -3,8 +3,8 @@
 
 import unicode
 import ./words {
-  Span, Word, is_alphanumeric, is_unquoted, key, split, start_of_opening,
-  without_closing_punctuation, without_opening_punctuation,
+  Span, Word, is_alphanumeric_at, is_alphanumeric_before, is_selector, is_unquoted, key, split,
+  start_of_opening, without_closing_punctuation, without_opening_punctuation,
 }
 
 pub type Side = leading | trailing
@@ -213,12 +213,12 @@ pub fn Cues.attachments(self, line: Str, words: [Word], index: Size) -> List<Att
   if @side is :trailing { chars.reverse() }
   for count in 1..min(@max_chars + 1, chars.size) {
     size += chars[count - 1].utf8_size()
-    if not can_touch(chars[count - 1], chars[count]) { continue }
-
     (piece, edge) = match @side {
       :leading => (Span { start: core.start, end: core.start + size }, core.start + size)
       :trailing => (Span { start: core.end - size, end: core.end }, core.end - size)
     }
+
+    if not @side.can_cut(line, edge, chars[count - 1], chars[count]) { continue }
 
     if @has(piece.of(line)) {
       prove @lie_at(line, piece)
@@ -241,7 +241,17 @@ pub fn Cues.has(self, text: Str) -> Bool {
   @keys.has(key(text)) or (is_label and @keys.has(key(text[..text.size - 1])))
 }
 
-// Says whether a word can be cut between these characters. "Today" and "to-do" don't have a "to".
-fn can_touch(cue_edge: Char, value_edge: Char) -> Bool {
-  not is_alphanumeric(cue_edge) or (not cue_edge.is_digit() and value_edge.is_digit())
+// Says whether a word can be cut at this byte, which is between these characters. "Today" and
+// "to-do" don't have a "to".
+fn Side.can_cut(self, line: Str, at: Size, cue_edge: Char, value_edge: Char) -> Bool {
+  // A selector may be in the middle of an emoji, as well as at its end.
+  has_selector = is_selector(cue_edge) or is_selector(value_edge)
+  if has_selector and unicode.grapheme_start(line, at) != at { return false }
+
+  is_alphanumeric = match self {
+    :leading => is_alphanumeric_before(line, at)
+    :trailing => is_alphanumeric_at(line, at)
+  }
+
+  not is_alphanumeric or (not cue_edge.is_digit() and value_edge.is_digit())
 }

@@ -85,7 +85,7 @@ spec fn can_open(line: Str, at: Int) -> Bool {
   previous = previous_character(line, at)
   can_open_double(line, at)
     or (char is '\'' | '‘'
-      and not is_alphanumeric(previous)
+      and not is_alphanumeric_before(line, at)
       and not is_numeral(previous)
       and not (line.get(at - 1) == '\'' and is_numeral(previous_character(line, at - 1)))
       and any later in at + 1..line.size { can_close(line, later, '\'') })
@@ -116,7 +116,7 @@ spec fn can_close_double(line: Str, at: Int, mark: Char) -> Bool {
 // Whether a single quote begins at this byte, and no letter or digit follows it.
 spec fn ends_word(line: Str, at: Int) -> Bool {
   char = character(line, at) else return false
-  char is '\'' | '’' and not is_alphanumeric(character(line, at + char.utf8_size()))
+  char is '\'' | '’' and not is_alphanumeric_at(line, at + char.utf8_size())
 }
 
 // The quotation in double marks that's left open before this byte, if single quotes are only

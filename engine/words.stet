@@ -289,7 +289,7 @@ fn Scanner.opens_quotation(self, at: Size, char: Char) -> Bool {
   if char is not '\'' | '‘' { return opens_double(@line, at, char) }
 
   // Inside a word, or with nothing to close it, it's an apostrophe.
-  not is_alphanumeric(char_before(@line, at))
+  not is_alphanumeric_before(@line, at)
     and not is_unit_mark(@line, at)
     and @last_single_quote is some(last)
     and last > at
@@ -348,7 +348,7 @@ fn closing_single_quotes(line: Str) -> List<Size> {
     }
 
     char = char_at(line, at) else continue
-    if char is '\'' | '’' and not is_alphanumeric(char_at(line, at + char.utf8_size())) {
+    if char is '\'' | '’' and not is_alphanumeric_at(line, at + char.utf8_size()) {
       if mark is none { found.push(at) } else { since_mark.push(at) }
     } else if mark is some(opening) {
       if opens_inner_quotation(char, opening) { depth += 1 }
@@ -394,9 +394,28 @@ fn is_numeral(char: Char?) -> Bool {
   char is some(found) and unicode.category(found) is :decimal_number | :other_number
 }
 
-// A combining accent counts as part of its letter.
-pub fn is_alphanumeric(char: Char?) -> Bool {
-  found = char else return false
-  unicode.is_letter(found)
-    or unicode.category(found) is :decimal_number | :nonspacing_mark | :spacing_mark
+// Says whether the character that begins at this byte is a letter or a digit. A combining accent
+// counts as part of its letter, and a selector as part of whatever it follows.
+pub fn is_alphanumeric_at(line: Str, at: Size) -> Bool {
+  var start: Int = at
+  while is_selector(char_at(line, start)) and char_before(line, start) is some(previous) {
+    start -= previous.utf8_size()
+  }
+
+  char = char_at(line, start) else return false
+
+  // These are the only letters and digits that a selector turns into emoji.
+  if char is 'ℹ' | '0'..='9' and is_selector(char_at(line, start + char.utf8_size())) {
+    return false
+  }
+
+  unicode.is_letter(char)
+    or unicode.category(char) is :decimal_number | :nonspacing_mark | :spacing_mark
 }
+
+pub fn is_alphanumeric_before(line: Str, at: Size) -> Bool {
+  char_before(line, at) is some(char) and is_alphanumeric_at(line, at - char.utf8_size())
+}
+
+// A selector shows the symbol before it as text or as an emoji. Unicode counts it as an accent.
+pub fn is_selector(char: Char?) -> Bool { char is some('\u{fe0e}' | '\u{fe0f}') }

@@ -26,6 +26,13 @@ fn check_text_fields() {
   check(form, `@"Ann", `.repeat(10_000), Tally { names: List.filled(10_000, "Ann") })
   check(form, `@"Ann"` + ",".repeat(20_000), Tally { names: ["Ann"] })
 
+  bracketed = "(".repeat(200_000) + " Ann " + ")".repeat(200_000)
+  check(form, "note {bracketed}. -", Tally { names: [bracketed], text: "-" })
+  check(form, `@Ann - ("x"), `.repeat(5_000), Tally {
+    names: List.filled(5_000, "Ann"),
+    text: "- (x), ".repeat(5_000).trim(),
+  })
+
   // A high limit costs nothing away from the field's cues.
   note = "word ".repeat(2_000)
   page = "word ".repeat(40_000)
@@ -84,6 +91,9 @@ fn main() {
   for text in ["#1a".repeat(300_000), "'a ".repeat(20_000) + "b", ",".repeat(20_000)] {
     check(form, text, Tally { text })
   }
+
+  heart = "❤" + "\u{fe0f}".repeat(300_000)
+  check(form, "{heart}'a 1 b'{heart} 2", Tally { values: [2], text: "{heart}a 1 b{heart}" })
 
   nested = "“a’ ".repeat(200_000) + "1" + "”".repeat(200_000)
   check(form, "“{nested}” 2", Tally { values: [2], text: nested })
