@@ -175,6 +175,8 @@ fn Slot.candidates(self, field: Size, line: Str, words: [Word]) -> List<Candidat
   var found = List<Candidate<Record>>()
   for first in 0..words.size {
     for last in first..min(first + @shape.max_words, words.size) {
+      invariant is_unquoted(words, first, last)
+
       if words[last].is_quoted { break }
       if words[first].is_only_separators() or words[last].is_only_separators() { continue }
       for candidate in @values_in(field, line, words, first, last) {
