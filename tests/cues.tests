@@ -1,7 +1,5 @@
 import oneline { Form, Pin, integer, recognizer, vocabulary }
-import ./helpers { Calls, add, best, new_form, shown }
-
-fn as_typed(phrase: Str) -> Text? { phrase }
+import ./helpers { Calls, add, as_typed, best, new_form, shown }
 
 fn parcels() -> Form<Calls> {
   cities = [("Oslo", 1), ("New York", 2)]

@@ -1,12 +1,11 @@
 import oneline { Form, Pin, Span, integer, recognizer, vocabulary }
-import ./helpers { Calls, add, best, new_form, shown }
+import ./helpers { Calls, add, as_typed, best, new_form, shown, words_field }
 
-fn shop() -> Form<Calls> {
+fn clothes() -> Form<Calls> {
   var form = new_form()
   add(edit form, integer("quantity", 1, 999))
-  add(edit form, vocabulary<Text>("color", [("blue", "blue"), ("red", "red")]))
-  styles: List<(Str, Text)> = [("men's", "men's"), ("'90s", "'90s"), ("kids’", "kids’")]
-  add(edit form, vocabulary("style", styles))
+  add(edit form, words_field("color", ["blue", "red"]))
+  add(edit form, words_field("style", ["men's", "'90s", "kids’"]))
   add(edit form, integer("width", 1, 99).followed_by([`"`]).only_with_cue())
   add(edit form, integer("length", 1, 99).followed_by(["'"]).only_with_cue())
   form
@@ -14,25 +13,25 @@ fn shop() -> Form<Calls> {
 
 test "a curled apostrophe matches a straight one, and its word can be pinned" {
   line = "3 men’s blue shirts"
-  reading = shop().read(line)[0]
+  reading = clothes().read(line)[0]
   expect reading.record == ["quantity=3", "style=men's", "color=blue", "text=shirts"]
   expect reading.score == 30
 
   span = Span { start: 2, end: 9 }
   expect reading.parts_of("style").map(part => part.span) == [span]
-  pinned = shop().read(line, [Pin { field: "style", span }])
+  pinned = clothes().read(line, [Pin { field: "style", span }])
   expect pinned.size == 4 and pinned.all(one => one.record.has("style=men's"))
 }
 
 test "either apostrophe may be the listed one, at either end of a word" {
-  expect best(shop(), "kids' red hats") == "style=kids’ color=red text=hats"
-  expect shop().read("kids' red hats")[0].score == 20
-  expect best(shop(), "‘90s hats") == "style='90s text=hats"
-  expect shop().read("‘90s hats")[0].score == 10
+  expect best(clothes(), "kids' red hats") == "style=kids’ color=red text=hats"
+  expect clothes().read("kids' red hats")[0].score == 20
+  expect best(clothes(), "‘90s hats") == "style='90s text=hats"
+  expect clothes().read("‘90s hats")[0].score == 10
 }
 
 test "curled marks for feet and inches are cues, and the line stays as it was typed" {
-  reading = shop().read("6’ 12” Ann’s shelf")[0]
+  reading = clothes().read("6’ 12” Ann’s shelf")[0]
   expect reading.record == ["length=6", "width=12", "text=Ann’s shelf"] and reading.score == 30
   expect reading.parts_of("width").map(part => (part.span, part.value))
     == [(Span { start: 5, end: 10 }, Span { start: 5, end: 7 })]
@@ -47,7 +46,7 @@ test "spellings that differ only in their marks are one phrase" {
 }
 
 test "a quoted word matches nothing, however its apostrophe is typed" {
-  expect shown(shop().read("“men’s” blue shirts"))
+  expect shown(clothes().read("“men’s” blue shirts"))
     == ["color=blue text=men’s shirts", "text=men’s blue shirts"]
 }
 
@@ -59,8 +58,6 @@ test "a cue of several words may open with either inch mark, attached or apart" 
   expect best(form, "{each(`12"`, "12”", "12 ”")} {rest} pan") == "width=12 text=pan"
 }
 
-fn as_typed(phrase: Str) -> Text? { phrase }
-
 test "a recognizer is given the marks as they were typed" {
   var form = new_form()
   add(edit form, recognizer("name", as_typed).preceded_by(["d'"]).only_with_cue())
@@ -69,34 +66,34 @@ test "a recognizer is given the marks as they were typed" {
 }
 
 test "an opening double mark and a prime aren't inch marks" {
-  expect best(shop(), "12“") == "quantity=12 text="
-  expect best(shop(), "12\u{2033}") == "text=12\u{2033}"
+  expect best(clothes(), "12“") == "quantity=12 text="
+  expect best(clothes(), "12\u{2033}") == "text=12\u{2033}"
 }
 
 test "a quotation inside a quotation doesn't end it" {
   line = "“the “big” blue box” red"
-  expect shown(shop().read(line))
+  expect shown(clothes().read(line))
     == ["color=red text=the “big” blue box", "text=the “big” blue box red"]
   pin = Pin { field: "color", span: Span { start: 17, end: 21 } }
-  expect shop().read(line, [pin]) fails :bad_pin(0, :quoted)
-  expect best(shop(), "«the «big» blue box» red") == "color=red text=the «big» blue box"
-  expect best(shop(), "„the „big“ blue box“ red") == "color=red text=the „big“ blue box"
+  expect clothes().read(line, [pin]) fails :bad_pin(0, :quoted)
+  expect best(clothes(), "«the «big» blue box» red") == "color=red text=the «big» blue box"
+  expect best(clothes(), "„the „big“ blue box“ red") == "color=red text=the „big“ blue box"
 }
 
 test "with too few closing marks, a quotation runs to the end of the line" {
-  expect shown(shop().read("“the “big” blue box red")) == ["text=the “big” blue box red"]
+  expect shown(clothes().read("“the “big” blue box red")) == ["text=the “big” blue box red"]
 }
 
 test "a quotation with no copy of its opening mark inside ends at its first closing mark" {
-  expect best(shop(), "“a” blue “b”") == "color=blue text=a b"
-  expect best(shop(), "“a 12” blue pan”") == "color=blue text=a 12 pan”"
-  expect best(shop(), "“a «b „c” blue") == "color=blue text=a «b „c"
-  expect best(shop(), "‘a ‘b’ blue c’") == "color=blue text=a ‘b c’"
+  expect best(clothes(), "“a” blue “b”") == "color=blue text=a b"
+  expect best(clothes(), "“a 12” blue pan”") == "color=blue text=a 12 pan”"
+  expect best(clothes(), "“a «b „c” blue") == "color=blue text=a «b „c"
+  expect best(clothes(), "‘a ‘b’ blue c’") == "color=blue text=a ‘b c’"
 }
 
 test "an apostrophe doesn't end a quotation that holds another" {
-  expect best(shop(), "'80s “the “big” kids' blue box” red")
+  expect best(clothes(), "'80s “the “big” kids' blue box” red")
     == "color=red text='80s the “big” kids' blue box"
-  expect shown(shop().read("'80s “the kids' “big” blue box"))
+  expect shown(clothes().read("'80s “the kids' “big” blue box"))
     == ["text='80s the kids' “big” blue box"]
 }

@@ -2,7 +2,7 @@
 
 import oneline { Field, Form, Pin, Reading, Span, integer, text_field }
 import random { Rng }
-import ./helpers { Calls, add, new_form }
+import ./helpers { Calls, add, new_form, pick }
 import ./plain_form { Line, PlainField, PlainForm, Wish, meets }
 
 // There are few words, and terms and cues share them, so that phrases often compete.
@@ -13,8 +13,6 @@ const typed_words: List<Text> = [
   "a", "a", "a", "b", "b", "b", "A", "a,", "(b)", "1", "2", "#", "#a", "a2", "1b", "é", "«a  1,»",
   "é's", "é’s", "««a» b»", "é—a", "é—b", "-",
 ]
-
-fn pick(edit rng: Rng, choices: [Text]) -> Text { choices[rng.below(choices.size)] }
 
 fn draw_field(edit rng: Rng, name: Str) -> PlainField {
   PlainField {

@@ -2,22 +2,22 @@
 
 import oneline { integer, text_field }
 import unicode
-import ./helpers { add, new_form, shown }
-import ./orders { read }
+import ./forms { orders }
+import ./helpers { add, new_form, read, shown }
 
 test "a single quote opens a quotation after an emoji" {
-  expect read("mugs ❤️'big blue box'") == ["0 text=mugs ❤️big blue box"]
+  expect read(orders(), "mugs ❤️'big blue box'") == ["0 text=mugs ❤️big blue box"]
 }
 
 test "a cue that's an emoji can be attached to its value" {
-  expect read("mugs 🗓️Friday")[0] == "15 due=Friday|text=mugs"
-  expect read("mugs ☎️Ann")[0] == "6 customer=Ann|text=mugs"
+  expect read(orders(), "mugs 🗓️Friday")[0] == "15 due=Friday|text=mugs"
+  expect read(orders(), "mugs ☎️Ann")[0] == "6 customer=Ann|text=mugs"
 }
 
 test "what's typed after a letter to change its look is still part of it" {
   name = each("Andre\u{301}", "Ann\u{fe0f}")
-  expect read("{name}'s blue kids' mugs")[0] == "10 color=blue|text={name}'s kids' mugs"
-  expect read("for\u{301}Ann").size == 1
+  expect read(orders(), "{name}'s blue kids' mugs")[0] == "10 color=blue|text={name}'s kids' mugs"
+  expect read(orders(), "for\u{301}Ann").size == 1
 }
 
 test "a cue doesn't leave the rest of its emoji in a name" {

@@ -4,7 +4,7 @@
 import oneline { Field, Form, Part, Pin, Span, integer, recognizer, text_field, vocabulary }
 import random { Rng }
 import unicode
-import ./helpers { Calls, add, new_form }
+import ./helpers { Calls, add, as_typed, new_form }
 
 const scraps = "    aa1½ßé\u{301}😀\u{a0},;:=.#!¿…-—()[]'’\"«»"
 
@@ -12,8 +12,6 @@ fn scrawl(edit rng: Rng, most: Size) -> Text {
   chars = scraps.char_list()
   List.filled_by(rng.below(most + 1), _ => "{chars[rng.below(chars.size)]}").join("")
 }
-
-fn as_typed(phrase: Str) -> Text? { phrase }
 
 test "in odd text, each value is what its span shows, and can be pinned" (seed: u64) {
   var rng = random.new(seed), form = new_form()

@@ -1,6 +1,6 @@
 import oneline { Form, Span, vocabulary }
 import random { Rng }
-import ./helpers { Calls, add, best, new_form, shown }
+import ./helpers { Calls, add, best, new_form, pick, shown }
 
 fn colors() -> Form<Calls> {
   var form = new_form()
@@ -18,8 +18,6 @@ const numbers: List<Text> = ["7", "2.5", "3/4", "½", "1⅜", "٣", "７"]
 const units: List<Text> = ["\"", "'", "''", "”", "’", "’’", "\u{2033}", "\"x8\"", "'2\""]
 const double_marks: List<(Text, Text)> = [("\"", "\""), ("“", "”"), ("„", "“"), ("«", "»")]
 const single_marks: List<(Text, Text)> = [("'", "'"), ("‘", "’")]
-
-fn pick<T: Owned + Copy>(edit rng: Rng, choices: [T]) -> T { choices[rng.below(choices.size)] }
 
 // The answer is known from how the line was built, and not from any rule about its marks.
 test "measurements stay as they were typed, and quotations among them stay quoted" (seed: u64) {
