@@ -1,5 +1,9 @@
+// Cues before and after a value, attached or apart.
+
 import oneline { Form, Pin, integer, recognizer, vocabulary }
+import random
 import ./helpers { Calls, add, as_typed, best, new_form, shown }
+import ./scrawls { scrawl }
 
 fn parcels() -> Form<Calls> {
   cities = [("Oslo", 1), ("New York", 2)]
@@ -156,4 +160,15 @@ test "a cue whose own punctuation stops it matching is refused" {
   var form = new_form()
   expect add(edit form, integer("n", 1, 9).preceded_by(["(, a"])) fails :unusable_phrase(_)
   expect add(edit form, integer("n", 1, 9).followed_by([", ."])) fails :unusable_phrase(_)
+}
+
+test "a cue that a form accepts matches, attached or apart" (seed: u64, is_leading: Bool) {
+  var rng = random.new(seed), form = new_form()
+  cue = scrawl(edit rng, 4)
+  field = integer("n", 7, 7).only_with_cue()
+  cued = if is_leading { field.preceded_by([cue]) } else { field.followed_by([cue]) }
+  add(edit form, cued) catch :unusable_phrase(_) { return }
+
+  lines = if is_leading { ["{cue}7", "{cue} 7"] } else { ["7{cue}", "7 {cue}"] }
+  expect lines.any(line => form.read(line)[0].record.has("n=7"))
 }

@@ -1,4 +1,7 @@
+// Whether an apostrophe or an inch mark is curled makes no difference to what matches.
+
 import oneline { Form, Pin, Span, integer, recognizer, vocabulary }
+import random { Rng }
 import ./helpers { Calls, add, as_typed, best, new_form, shown, words_field }
 
 fn clothes() -> Form<Calls> {
@@ -96,4 +99,77 @@ test "an apostrophe doesn't end a quotation that holds another" {
     == "color=red text='80s the “big” kids' blue box"
   expect shown(clothes().read("'80s “the kids' “big” blue box"))
     == ["text='80s the kids' “big” blue box"]
+}
+
+// None of these marks can open a quotation until `recurled` changes it.
+fn marked_scrawl(edit rng: Rng, most: Size) -> Text {
+  pieces = ["’", "’", "”", "” ", "1”", "a", "É", "1", " ", ","]
+  List.filled_by(rng.below(most + 1), _ => "{pieces[rng.below(pieces.size)]}").join("")
+}
+
+// Returns the text as another keyboard might have typed it.
+fn recurled(edit rng: Rng, text: Str) -> Text {
+  var typed = ""
+  for char in text.chars {
+    typed.push_char(match char {
+      '’' => ['\'', '’', '‘'][rng.below(3)]
+      '”' => ['"', '”'][rng.below(2)]
+      else => char
+    })
+  }
+
+  typed
+}
+
+fn has_quotation(line: Str) -> Bool {
+  new_form().read(line)[0].parts.any(part => part.value != part.span)
+}
+
+// Returns a form with those of this phrase and these two cues that can be used.
+fn form_listing(phrase: Str, leading: Str, trailing: Str) -> Form<Calls> {
+  var form = new_form()
+  add(edit form, vocabulary("term", [(phrase, 1)])) catch :unusable_phrase(_) {}
+  add(edit form, integer("n", 7, 7).preceded_by([leading])) catch :unusable_phrase(_) {}
+  add(edit form, integer("m", 7, 7).followed_by([trailing])) catch :unusable_phrase(_) {}
+  form
+}
+
+// Counts in characters, since a curled mark takes more bytes than a straight one.
+fn place(span: Span, line: Str) -> Text {
+  "{line[..span.start].char_count()}..{line[..span.end].char_count()}"
+}
+
+fn outlines(form: Form<Calls>, line: Str) -> List<(Int, List<Text>)> {
+  form.read(line, max_readings: 20).map(
+    reading => (
+      reading.score,
+      reading.parts.map(part => "{part.field} {place(part.span, line)} {place(part.value, line)}"),
+    )
+  )
+}
+
+test "however unquoted marks are curled, in the form or the line, the same words match" (
+  seed: u64,
+) {
+  var rng = random.new(seed)
+  phrase = marked_scrawl(edit rng, 4)
+  leading = marked_scrawl(edit rng, 4)
+  trailing = marked_scrawl(edit rng, 4)
+  form = form_listing(phrase, leading, trailing)
+
+  // A form refuses a phrase or a cue that has a quotation, so those keep their first spelling.
+  var other_phrase = recurled(edit rng, phrase)
+  var other_leading = recurled(edit rng, leading), other_trailing = recurled(edit rng, trailing)
+  if has_quotation(other_phrase) { other_phrase = phrase }
+  if has_quotation("{other_leading}7") { other_leading = leading }
+  if has_quotation("7{other_trailing}") { other_trailing = trailing }
+  other_form = form_listing(other_phrase, other_leading, other_trailing)
+
+  for line in ["{phrase}", "{leading}7", "{leading} 7", "7{trailing}", "7 {trailing}"] {
+    expected = outlines(form, line)
+    expect outlines(other_form, line) == expected
+
+    typed = recurled(edit rng, line)
+    if not has_quotation(typed) { expect outlines(other_form, typed) == expected }
+  }
 }

@@ -1,5 +1,11 @@
-import oneline { Field, Form, Span, integer, text_field }
-import ./helpers { Calls, add, best, new_form, read, read_pinned, words_field }
+// Where a negation matches, what it covers, and when a field may still take those words.
+
+import oneline { Field, Form, Span, integer, recognizer, text_field }
+import random
+import unicode
+import ./forms { orders }
+import ./helpers { Calls, add, as_typed, best, new_form, read, read_pinned, words_field }
+import ./scrawls { cued_scrawl, form_with_usable_cues, is_opening, scrawl }
 
 fn color() -> Field<Text> { words_field("color", ["blue", "light blue", "red"]) }
 
@@ -19,13 +25,31 @@ fn jobs(
   form
 }
 
-test "a negated value goes to the free text, and scores nothing" {
-  expect read(jobs(), "3 mugs not blue")
-    == ["10 quantity=3|text=mugs not blue", "0 text=3 mugs not blue"]
-}
+// Listing negations
 
 test "a form that lists no negations reads past them" {
   expect read(jobs(negations: []), "3 mugs not blue")[0] == "20 quantity=3|color=blue|text=mugs not"
+}
+
+test "a negation that could never match is refused, along with the rest of its list" {
+  var form = jobs(negations: [])
+  unusable = each("", "  ", "(", `"no"`, "'no'", "(, no")
+  expect form.add_negations(["not", unusable]) fails :unusable_phrase(phrase) and phrase == unusable
+  expect best(form, "not blue") == "color=blue text=not"
+}
+
+test "negations can be added to those that are listed" {
+  var form = jobs()
+  form.add_negations(["isn't"])
+  line = each("isn’t blue", "not blue")
+  expect read(form, line) == ["0 text={line}"]
+}
+
+// What a negation covers
+
+test "a negated value goes to the free text, and scores nothing" {
+  expect read(jobs(), "3 mugs not blue")
+    == ["10 quantity=3|text=mugs not blue", "0 text=3 mugs not blue"]
 }
 
 test "a negation covers the longest phrase after it, with its cues" {
@@ -90,19 +114,49 @@ test "a negation covers a phrase that a rule forbids" {
   expect read(form, "not light blue") == ["0 text=not light blue"]
 }
 
-test "a negation that could never match is refused, along with the rest of its list" {
-  var form = jobs(negations: [])
-  unusable = each("", "  ", "(", `"no"`, "'no'", "(, no")
-  expect form.add_negations(["not", unusable]) fails :unusable_phrase(phrase) and phrase == unusable
-  expect best(form, "not blue") == "color=blue text=not"
+test "a bracket may open between a negation and a quotation" {
+  var form = jobs()
+  add(edit form, text_field("source").followed_by(["said"]))
+  expect read(form, `not ("Ann" said)`) == ["0 text=not (Ann said)"]
+  expect read(form, `for Not ("Ann")`)[0] == "16 customer=Not|text=(Ann)"
 }
 
-test "negations can be added to those that are listed" {
-  var form = jobs()
-  form.add_negations(["isn't"])
-  line = each("isn’t blue", "not blue")
-  expect read(form, line) == ["0 text={line}"]
+test "a negation covers a bracketed quotation after a cue" {
+  expect read(orders(), `mugs not for ("Ann" said)`) == ["0 text=mugs not for (Ann said)"]
 }
+
+// A negation that touches the text before it
+
+test "a negation counts right after a label's sign, an opening bracket or a long dash" {
+  line = each(
+    "mugs due:not Friday",
+    "mugs due=not Friday",
+    "mugs(not blue)",
+    "mugs[no blue]",
+    "mugs—not blue",
+    "mugs –NOT: blue",
+    "mugs color:anything but red",
+  )
+  expect read(orders(), line) == ["0 text={line}"]
+}
+
+test "nothing else joins a negation to the text before it" {
+  expect read(orders(), "forget-me-not blue mugs")[0] == "10 color=blue|text=forget-me-not mugs"
+  expect read(orders(), "mugs:knot blue")[0] == "10 color=blue|text=mugs:knot"
+  expect read(orders(), `"mugs:not" blue`)[0] == "10 color=blue|text=mugs:not"
+}
+
+test "a joined negation covers its whole word, but not the word before that" {
+  expect read(orders(), "for Ann Lee(not blue)")
+    == ["16 customer=Ann|text=Lee(not blue)", "0 text=for Ann Lee(not blue)"]
+  expect read(orders(), "for Ann: not blue")[0] == "16 customer=Ann|text=not blue"
+}
+
+test "a joined negation with no phrase right after it is an ordinary word" {
+  expect read(orders(), "mugs(not many) blue")[0] == "10 color=blue|text=mugs(not many)"
+}
+
+// The exception
 
 test "a phrase may have both the negation and the word after it" {
   expect read(jobs(), "mugs not started")
@@ -130,6 +184,20 @@ test "a negation earns the exception in a text field's cue, but not in its value
   expect read(form, "for not blue") == ["0 text=for not blue"]
 }
 
+test "a phrase may have both a joined negation and the word after it" {
+  expect read(orders(), "mugs status:not started")
+    == ["27 status=not started|text=mugs", "0 text=mugs status:not started"]
+}
+
+test "a joined negation earns the exception in a text field's cue, but not in its value" {
+  var form = orders()
+  add(edit form, text_field("picky").followed_by(["(no red)"]))
+  expect best(form, "Ann(no red)") == "picky=Ann"
+  expect read(orders(), "for:not blue") == ["0 text=for:not blue"]
+}
+
+// Pins
+
 test "a negated value that I pin is in its field in every reading" {
   expect read_pinned(jobs(), "mugs not blue", "blue", "color") == ["10 color=blue|text=mugs not"]
   expect read_pinned(jobs(), "not light blue", "blue", "color") == ["10 color=blue|text=not light"]
@@ -154,13 +222,6 @@ test "a pin on other words doesn't bring back a negated value" {
     == ["1 customer=light|text=not blue"]
 }
 
-test "a bracket may open between a negation and a quotation" {
-  var form = jobs()
-  add(edit form, text_field("source").followed_by(["said"]))
-  expect read(form, `not ("Ann" said)`) == ["0 text=not (Ann said)"]
-  expect read(form, `for Not ("Ann")`)[0] == "16 customer=Not|text=(Ann)"
-}
-
 test "pinning a part doesn't swap it for a negated one with the same words and value" {
   var form = new_form()
   form.add_negations(["no"])
@@ -169,4 +230,70 @@ test "pinning a part doesn't swap it for a negated one with the same words and v
   shown = form.read(line)[0]
   expect shown.parts[0].value == Span { start: 3, end: 5 }
   expect form.read(line, [shown.parts[0].pin()]).has(shown)
+}
+
+test "a pin beats a joined negation" {
+  expect read_pinned(orders(), "mugs due:not Friday", "Friday", "due")
+    == ["10 due=Friday|text=mugs due:not"]
+}
+
+// Odd text
+
+test "in odd text, no field takes the word after a negation without the negation" (seed: u64) {
+  var rng = random.new(seed)
+  (leading, trailing, rest) = cued_scrawl(edit rng)
+  field = each(recognizer("any", as_typed, max_words: 2), text_field("any", max_words: 2))
+  var form = form_with_usable_cues(field.repeated(), leading, trailing)
+  line = "{scrawl(edit rng, 3)} not {rest}"
+  all_words = new_form().read(line)[0].parts
+  negation = all_words.find_where(word => word.span.of(line) == "not") else return
+  next = all_words.get(negation + 1) else return
+
+  form.add_negations(["not"])
+  for reading in form.read(line, max_readings: 50) {
+    expect reading.parts_of("any").all(part => part.span.start != next.span.start)
+    expect form.read(line, reading.parts.map(part => part.pin()), max_readings: 10_000).has(reading)
+  }
+}
+
+// Says whether a cue would begin right after a sign that can join a negation, if that had a space
+// after it. Opening punctuation doesn't count as the cue's beginning.
+fn has_cue_after_sign(cued: Form<Calls>, line: Str) -> Bool {
+  unicode.char_indices(line).any(((at, char)) => {
+    end = at + char.utf8_size()
+    char is ':' | '=' | '(' | '[' | '–' | '—'
+      and not (line[end..].char_list().first() is some(next) and is_opening(next))
+      and cued.read("{line[..end]} {line[end..]}")
+        .any(reading => reading.parts_of("n").any(part => part.span.start == end + 1))
+  })
+}
+
+test "a negation that a form accepts matches just where that cue would stand apart, or after a sign" (
+  seed: u64,
+) {
+  var rng = random.new(seed), negating = new_form(), cued = new_form()
+  negation = scrawl(edit rng, 4)
+  negating.add_negations([negation]) catch :unusable_phrase(_) { return }
+  add(edit negating, integer("n", 7, 7))
+  add(edit cued, integer("n", 7, 7).preceded_by([negation]).only_with_cue())
+  expect not negating.read("{negation} 7")[0].record.has("n=7")
+
+  before = scrawl(edit rng, 2)
+  after = scrawl(edit rng, 2)
+  for sign in ["", ":", "=", "(", "[", "–", "—", "-", "/", ".", ")"] {
+    for line in ["{before}{sign}{negation}{after} 7", "a{before}{sign}{negation} 7"] {
+      is_quoted = not new_form().read(line)[0].parts.any(word => word.span.of(line) == "7")
+      is_negated = not is_quoted and not negating.read(line)[0].record.has("n=7")
+      expect is_negated == (cued.read(line)[0].record.has("n=7") or has_cue_after_sign(cued, line))
+    }
+  }
+}
+
+test "a negation that isn't in the line changes none of its readings" (seed: u64) {
+  var rng = random.new(seed)
+  (leading, trailing, line) = cued_scrawl(edit rng)
+  var form = form_with_usable_cues(text_field("any", max_words: 2).repeated(), leading, trailing)
+  expected = form.read(line)
+  form.add_negations(["not", "anything but"])
+  expect form.read(line) == expected
 }

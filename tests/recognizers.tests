@@ -1,5 +1,9 @@
-import oneline { decimal, integer, recognizer, vocabulary }
-import ./helpers { add, best, new_form, shown }
+// Numbers, and values that a caller's function finds.
+
+import oneline { Pin, decimal, integer, recognizer, vocabulary }
+import random
+import ./helpers { add, as_typed, best, new_form, shown }
+import ./scrawls { scrawl }
 
 type Usd = Decimal(2)
 
@@ -85,4 +89,26 @@ test "a value comes back as it was typed, whatever punctuation and cues are arou
   add(edit form, field.preceded_by(["#", "at"]).followed_by(["%", "each"]))
   reading = form.read(line)[0]
   expect reading.record == ["v={value}"] and reading.parts[0].value.of(line) == value
+}
+
+test "in odd text, each value is what its span shows, and can be pinned" (seed: u64) {
+  var rng = random.new(seed), form = new_form()
+  leading = scrawl(edit rng, 3)
+  trailing = scrawl(edit rng, 3)
+  field = recognizer("any", as_typed, max_words: 2).repeated()
+  add(edit form, field.preceded_by([leading]).followed_by([trailing])) catch :unusable_phrase(_) {
+    add(edit form, field)
+  }
+
+  line = scrawl(edit rng, 3) + leading + scrawl(edit rng, 6) + trailing + scrawl(edit rng, 3)
+  for reading in form.read(line) {
+    claimed = reading.parts_of("any")
+    expect reading.record[..claimed.size] == claimed.map(part => "any={part.value.of(line)}")
+    for part in claimed {
+      for span in [part.span, part.value] {
+        pinned = form.read(line, [Pin { field: "any", span }])[0]
+        expect pinned.parts_of("any").any(other => other.span.contains(part.value))
+      }
+    }
+  }
 }

@@ -1,5 +1,13 @@
-import oneline { Field, Form, Span, integer, text_field }
-import ./helpers { Calls, add, as_typed, best, new_form, pin_bytes, read, words_field }
+// Fields that hold a name or a quotation as it was typed, and the punctuation at its ends.
+
+import oneline { Field, Form, Part, Pin, Span, integer, recognizer, text_field }
+import random { Rng }
+import unicode
+import ./forms { orders }
+import ./helpers {
+  Calls, add, as_typed, best, new_form, pick, pin_bytes, read, read_pinned, words_field,
+}
+import ./scrawls { cued_scrawl, form_with_usable_cues, is_closing, is_opening }
 
 fn customer() -> Field<Text> { text_field("customer", max_words: 3).preceded_by(["for"]) }
 
@@ -13,6 +21,8 @@ fn deliveries(take customer_field: Field<Text> = customer()) -> Form<Calls> {
   add(edit form, text_field("contact").preceded_by(["@", "ask for"]).repeated())
   form
 }
+
+// Which words a name takes
 
 test "a text field takes the words after its cue, even those that another field knows" {
   line = "3 mugs for Blue Moon Ltd by Friday"
@@ -90,6 +100,87 @@ test "a text field can't also have a vocabulary or a recognizer" {
   expect add(edit form, field) fails :text_field_with_values("customer")
 }
 
+// Punctuation at the ends of a name
+
+test "a name doesn't end in the bracket that opens a quotation" {
+  expect read(orders(), `3 mugs for Ann ("urgent") by Friday`)[0]
+    == "53 quantity=3|customer=Ann|due=Friday|text=mugs (urgent)"
+  expect read(orders(), `mugs for ("Ann")`)
+    == ["16 customer=Ann|text=mugs", "0 text=mugs for (Ann)"]
+  expect orders(needs_customer: true).read(`mugs for ("")`) fails :missing("customer")
+}
+
+test "a name doesn't begin with the punctuation that closes a quotation" {
+  expect read(orders(), `mugs marked "fragile". Ann said`)[0]
+    == "16 source=Ann|text=mugs marked fragile."
+  expect read(orders(), `mugs ("urgent") Ann said`)[0] == "16 source=Ann|text=mugs (urgent)"
+}
+
+test "a name loses a quotation's punctuation even if it's in the name's own word" {
+  expect read(orders(), `mugs for Ann("urgent")`)
+    == ["16 customer=Ann|text=mugs urgent)", "0 text=mugs for Ann(urgent)"]
+  expect read(orders(), `for Co(UK):["urgent"]`)[0] == "16 customer=Co(UK)|text=urgent]"
+  expect read(orders(), `mugs "fragile".Ann said`)[0] == "16 source=Ann|text=mugs fragile"
+}
+
+test "a name doesn't begin or end with a word that's only punctuation" {
+  expect read(orders(), "mugs for Ann - 3 blue")[0]
+    == "36 customer=Ann|quantity=3|color=blue|text=mugs -"
+  stray = each("-", "–", "—", "(", "]", "...", "(?)", "--!", "()")
+  expect read(orders(), "for Ann {stray}")
+    == ["16 customer=Ann|text={stray}", "0 text=for Ann {stray}"]
+  expect read(orders(), "{stray} Ann said")
+    == ["16 source=Ann|text={stray}", "0 text={stray} Ann said"]
+}
+
+test "stray punctuation after a cue leaves no name" {
+  line = each("mugs for - Ann", "mugs for:- Ann", "mugs for ( Ann", "mugs for ?", "mugs for ( )")
+  expect read(orders(), line) == ["0 text={line}"]
+}
+
+test "a word that's only punctuation stays inside a name, and scores" {
+  expect read(orders(), "mugs for Ann - Sales") == [
+    "18 customer=Ann - Sales|text=mugs",
+    "16 customer=Ann|text=mugs - Sales",
+    "0 text=mugs for Ann - Sales",
+  ]
+}
+
+test "a lone bracket stays if its partner is in the name" {
+  expect read(orders(), "mugs for Ann ( Sales )")[0] == "19 customer=Ann ( Sales )|text=mugs"
+  expect read(orders(), "for [ Sales ] Ann")[0] == "19 customer=[ Sales ] Ann"
+  expect read(orders(), "for ( Ann )")[0] == "18 customer=( Ann )"
+  expect read(orders(), each("for Ann ( Sales ).", "(for Ann ( Sales ))"))[0]
+    == "19 customer=Ann ( Sales )"
+  expect read(orders(), "for Ann ( Sales ]")[0] == "18 customer=Ann ( Sales|text=]"
+}
+
+fn draw(edit rng: Rng, most: Size, pieces: [Text], between: Str = "") -> Text {
+  List.filled_by(1 + rng.below(most), _ => pick(edit rng, pieces)).join(between)
+}
+
+// Returns each unquoted name that's in any reading.
+fn names(line: Str) -> Set<Text> {
+  parts = orders().read(line, max_readings: 999).flat_map(reading => reading.parts)
+  Set.of(
+    parts
+      .filter(part => part.field is "customer" | "source" and not part.span.of(line).contains("«"))
+      .map(part => "{part.value.of(line)}")
+  )
+}
+
+test "a quotation's punctuation makes no difference to the names beside it" (seed: u64) {
+  var rng = random.new(seed)
+  name = draw(edit rng, 3, ["Ann", "Lee.", "(UK)", "f(x)", "[é", "a)", "Co,", "b-"], " ")
+  opening = draw(edit rng, 3, ["(", "[", "¿", "¡"])
+  closing = draw(edit rng, 3, [")", "]", ".", ",", ";", ":", "!", "?", "…"])
+  gap = each("", " ")
+  expect names("for {name}{gap}{opening}«x»") == names("for {name} «x»")
+  expect names("«x»{closing}{gap}{name} Jr said") == names("«x» {name} Jr said")
+}
+
+// Pinned names
+
 test "pinned words need no cue, and may run past commas and the limit" {
   expect read(deliveries(), "mugs for Smith, Jones and Sons", [pin_bytes("customer", 9, 30)]) == [
     "19 customer=Smith, Jones and Sons|text=mugs",
@@ -124,6 +215,26 @@ test "a lone comma isn't the edge of a name, even if it's pinned" {
     each(pin_bytes("customer", 0, 5), pin_bytes("customer", 2, 7)),
   ]) fails :bad_pin(0, :not_a_value)
 }
+
+test "pinned words keep a quotation's punctuation" {
+  expect read_pinned(orders(), `for Ann ("x")`, "Ann (", "customer")
+    == ["17 customer=Ann (|text=x)", "2 customer=Ann (|text=for x)"]
+  expect read_pinned(orders(), `for Ann("x")`, "Ann(", "customer")
+    == ["16 customer=Ann(|text=x)", "1 customer=Ann(|text=for x)"]
+}
+
+test "pinning a part that lost a quotation's punctuation doesn't take its reading away" {
+  expect read_pinned(orders(), `for Ann("x")`, "for Ann(", "customer")
+    == ["16 customer=Ann(|text=x)", "16 customer=Ann|text=x)", "2 customer=for Ann(|text=x)"]
+}
+
+test "a quoted or pinned name keeps a word that's only punctuation" {
+  expect read(orders(), `mugs for "-"`)[0] == "16 customer=-|text=mugs"
+  expect read_pinned(orders(), "mugs for Ann - 3 blue", "Ann -", "customer")[0]
+    == "37 customer=Ann -|quantity=3|color=blue|text=mugs"
+}
+
+// A quotation as the value
 
 test "a quotation of any length is one word, and is kept as it was typed" {
   expect read(deliveries(), "mugs for:“Blue  Moon”")[0] == "16 customer=Blue  Moon|text=mugs"
@@ -203,4 +314,120 @@ test "a bracket may open between a cue and its quotation, or be pinned with the 
     == ["1 customer=Ann|text=mugs"]
   expect read(deliveries(), `mugs ("Ann")`, [pin_bytes("customer", 6, 11)])
     == ["1 customer=Ann|text=mugs ("]
+}
+
+// Odd text
+
+// Returns each part of the field that's in any reading.
+fn every_part(form: Form<Calls>, line: Str, pins: [Pin] = []) -> List<Part> {
+  form.read(line, pins, max_readings: 10_000).flat_map(reading => reading.parts_of("any"))
+}
+
+test "in odd text, a text field holds what was typed, splits no quotation, and can be pinned" (
+  seed: u64,
+) {
+  var rng = random.new(seed)
+  (leading, trailing, line) = cued_scrawl(edit rng)
+  form = form_with_usable_cues(text_field("any", max_words: 2).repeated(), leading, trailing)
+  quotations = new_form().read(line)[0].parts.filter(part => part.value != part.span)
+  for reading in form.read(line) {
+    claimed = reading.parts_of("any")
+    expect reading.record[..claimed.size] == claimed.map(part => "any={part.value.of(line)}")
+    for quotation in quotations {
+      expect reading.parts.any(part => part.value == quotation.value)
+    }
+
+    expect form.read(line, reading.parts.map(part => part.pin()), max_readings: 10_000).has(reading)
+    for part in claimed {
+      expect part.span != part.value and not part.value.of(line).is_blank()
+      pinned = every_part(form, line, [Pin { field: "any", span: part.value }])
+      expect pinned.any(other => other.value.contains(part.value))
+    }
+  }
+}
+
+fn has_only(text: Str, chars: Str) -> Bool { text.chars.all(char => chars.contains("{char}")) }
+
+fn is_balanced(chars: [Char]) -> Bool {
+  var brackets = chars.map(char => "{char}").filter(char => "()[]".contains(char)).join("")
+  for _ in chars { brackets = brackets.replace("()", "").replace("[]", "") }
+  brackets.is_empty()
+}
+
+// Says whether a name is only punctuation, or has such a word at one end that isn't paired
+// brackets.
+fn has_lone_punctuation(name: Str) -> Bool {
+  stray = "-–—()[].,;:!?…"
+  name_words = unicode.words(name)
+  (first, last) = (name_words[0], name_words[name_words.size - 1])
+  chars = name.char_list()
+  opens_pair = has_only(first, "([") and any end in 1..=chars.size { is_balanced(chars[..end]) }
+  closes_pair = has_only(last, ")]") and any start in 0..chars.size { is_balanced(chars[start..]) }
+  name_words.all(word => has_only(word, stray))
+    or (has_only(first, stray) and not opens_pair)
+    or (has_only(last, stray) and not closes_pair)
+}
+
+// Says whether an unquoted value has punctuation at one end that a name mustn't have.
+fn has_stray_end(value: Span, line: Str, all_words: [Part]) -> Bool {
+  if has_lone_punctuation(value.of(line)) { return true }
+  all_words.filter(word => word.value != word.span).any(quotation => {
+    Span { start, end } = quotation.span
+    opening = unicode.split_suffix_where(line[..start], is_opening).1
+    closing = unicode.split_prefix_where(line[end..], is_closing).0
+    value.overlaps(Span { start: start - opening.size, end: end + closing.size })
+  })
+}
+
+// Like `cued_scrawl`, but most of the words between the cues are only punctuation.
+fn cued_punctuation(edit rng: Rng) -> (Text, Text, Text) {
+  pieces = "a a a (a a) ( ( ) ) [ ] (( )) ). -) (- -( (?) - – … ? & «a» («a»)".words().list()
+  run = List.filled_by(1 + rng.below(4), _ => pieces[rng.below(pieces.size)]).join(" ")
+  ("for", "said", ["for {run}", "for:{run}", "{run} said"][rng.below(3)])
+}
+
+test "in odd text, a text field's unquoted values are a cued recognizer's, without stray ends" (
+  seed: u64,
+) {
+  var rng = random.new(seed)
+  (leading, trailing, line) = if each(true, false) {
+    cued_scrawl(edit rng)
+  } else {
+    cued_punctuation(edit rng)
+  }
+
+  all_words = new_form().read(line)[0].parts
+  recognized = every_part(
+    form_with_usable_cues(
+      recognizer("any", as_typed, max_words: 4).only_with_cue(),
+      leading,
+      trailing,
+    ),
+    line,
+  )
+  var expected = Set<(Span, Text)>(), actual = Set<(Span, Text)>(), untidy = List<Part>()
+  for part in recognized {
+    run = all_words.filter(word => word.span.overlaps(part.value))
+    if run[..run.size - 1].any(word => line[word.span.end - 1] is ',' | ';') { continue }
+    if has_stray_end(part.value, line, all_words) {
+      untidy.push(part)
+    } else {
+      expected.add((part.span, part.value.of(line)))
+    }
+  }
+
+  for part in every_part(
+    form_with_usable_cues(text_field("any", max_words: 4), leading, trailing),
+    line,
+  ) {
+    is_quoted = all_words.any(word => word.value != word.span and word.value == part.value)
+    if is_quoted { continue }
+
+    expect not has_stray_end(part.value, line, all_words)
+    name: (Span, Text) = (part.span, part.value.of(line))
+    is_tidied = untidy.any(one => one.span == part.span and one.value.contains(part.value))
+    if expected.has(name) or not is_tidied { actual.add(name) }
+  }
+
+  expect actual == expected
 }

@@ -1,5 +1,7 @@
 import oneline { Form, Part, Span, vocabulary }
+import random
 import ./helpers { Calls, add, best, new_form, shown }
+import ./scrawls { scrawl }
 
 fn shop() -> Form<Calls> {
   var form = new_form()
@@ -117,4 +119,11 @@ test "separators after a listed phrase don't stop it matching" {
   var form = new_form()
   add(edit form, vocabulary("firm", [("Acme Inc.,;", 1)]))
   expect best(form, "Acme Inc.") == "firm=1"
+}
+
+test "a phrase that a form accepts matches when it's typed as it was listed" (seed: u64) {
+  var rng = random.new(seed), form = new_form()
+  phrase = scrawl(edit rng, 6)
+  add(edit form, vocabulary("term", [(phrase, 1)])) catch :unusable_phrase(_) { return }
+  expect form.read(phrase)[0].record.has("term=1")
 }
