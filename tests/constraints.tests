@@ -1,3 +1,5 @@
+// Required fields, rules and preferences.
+
 import oneline { Form, ReadError, integer }
 
 data Stay { arrive: Int = 0, leave: Int = 0, note: Text = "" }

@@ -73,34 +73,6 @@ test "an opening double mark and a prime aren't inch marks" {
   expect best(clothes(), "12\u{2033}") == "text=12\u{2033}"
 }
 
-test "a quotation inside a quotation doesn't end it" {
-  line = "“the “big” blue box” red"
-  expect shown(clothes().read(line))
-    == ["color=red text=the “big” blue box", "text=the “big” blue box red"]
-  pin = Pin { field: "color", span: Span { start: 17, end: 21 } }
-  expect clothes().read(line, [pin]) fails :bad_pin(0, :quoted)
-  expect best(clothes(), "«the «big» blue box» red") == "color=red text=the «big» blue box"
-  expect best(clothes(), "„the „big“ blue box“ red") == "color=red text=the „big“ blue box"
-}
-
-test "with too few closing marks, a quotation runs to the end of the line" {
-  expect shown(clothes().read("“the “big” blue box red")) == ["text=the “big” blue box red"]
-}
-
-test "a quotation with no copy of its opening mark inside ends at its first closing mark" {
-  expect best(clothes(), "“a” blue “b”") == "color=blue text=a b"
-  expect best(clothes(), "“a 12” blue pan”") == "color=blue text=a 12 pan”"
-  expect best(clothes(), "“a «b „c” blue") == "color=blue text=a «b „c"
-  expect best(clothes(), "‘a ‘b’ blue c’") == "color=blue text=a ‘b c’"
-}
-
-test "an apostrophe doesn't end a quotation that holds another" {
-  expect best(clothes(), "'80s “the “big” kids' blue box” red")
-    == "color=red text='80s the “big” kids' blue box"
-  expect shown(clothes().read("'80s “the kids' “big” blue box"))
-    == ["text='80s the kids' “big” blue box"]
-}
-
 // None of these marks can open a quotation until `recurled` changes it.
 fn marked_scrawl(edit rng: Rng, most: Size) -> Text {
   pieces = ["’", "’", "”", "” ", "1”", "a", "É", "1", " ", ","]

@@ -1,3 +1,5 @@
+// Keeping a pin, and refusing one. text_fields.tests and negations.tests have their own pins.
+
 import oneline { Form, Pin, Span, integer, vocabulary }
 import ./helpers { Calls, add, new_form, pin, shown }
 

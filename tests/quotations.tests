@@ -1,11 +1,20 @@
-import oneline { Form, Span, vocabulary }
+// What's quoted, and that it's never interpreted. text_fields.tests has quotations as values.
+
+import oneline { Form, Pin, Span, vocabulary }
 import random { Rng }
+import ./forms { orders, shop }
 import ./helpers { Calls, add, best, new_form, pick, shown }
 
 fn colors() -> Form<Calls> {
   var form = new_form()
   add(edit form, vocabulary("color", [("blue", 1), ("red", 2)]).repeated())
   form
+}
+
+test "quoted text goes to the free text as it was typed, in every reading" {
+  expect shown(shop().read(`"blue  moon," large`))
+    == ["size=2 text=blue  moon,", "text=blue  moon, large"]
+  expect shown(shop().read(`extra "large`)) == ["text=extra large"]
 }
 
 test "a mark for feet or inches doesn't open a quotation" {
@@ -79,6 +88,34 @@ test "single quotes can quote a double mark, and leave the rest of the line alon
   (left, right) = each(double_marks)
   expect best(colors(), "{opening}{mark}{closing} {left}a red one{right} blue")
     == "color=1 text={mark} a red one"
+}
+
+test "a quotation inside a quotation doesn't end it" {
+  line = "“the “big” blue box” red"
+  expect shown(orders().read(line))
+    == ["color=red text=the “big” blue box", "text=the “big” blue box red"]
+  pin = Pin { field: "color", span: Span { start: 17, end: 21 } }
+  expect orders().read(line, [pin]) fails :bad_pin(0, :quoted)
+  expect best(orders(), "«the «big» blue box» red") == "color=red text=the «big» blue box"
+  expect best(orders(), "„the „big“ blue box“ red") == "color=red text=the „big“ blue box"
+}
+
+test "with too few closing marks, a quotation runs to the end of the line" {
+  expect shown(orders().read("“the “big” blue box red")) == ["text=the “big” blue box red"]
+}
+
+test "a quotation with no copy of its opening mark inside ends at its first closing mark" {
+  expect best(orders(), "“a” blue “b”") == "color=blue text=a b"
+  expect best(orders(), "“a 12” blue pan”") == "color=blue text=a 12 pan”"
+  expect best(orders(), "“a «b „c” blue") == "color=blue text=a «b „c"
+  expect best(orders(), "‘a ‘b’ blue c’") == "color=blue text=a ‘b c’"
+}
+
+test "an apostrophe doesn't end a quotation that holds another" {
+  expect best(orders(), "'80s “the “big” kids' blue box” red")
+    == "color=red text='80s the “big” kids' blue box"
+  expect shown(orders().read("'80s “the kids' “big” blue box"))
+    == ["text='80s the kids' “big” blue box"]
 }
 
 // A mark that can be nested, the marks that close it, and those that are plain text inside it.
