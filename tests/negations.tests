@@ -78,6 +78,15 @@ test "a negation with no phrase right after it is an ordinary word" {
   expect read(jobs(), "for Not 5000")[0] == "17 customer=Not 5000"
 }
 
+test "a negation has to end where a word does" {
+  expect read(orders(), "mugs no12 blue")[0] == "10 color=blue|text=mugs no12"
+  expect read(orders(), `not("Ann" said)`)[0] == "16 source=Ann|text=not("
+}
+
+test "a negation doesn't reach past a cue that's no part of the phrase" {
+  expect read(orders(), "not due by Friday")[0] == "27 due=Friday|text=not due"
+}
+
 test "a negation reaches no further than one phrase" {
   expect read(jobs(), "mugs not blue, red by Monday")[0]
     == "37 color=red|due=Monday|text=mugs not blue"
@@ -90,6 +99,12 @@ test "a negation covers only the shortest phrase of a text field" {
   expect read(jobs(), `mugs not for "Ann Lee"`) == ["0 text=mugs not for Ann Lee"]
 }
 
+test "a negation covers all the words up to a text field's trailing cue" {
+  line = "rush 3 blue mugs by Friday Ann said"
+  expect read(orders(), "no {line}") == ["0 text=no {line}"]
+  expect read(orders(), line)[0] == "63 quantity=3|color=blue|due=Friday|source=Ann|text=rush mugs"
+}
+
 test "a text field's shortest phrase doesn't cut short another field's" {
   line = "not for light blue"
   expect read(jobs(color().preceded_by(["for"])), line) == ["0 text={line}"]
@@ -98,6 +113,11 @@ test "a text field's shortest phrase doesn't cut short another field's" {
 test "a text field stops at a negation" {
   expect read(jobs(), "mugs for Ann not blue")
     == ["16 customer=Ann|text=mugs not blue", "0 text=mugs for Ann not blue"]
+}
+
+test "a name may hold a negation, but only if no phrase follows that" {
+  expect read(orders(), "mugs for Ann not Bob")[0] == "18 customer=Ann not Bob|text=mugs"
+  expect read(orders(), "mugs for No 5 Studio") == ["0 text=mugs for No 5 Studio"]
 }
 
 test "a required field is missing if its only value is negated" {
@@ -123,6 +143,9 @@ test "a bracket may open between a negation and a quotation" {
 
 test "a negation covers a bracketed quotation after a cue" {
   expect read(orders(), `mugs not for ("Ann" said)`) == ["0 text=mugs not for (Ann said)"]
+  expect read(orders(), `mugs not for("Ann")`) == ["0 text=mugs not for(Ann)"]
+  expect read(orders(), `mugs not for ("Ann"), 3 blue`)[0]
+    == "20 quantity=3|color=blue|text=mugs not for (Ann)"
 }
 
 // A negation that touches the text before it
@@ -212,6 +235,14 @@ test "a pinned value gains a cue only if the cue isn't covered, or has the excep
   expect read_pinned(jobs(), "for Dr No 2", "Dr No 2", "customer")
     == ["18 customer=Dr No 2", "3 customer=Dr No 2|text=for"]
   expect read_pinned(jobs(), "no 12", "12", "order") == ["27 order=12", "10 order=12|text=no"]
+}
+
+test "a negated quotation can be pinned with its brackets, with or without its cue" {
+  line = `mugs not for ("Ann"), 3 blue`
+  expect read_pinned(orders(), line, `("Ann")`, "customer")[0]
+    == "21 customer=Ann|quantity=3|color=blue|text=mugs not for"
+  expect read_pinned(orders(), line, `for ("Ann"),`, "customer")[0]
+    == "36 customer=Ann|quantity=3|color=blue|text=mugs not"
 }
 
 test "a pin on other words doesn't bring back a negated value" {

@@ -3,7 +3,7 @@
 import oneline { Form, Pin, Span, vocabulary }
 import random { Rng }
 import ./forms { orders, shop }
-import ./helpers { Calls, add, best, new_form, pick, shown }
+import ./helpers { Calls, add, best, new_form, pick, read, shown }
 
 fn colors() -> Form<Calls> {
   var form = new_form()
@@ -17,10 +17,19 @@ test "quoted text goes to the free text as it was typed, in every reading" {
   expect shown(shop().read(`extra "large`)) == ["text=extra large"]
 }
 
+test "a quotation is a word of its own, even if it touches other text" {
+  expect read(orders(), `blue"berry" jam`)[0] == "10 color=blue|text=berry jam"
+}
+
+test "doubled marks quote nothing" {
+  expect best(orders(), `""big blue box""`) == "color=blue text=big box"
+}
+
 test "a mark for feet or inches doesn't open a quotation" {
   expect best(colors(), `¾" bolt "big red one" blue`) == `color=1 text=¾" bolt big red one`
   expect best(colors(), "6½' blue 8' pole") == "color=1 text=6½' 8' pole"
   expect best(colors(), "12'' x 8'' blue pan") == "color=1 text=12'' x 8'' pan"
+  expect read(orders(), `2"big blue box"`)[0] == `10 color=blue|text=2"big box`
 }
 
 const numbers: List<Text> = ["7", "2.5", "3/4", "½", "1⅜", "٣", "７"]

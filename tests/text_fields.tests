@@ -62,6 +62,11 @@ test "a name ends at a comma, a semicolon, a quotation or the field's limit" {
   expect read(deliveries(), "@a b c d e f g h i")[0] == "13 contact=a b c d e f g h|text=i"
 }
 
+test "a name runs past a full stop" {
+  expect read(orders(), "mugs for Ann. Wrap them well")[0]
+    == "19 customer=Ann. Wrap them well|text=mugs"
+}
+
 test "a name is kept as it was typed, without the punctuation around it" {
   expect read(deliveries(), "mugs (for Ann)")[0] == "16 customer=Ann|text=mugs"
   expect read(deliveries(), each("for Ann.", "FOR (Ann)!"))[0] == "16 customer=Ann"
@@ -121,6 +126,7 @@ test "a name loses a quotation's punctuation even if it's in the name's own word
     == ["16 customer=Ann|text=mugs urgent)", "0 text=mugs for Ann(urgent)"]
   expect read(orders(), `for Co(UK):["urgent"]`)[0] == "16 customer=Co(UK)|text=urgent]"
   expect read(orders(), `mugs "fragile".Ann said`)[0] == "16 source=Ann|text=mugs fragile"
+  expect read(orders(), `"Ann".com said`)[0] == "16 source=com|text=Ann"
 }
 
 test "a name doesn't begin or end with a word that's only punctuation" {
@@ -153,6 +159,12 @@ test "a lone bracket stays if its partner is in the name" {
   expect read(orders(), each("for Ann ( Sales ).", "(for Ann ( Sales ))"))[0]
     == "19 customer=Ann ( Sales )"
   expect read(orders(), "for Ann ( Sales ]")[0] == "18 customer=Ann ( Sales|text=]"
+}
+
+test "a bracket in a name's own word may close one of the other kind, but a lone one may not" {
+  name = each("Ann (Sales]", "Ann [Sales)")
+  expect read(orders(), "mugs for {name}")[0] == "17 customer={name}|text=mugs"
+  expect read(orders(), "mugs for Ann ( Sales ]")[0] == "18 customer=Ann ( Sales|text=mugs ]"
 }
 
 fn draw(edit rng: Rng, most: Size, pieces: [Text], between: Str = "") -> Text {
@@ -314,6 +326,10 @@ test "a bracket may open between a cue and its quotation, or be pinned with the 
     == ["1 customer=Ann|text=mugs"]
   expect read(deliveries(), `mugs ("Ann")`, [pin_bytes("customer", 6, 11)])
     == ["1 customer=Ann|text=mugs ("]
+}
+
+test "a quotation's bracket may be in its cue's own word" {
+  expect read(orders(), `mugs for("Ann")`)[0] == "16 customer=Ann|text=mugs"
 }
 
 // Odd text

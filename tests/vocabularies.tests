@@ -3,7 +3,7 @@
 import oneline { vocabulary }
 import random
 import ./forms { shop }
-import ./helpers { add, best, new_form, shown }
+import ./helpers { add, best, new_form, read, shown }
 import ./scrawls { scrawl }
 
 test "case, spacing and the punctuation around a phrase don't matter" {
@@ -25,6 +25,13 @@ test "a phrase has a reading for each of its different values" {
   expect shown(form.read("sam")) == ["person=1", "person=2", "text=sam"]
 }
 
+test "a listed phrase loses its outer punctuation" {
+  var form = new_form()
+  add(edit form, vocabulary("state", [("done", 1), ("done?", 2)]))
+  expect read(form, "tax done?")
+    == ["10 state=1|text=tax", "10 state=2|text=tax", "0 text=tax done?"]
+}
+
 test "a form refuses a name twice, and a phrase that could never match" {
   var form = shop()
   name = each("size", "text")
@@ -38,6 +45,13 @@ test "a form refuses a name twice, and a phrase that could never match" {
 test "a phrase that opens with a separator is refused, since no value can" {
   var form = shop()
   expect add(edit form, vocabulary("mood", [(";)", 1)])) fails :unusable_phrase(";)")
+}
+
+test "whether a phrase has a quotation goes by its marks as they're listed" {
+  var form = new_form()
+  expect add(edit form, vocabulary("genre", [("rock 'n' roll", 1)])) fails :unusable_phrase(_)
+  add(edit form, vocabulary("genre", [("rock ’n’ roll", 1)]))
+  expect read(form, "rock ’n’ roll")[0] == "34 genre=1"
 }
 
 test "separators after a listed phrase don't stop it matching" {
