@@ -50,7 +50,7 @@ pub fn recognizer<Value: Owned + Copy + Equal>(
 pub fn text_field(name: Str, max_words: Count = 8) -> Field<Text> {
   // Its only value for any phrase is that phrase.
   claim result.shape.is_text and every phrase: Text {
-    if words.key(phrase) returns _ {
+    if keys.key(phrase) returns _ {
       every word_count: Size {
         every value in result.values_of(phrase, word_count) { value == phrase }
       }
@@ -81,7 +81,7 @@ pub fn Field.or_vocabulary(take self, terms: [(Str, Value)]) -> Field<Value> {
     last = phrase_words.last_where(word => not word.is_only_separators())
       else panic("its first word has a core")
     listed = words.value_of(phrase, phrase_words[0], last, 0, 0) else panic("so it has some text")
-    @terms.get_or_insert(words.key(listed.of(phrase)), []).push_unique(value)
+    @terms.get_or_insert(keys.key(listed.of(phrase)), []).push_unique(value)
     @shape.max_words = max(@shape.max_words, phrase_words.size)
   }
 
@@ -152,11 +152,11 @@ fn Field.note_mistake(edit self, take mistake: FormError) {
 
 fn Field.values_of(self, phrase: Str, word_count: Size) -> List<Value> {
   claim every value in result {
-    (@terms.get(words.key(phrase)) is some(listed) and listed.has(value))
+    (@terms.get(keys.key(phrase)) is some(listed) and listed.has(value))
       or any one in @recognizers { one.recognize(phrase) == value }
   }
 
-  var values: List<Value> = @terms.get(words.key(phrase)) else []
+  var values: List<Value> = @terms.get(keys.key(phrase)) else []
   for Recognizer { max_words, recognize } in @recognizers {
     if word_count <= max_words and recognize(phrase) is some(value) { values.push_unique(value) }
   }

@@ -6,6 +6,7 @@ part fields, guarantees, readings, record_rules, proofs/read
 
 import ./engine/candidates { Candidate, Shape, Slot }
 import ./engine/cues { Cues }
+import ./engine/keys
 import ./engine/negations { Negations }
 import ./engine/numbers
 import ./engine/outlook { Quota, meet_quotas }
@@ -13,10 +14,11 @@ import ./engine/paths { Phrase, is_cover }
 import ./engine/pins as pinning
 import ./engine/search { Cover, Search }
 import ./engine/solutions { Puzzle }
+import ./engine/spans
 import ./engine/words { Word }
 
 // A stretch of the line, in bytes. `span.of(line)` returns its text.
-pub type Span = words.Span
+pub type Span = spans.Span
 
 // Fixes the words that `span` touches to the field called `field`, which may be the free text.
 pub type Pin = pinning.Pin

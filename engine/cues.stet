@@ -2,9 +2,12 @@
 // attached to the value's own word, as in "#home", "due:Friday", "5kg" and "20% off".
 
 import unicode
+import ./characters { is_alphanumeric_at, is_alphanumeric_before, is_selector }
+import ./keys { key }
+import ./spans { Span }
 import ./words {
-  Span, Word, is_alphanumeric_at, is_alphanumeric_before, is_selector, is_unquoted, key, split,
-  start_of_opening, without_closing_punctuation, without_opening_punctuation,
+  Word, is_unquoted, split, start_of_opening, without_closing_punctuation,
+  without_opening_punctuation,
 }
 
 pub type Side = leading | trailing

@@ -1,6 +1,7 @@
 // Keeps stray punctuation from the ends of a name, which is a text field's unquoted value.
 
-import ./words { Span, Word, end_of_closing, is_closing_punctuation, start_of_opening, value_of }
+import ./spans { Span }
+import ./words { Word, end_of_closing, is_closing_punctuation, start_of_opening, value_of }
 
 // Returns the bytes of the punctuation that opens or closes a quotation, as in `("urgent").`
 pub fn punctuation_of_quotations(line: Str, words: [Word]) -> Set<Size> {

@@ -3,10 +3,12 @@
 part negation_rules
 
 import ./candidates { Candidate, Slot }
+import ./characters { char_before }
 import ./cues { Cues }
 import ./paths { Phrase }
 import ./pins { Anchor }
-import ./words { Span, Word, char_before, follows_opening }
+import ./spans { Span }
+import ./words { Word, follows_opening }
 
 // A negation's own words run from `first` up to `next`, and those that it covers up to `end`. Its
 // span leaves out any text that it's joined to, such as the label in "due:not".

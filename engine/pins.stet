@@ -5,7 +5,8 @@ part pin_rules
 
 import ./outlook { Quota }
 import ./paths { Phrase }
-import ./words { Span, Word, are_in_order, closes_previous }
+import ./spans { Span }
+import ./words { Word, are_in_order, closes_previous }
 
 // Fixes the words that `span` touches to a field, which may be the free text.
 pub data Pin { field: Text, span: Span }

@@ -2,8 +2,6 @@
 
 part of words
 
-pub spec fn Span.has(self, at: Int) -> Bool { @start <= at < @end }
-
 // Whether the words are in the order of the line, and none is empty or overlaps another.
 pub spec fn are_in_order(words: [Word]) -> Bool {
   every j, word in words {
@@ -29,22 +27,6 @@ pub spec fn are_laid_out(words: [Word], line: Str) -> Bool {
 // Whether a character other than a space begins at this byte.
 pub spec fn is_visible(line: Str, at: Int) -> Bool {
   character(line, at) is some(char) and not char.is_space()
-}
-
-spec fn character(line: Str, at: Int) -> Char? {
-  if 0 <= at < line.size <= Size.max_items() and line.bytes.decode_char(at) is some((char, _)) {
-    char
-  } else {
-    none
-  }
-}
-
-spec fn previous_character(line: Str, at: Int) -> Char? {
-  if at <= 0 {
-    none
-  } else {
-    character(line, at - 1) else previous_character(line, at - 1)
-  }
 }
 
 // Whether a character that's between quotation marks begins at this byte.

@@ -47,9 +47,6 @@ test "where two kinds of quotation cross, double marks win, and otherwise the fi
   expect cores("«a “b» c”") == "<a “b>|c”"
 }
 
-expect key("  Light\t BLUE ") == key("light blue")
-expect key("Cafe\u{301}") == key("café") and key("cafe") != key("café")
-
 const alphabet: List<Text> = ["a", "é", "1", " ", "\u{a0}", ",", ".", "(", "\"", "'", "“", "”", "’"]
 type Letter = Int where 0 <= it < 13
 
