@@ -80,7 +80,8 @@ pub fn Field.or_vocabulary(take self, terms: [(Str, Value)]) -> Field<Value> {
 
     last = phrase_words.last_where(word => not word.is_only_separators())
       else panic("its first word has a core")
-    listed = words.value_of(phrase, phrase_words[0], last, 0, 0) else panic("so it has some text")
+    listed =
+      punctuation.value_of(phrase, phrase_words[0], last, 0, 0) else panic("so it has some text")
     @terms.get_or_insert(keys.key(listed.of(phrase)), []).push_unique(value)
     @shape.max_words = max(@shape.max_words, phrase_words.size)
   }

@@ -12,6 +12,7 @@ import ./engine/numbers
 import ./engine/outlook { Quota, meet_quotas }
 import ./engine/paths { Phrase, is_cover }
 import ./engine/pins as pinning
+import ./engine/punctuation
 import ./engine/search { Cover, Search }
 import ./engine/solutions { Puzzle }
 import ./engine/spans

@@ -62,5 +62,5 @@ fn Part.trimmed(self, line: Str) -> Str {
   claim result.bytes == trimmed_text(line, self)
 
   is_quoted = @value != @span
-  if is_quoted { @value.of(line) } else { words.without_separators(@value.of(line)) }
+  if is_quoted { @value.of(line) } else { punctuation.without_separators(@value.of(line)) }
 }

@@ -103,7 +103,7 @@ spec fn typed_text(line: Str, part: Part) -> [u8] {
 
 spec fn trimmed_text(line: Str, part: Part) -> [u8] {
   typed = typed_text(line, part)
-  if part.value == part.span { words.before_separators(typed) } else { typed }
+  if part.value == part.span { punctuation.before_separators(typed) } else { typed }
 }
 
 // Whether the line has a gap between this word and the last one that gave any text.

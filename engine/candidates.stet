@@ -8,8 +8,9 @@ import ./negations { Negations }
 import ./outlook { Quota }
 import ./paths { Phrase }
 import ./pins { Anchor, leave_free }
+import ./punctuation { closes_previous, follows_opening, value_of }
 import ./spans { Span }
-import ./words { Word, are_laid_out, closes_previous, follows_opening, is_unquoted, value_of }
+import ./words { Word, are_laid_out, is_unquoted }
 
 // A phrase scores more than its words would apart, so that "New York" isn't a new thing in York.
 const first_word_score = 10

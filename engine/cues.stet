@@ -4,11 +4,9 @@
 import unicode
 import ./characters { is_alphanumeric_at, is_alphanumeric_before, is_selector }
 import ./keys { key }
+import ./punctuation { has_closing_bracket, is_label_sign, start_of_opening }
 import ./spans { Span }
-import ./words {
-  Word, is_unquoted, split, start_of_opening, without_closing_punctuation,
-  without_opening_punctuation,
-}
+import ./words { Word, is_unquoted, split }
 
 pub type Side = leading | trailing
 
@@ -26,8 +24,8 @@ pub fn Cues.new(side: Side) -> Cues { Cues { side } }
 // stray punctuation. With `must_stand_apart`, it isn't enough to match when attached.
 pub fn Cues.add(edit self, cue: Str, must_stand_apart: Bool = false) -> Bool {
   (core, attached, apart) = match @side {
-    :leading => (without_opening_punctuation(unicode.trim(cue)), "{cue}1", "{cue} 1")
-    :trailing => (without_closing_punctuation(unicode.trim(cue)), "1{cue}", "1 {cue}")
+    :leading => (punctuation.without_opening(unicode.trim(cue)), "{cue}1", "{cue} 1")
+    :trailing => (punctuation.without_closing(unicode.trim(cue)), "1{cue}", "1 {cue}")
   }
 
   cue_key = key(core)
@@ -77,7 +75,7 @@ pub fn Cues.may_flank(self, line: Str, words: [Word], index: Size) -> Bool {
 
   // A cue may start after a bracket that only some values keep, as in "Ann (sales) said".
   closing = line[words[index].core.end..words[index].span.end]
-  (@side is :trailing and (closing.has(')') or closing.has(']'))) or @flank(line, words, index)
+  (@side is :trailing and has_closing_bracket(closing)) or @flank(line, words, index)
 }
 
 // Returns how many words each cue takes beside the word with this index. The cue has to reach all
@@ -240,7 +238,7 @@ pub fn Cues.attachments(self, line: Str, words: [Word], index: Size) -> List<Att
 }
 
 pub fn Cues.has(self, text: Str) -> Bool {
-  is_label = @side is :leading and (text.ends_with(":") or text.ends_with("="))
+  is_label = @side is :leading and text.bytes.last() is some(byte) and is_label_sign(Char(byte))
   @keys.has(key(text)) or (is_label and @keys.has(key(text[..text.size - 1])))
 }
 

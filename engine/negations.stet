@@ -7,8 +7,9 @@ import ./characters { char_before }
 import ./cues { Cues }
 import ./paths { Phrase }
 import ./pins { Anchor }
+import ./punctuation { follows_opening, is_joining_sign }
 import ./spans { Span }
-import ./words { Word, follows_opening }
+import ./words { Word }
 
 // A negation's own words run from `first` up to `next`, and those that it covers up to `end`. Its
 // span leaves out any text that it's joined to, such as the label in "due:not".
@@ -94,9 +95,8 @@ fn span_in(listed: Cues, line: Str, words: [Word]) -> Span? {
 
 const max_char_size = 4
 
-// A hyphen isn't one, or "forget-me-not" would be a negation.
 fn follows_joining_sign(line: Str, at: Size) -> Bool {
-  line.is_boundary(at) and char_before(line, at) is some(':' | '=' | '(' | '[' | '–' | '—')
+  line.is_boundary(at) and char_before(line, at) is some(char) and is_joining_sign(char)
 }
 
 // Returns the end of the longest phrase that begins at each word, or that word if none does. A text

@@ -5,8 +5,9 @@ part pin_rules
 
 import ./outlook { Quota }
 import ./paths { Phrase }
+import ./punctuation { closes_previous }
 import ./spans { Span }
-import ./words { Word, are_in_order, closes_previous }
+import ./words { Word, are_in_order }
 
 // Fixes the words that `span` touches to a field, which may be the free text.
 pub data Pin { field: Text, span: Span }

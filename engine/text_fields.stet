@@ -36,7 +36,7 @@ fn Slot.text_candidates(
     }
   }
 
-  of_quotations = names.punctuation_of_quotations(line, words)
+  of_quotations = punctuation.punctuation_of_quotations(line, words)
   for (first, last) in runs {
     if words[first].is_only_separators() or words[last].is_only_separators() { continue }
     for candidate in @values_in(field, line, words, first, last) {

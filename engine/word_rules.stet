@@ -165,12 +165,6 @@ spec fn Word.is_whole(self, line: Str) -> Bool {
     and (@span.end == line.size or open_quotation(line, @span.end) is none)
 }
 
-pub spec fn before_separators(text: [u8]) -> [u8] {
-  claim result.is_prefix_of(text) and every at in result.size..text.size { text[at] is ',' | ';' }
-
-  if text.last() is some(',' | ';') { before_separators(text[..text.size - 1]) } else { text }
-}
-
 // The code moves by characters, and the terms above by bytes.
 proof fn step_over_character(line: Str, at: Int) {
   require line.is_boundary(at)

@@ -1,3 +1,5 @@
+import unicode
+
 // Lists the words' cores, with each quotation in angle brackets.
 fn cores(line: Str) -> Text {
   split(line)
