@@ -8,7 +8,7 @@ import ./negations { Negations }
 import ./outlook { Quota }
 import ./paths { Phrase }
 import ./pins { Anchor, leave_free }
-import ./punctuation { closes_previous, follows_opening, value_of }
+import ./punctuation { end_with_closing, opening_of, value_of }
 import ./spans { Span }
 import ./words { Word, are_laid_out, is_unquoted }
 

@@ -4,7 +4,7 @@
 import unicode
 import ./characters { is_alphanumeric_at, is_alphanumeric_before, is_selector }
 import ./keys { key }
-import ./punctuation { has_closing_bracket, is_label_sign, start_of_opening }
+import ./punctuation { has_closing_bracket, is_label_sign }
 import ./spans { Span }
 import ./words { Word, is_unquoted, split }
 
@@ -121,22 +121,12 @@ pub fn Cues.lengths_touching(self, line: Str, words: [Word], index: Size) -> Lis
   }
 
   Span { start, end } = words[index].span
-  if @side is :trailing {
-    if words.get(index + 1)?.span.start != end { return [] }
-    return @lengths_beside(line, words, index, end)
+  (edge, neighbor_edge) = match @side {
+    :leading => (start, words.get(index - 1)?.span.end)
+    :trailing => (end, words.get(index + 1)?.span.start)
   }
 
-  previous = words.get(index - 1) else return []
-  if previous.span.end != start { return [] }
-  lengths = @lengths_beside(line, words, index, start)
-
-  // A bracket may open after the cue, as in `for:("Ann")`.
-  edge = start_of_opening(line, words, index)
-  if previous.span.start < edge < start {
-    lengths + @lengths_beside(line, words, index, edge)
-  } else {
-    lengths
-  }
+  if neighbor_edge == edge { @lengths_beside(line, words, index, edge) } else { [] }
 }
 
 // Whether one of the cues is typed between these two bytes.

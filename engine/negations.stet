@@ -7,7 +7,7 @@ import ./characters { char_before }
 import ./cues { Cues }
 import ./paths { Phrase }
 import ./pins { Anchor }
-import ./punctuation { follows_opening, is_joining_sign }
+import ./punctuation { is_joining_sign, opening_of }
 import ./spans { Span }
 import ./words { Word }
 
@@ -130,8 +130,8 @@ fn phrase_ends<Record>(slots: [Slot<Record>], line: Str, words: [Word]) -> List<
 
       longest[first] = max(longest[first], end)
 
-      // A bracket before a quotation is a word of its own, as in `not ("Ann" said)`.
-      if words[first].is_quoted and follows_opening(line, words, first) {
+      // A negation reaches a quotation through its opening punctuation, as in `not ("Ann" said)`.
+      if opening_of(line, words, first) is :own_word {
         longest[first - 1] = max(longest[first - 1], end)
       }
     }

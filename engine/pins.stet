@@ -5,7 +5,7 @@ part pin_rules
 
 import ./outlook { Quota }
 import ./paths { Phrase }
-import ./punctuation { closes_previous }
+import ./punctuation { end_with_closing }
 import ./spans { Span }
 import ./words { Word, are_in_order }
 
@@ -114,8 +114,7 @@ pub fn Anchor.mismatch(self, words: [Word]) -> PinProblem {
 pub fn Anchor.is_matched_by(self, phrase: Phrase, line: Str, words: [Word]) -> Bool {
   if phrase.first != @first or phrase.end < @end { return false }
   phrase.end == @end
-    or (@has_quotation(words)
-      and every index in @end..phrase.end { closes_previous(line, words, index) })
+    or (@has_quotation(words) and phrase.end <= end_with_closing(line, words, @end - 1))
 }
 
 // Says whether a reading can have this phrase and still keep the pin. The pinned words stay

@@ -2,7 +2,7 @@
 
 import unicode
 import ./spans { Span }
-import ./words { Word }
+import ./words { Word, is_unquoted }
 
 // Kinds of punctuation
 
@@ -185,43 +185,59 @@ fn pairs_of_one_kind(line: Str, stretch: Span) -> Set<Size> {
 }
 
 // A quotation's punctuation
+//
+// That's the opening punctuation that runs up to its first mark, and the closing punctuation that
+// runs on from its last. A line is split at those marks, so each run is either whole words or the
+// edge of a longer one. The first two functions find the runs, and the rest are built on them.
 
-// Says whether the word with this index is just closing punctuation, and touches the one before it.
-pub fn closes_previous(line: Str, words: [Word], index: Size) -> Bool {
-  word = words.get(index) else return false
-  not word.is_quoted
-    and words.get(index - 1)?.span.end == word.span.start
-    and without_closing(word.span.of(line)).is_empty()
+fn opening_before(line: Str, word: Word) -> Span {
+  end = word.span.start
+  Span { start: end - unicode.split_suffix_where(line[..end], is_opening).1.size, end }
 }
 
-// Says whether the word with this index has a word of just opening punctuation touching its start.
-pub fn follows_opening(line: Str, words: [Word], index: Size) -> Bool {
-  previous = words.get(index - 1) else return false
-  not previous.is_quoted
-    and previous.span.end == words[index].span.start
-    and without_opening(previous.span.of(line)).is_empty()
+fn closing_after(line: Str, word: Word) -> Span {
+  start = word.span.end
+  Span { start, end: start + unicode.split_prefix_where(line[start..], is_closing).0.size }
 }
 
-// Returns where the opening punctuation that runs up to the word with this index begins.
-pub fn start_of_opening(line: Str, words: [Word], index: Size) -> Size {
-  start = words[index].span.start
-  start - unicode.split_suffix_where(line[..start], is_opening).1.size
-}
-
-// Returns where the closing punctuation that runs on from the word with this index ends.
-pub fn end_of_closing(line: Str, words: [Word], index: Size) -> Size {
-  end = words[index].span.end
-  end + unicode.split_prefix_where(line[end..], is_closing).0.size
-}
-
-// Returns the bytes of the punctuation that opens or closes a quotation, as in `("urgent").`
-pub fn punctuation_of_quotations(line: Str, words: [Word]) -> Set<Size> {
+// Returns the bytes of every quotation's punctuation.
+pub fn of_quotations(line: Str, words: [Word]) -> Set<Size> {
   var bytes = Set<Size>()
-  for index, word in words {
+  for word in words {
     if not word.is_quoted { continue }
-    for at in start_of_opening(line, words, index)..word.span.start { bytes.add(at) }
-    for at in word.span.end..end_of_closing(line, words, index) { bytes.add(at) }
+    for run in [opening_before(line, word), closing_after(line, word)] {
+      for at in run.start..run.end { bytes.add(at) }
+    }
   }
 
   bytes
 }
+
+// Where a quotation's opening punctuation is.
+pub type Opening =
+  | absent
+  // It's all of the word before, as in `for ("Ann")`.
+  | own_word
+  // It's the end of the word before, from this byte on, as in `for:("Ann")`.
+  | ends_word(Size)
+
+// A word that isn't a quotation has its punctuation inside it, so for that it's absent.
+pub fn opening_of(line: Str, words: [Word], index: Size) -> Opening {
+  if index == 0 or not words[index].is_quoted { return :absent }
+  run = opening_before(line, words[index])
+  if run.start == run.end { return :absent }
+  if is_within(words[index - 1], run) { :own_word } else { :ends_word(run.start) }
+}
+
+// Returns the index after this word and the words that are only its closing punctuation.
+pub fn end_with_closing(line: Str, words: [Word], index: Size) -> Size {
+  claim index < result <= words.size and is_unquoted(words, index + 1, result)
+
+  run = closing_after(line, words[index])
+  var end = index + 1
+  while end < words.size and is_within(words[end], run) { end += 1 }
+
+  end
+}
+
+fn is_within(word: Word, run: Span) -> Bool { not word.is_quoted and run.contains(word.span) }

@@ -36,7 +36,7 @@ fn Slot.text_candidates(
     }
   }
 
-  of_quotations = punctuation.punctuation_of_quotations(line, words)
+  of_quotations = punctuation.of_quotations(line, words)
   for (first, last) in runs {
     if words[first].is_only_separators() or words[last].is_only_separators() { continue }
     for candidate in @values_in(field, line, words, first, last) {
@@ -117,8 +117,9 @@ fn Slot.quotation_candidates(
   if value.of(line).is_blank() { return found }
 
   // Its closing punctuation goes with it and scores nothing, unless that has a pin of its own.
+  closing_end = end_with_closing(line, words, index)
   var end = index + 1
-  while closes_previous(line, words, end) and not is_pin_at(anchors, end) { end += 1 }
+  while end < closing_end and not is_pin_at(anchors, end) { end += 1 }
 
   phrase = Phrase { first: index, end, field, score: @shape.value_score(1) }
   for fill in @fills_for(value.of(line), 1) {
@@ -171,15 +172,23 @@ fn Candidate.with_quotation_cues(
     shape.trailing.lengths_touching(line, words, index)
   }
 
+  // A bracket may open between a cue and the quotation. If it's in the cue's word, the cue is
+  // attached. If it's a word of its own, it only comes along with a cue or a pin.
+  opening = opening_of(line, words, index)
+  var attached_before = shape.leading.lengths_touching(line, words, index)
+  if opening is :ends_word(start) {
+    attached_before.append(shape.leading.lengths_beside(line, words, index, start))
+  }
+
+  befores = or_no_cue(attached_before)
   var found = List<Candidate<Record>>()
   for after in or_no_cue(attached_after) {
     edge = if after > 0 { words[index + after].core.end } else { words[index].span.end }
-    for before in or_no_cue(shape.leading.lengths_touching(line, words, index)) {
+    for before in befores {
       found.append(@with_cues(shape, before, after).with_cue_words(shape, line, words, edge))
     }
 
-    // A bracket that's a word of its own comes along with a cue or a pin, as in `for ("Ann")`.
-    if follows_opening(line, words, index) {
+    if opening is :own_word {
       bracketed = Candidate { ..self, phrase: Phrase { ..@phrase, first: index - 1 } }
       cued = bracketed.with_cues(shape, 0, after).with_cue_words(shape, line, words, edge)
       found.append(
