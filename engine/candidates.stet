@@ -139,7 +139,7 @@ pub fn Slot.cued_candidates(
   var found = if @shape.is_text {
     @text_candidates(field, line, words, anchors)
   } else {
-    @candidates(field, line, words)
+    @recognized_candidates(field, line, words)
   }
 
   // A pin says what's meant as clearly as a cue does.
@@ -163,7 +163,13 @@ fn Candidate.heeds(self, negated: Negations, shape: Shape, anchors: [Anchor]) ->
   negated.allow(@phrase, if shape.is_text { @value } else { none }, anchors)
 }
 
-fn Slot.candidates(self, field: Size, line: Str, words: [Word]) -> List<Candidate<Record>> {
+// Returns the candidates of a field that has a vocabulary or recognizers.
+fn Slot.recognized_candidates(
+  self,
+  field: Size,
+  line: Str,
+  words: [Word],
+) -> List<Candidate<Record>> {
   claim every candidate in result { @offers(line, candidate.value, candidate.fill) }
   claim every candidate in result { candidate.phrase.field == field }
   claim if are_laid_out(words, line) {
@@ -182,7 +188,7 @@ fn Slot.candidates(self, field: Size, line: Str, words: [Word]) -> List<Candidat
       if words[last].is_quoted { break }
       if words[first].is_only_separators() or words[last].is_only_separators() { continue }
       for candidate in @values_in(field, line, words, first, last) {
-        found.append(candidate.with_cue_words(@shape, line, words, candidate.trailing_edge(words)))
+        found.append(candidate.cue_choices(@shape, line, words, candidate.trailing_edge(words)))
       }
     }
   }
@@ -215,16 +221,23 @@ fn Slot.values_in(
     }
   }
 
+  word_count = last + 1 - first
   var found = List<Candidate<Record>>()
   for before in @shape.leading.attachments(line, words, first) {
     for after in @shape.trailing.attachments(line, words, last) {
       value = value_of(line, words[first], words[last], before.size, after.size) else continue
       cue_count = [before, after].count(attachment => attachment.is_whole_cue())
       has_partial_cue = before.is_partial or after.is_partial
-      bare = Phrase { first, end: last + 1, field, score: @shape.value_score(last + 1 - first) }
-      phrase = @shape.with_cues(bare, before.further_words, after.further_words, cue_count)
-      for fill in @fills_for(value.of(line), last + 1 - first) {
-        proof is_offered_for(self, line, value, last + 1 - first, fill)
+      cue_words = before.further_words + after.further_words
+      phrase = Phrase {
+        first: first - before.further_words,
+        end: last + 1 + after.further_words,
+        field,
+        score: @shape.value_score(word_count) + @shape.cues_score(cue_count, cue_words),
+      }
+
+      for fill in @fills_for(value.of(line), word_count) {
+        proof is_offered_for(self, line, value, word_count, fill)
         found.push(Candidate { phrase, value, cue_count, has_partial_cue, fill })
       }
     }
@@ -239,7 +252,7 @@ fn Candidate.trailing_edge(self, words: [Word]) -> Size {
 }
 
 // Returns the candidate with each choice of the cues that stand beside it, including none.
-fn Candidate.with_cue_words(
+fn Candidate.cue_choices(
   self,
   shape: Shape,
   line: Str,
@@ -307,7 +320,8 @@ fn Candidate.with_cue_words(
 // Returns the candidate with a cue of `before` words before it, and one of `after` words after it.
 fn Candidate.with_cues(self, shape: Shape, before: Size, after: Size) -> Candidate<Record> {
   added = [before, after].count(length => length > 0)
-  phrase = shape.with_cues(@phrase, before, after, added)
+  score = @phrase.score + shape.cues_score(added, before + after)
+  phrase = Phrase { ..@phrase, first: @phrase.first - before, end: @phrase.end + after, score }
   Candidate { ..self, phrase, cue_count: @cue_count + added }
 }
 
@@ -320,11 +334,10 @@ fn Shape.value_score(self, word_count: Size) -> Int {
   first_word_score + further_word_score * (word_count - 1) + @weight
 }
 
-// Returns the phrase with `cue_count` more cues, which add `before` and `after` words to it.
-fn Shape.with_cues(self, phrase: Phrase, before: Size, after: Size, cue_count: Size) -> Phrase {
+// Returns what this many cues add to a phrase's score, if they add this many words to it.
+fn Shape.cues_score(self, cue_count: Size, word_count: Size) -> Int {
   word_score = if @is_text { text_cue_word_score } else { further_word_score }
-  score = phrase.score + word_score * (before + after) + cue_score * cue_count
-  Phrase { ..phrase, first: phrase.first - before, end: phrase.end + after, score }
+  cue_score * cue_count + word_score * word_count
 }
 
 // Keeps only the best of a field's candidates that give the same words the same value, as when "$"

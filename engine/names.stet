@@ -6,7 +6,13 @@ import ./words { Word }
 
 // Returns the name in a value that runs from `first` to `last`. It's none if one of those words
 // would be left with nothing, since a shorter run of words gives that name.
-pub fn tidy(line: Str, value: Span, first: Word, last: Word, of_quotations: Set<Size>) -> Span? {
+pub fn without_stray_ends(
+  line: Str,
+  value: Span,
+  first: Word,
+  last: Word,
+  of_quotations: Set<Size>,
+) -> Span? {
   claim if result is some(name) { value.start <= name.start < name.end <= value.end }
 
   rest = try without_bytes(line, value, first, last, of_quotations)

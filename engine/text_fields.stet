@@ -40,16 +40,32 @@ fn Slot.text_candidates(
   for (first, last) in runs {
     if words[first].is_only_separators() or words[last].is_only_separators() { continue }
     for candidate in @values_in(field, line, words, first, last) {
-      cued = candidate.with_cue_words(@shape, line, words, candidate.trailing_edge(words))
-      name = names.tidy(line, candidate.value, words[first], words[last], of_quotations)
-      if name == candidate.value {
-        found.append(cued)
-      } else {
-        for one in cued {
-          found.append(@tidied(one, name, last + 1 - first, line, words, anchors))
-        }
-      }
+      name =
+        names.without_stray_ends(line, candidate.value, words[first], words[last], of_quotations)
+      found.append(@name_candidates(candidate, name, last + 1 - first, line, words, anchors))
     }
+  }
+
+  found
+}
+
+// Returns a run of unquoted words as a value, with each choice of its cues. `name` is what's left
+// of that value without any stray punctuation at its ends.
+fn Slot.name_candidates(
+  self,
+  run: Candidate<Record>,
+  name: Span?,
+  word_count: Size,
+  line: Str,
+  words: [Word],
+  anchors: [Anchor],
+) -> List<Candidate<Record>> {
+  choices = run.cue_choices(@shape, line, words, run.trailing_edge(words))
+  if name == run.value { return choices }
+
+  var found = List<Candidate<Record>>()
+  for choice in choices {
+    found.append(@kept_or_trimmed(choice, name, word_count, line, words, anchors))
   }
 
   found
@@ -57,7 +73,7 @@ fn Slot.text_candidates(
 
 // Returns what's left of a candidate whose value has stray punctuation around `name`, or has no
 // name in it. Pinned words keep their punctuation.
-fn Slot.tidied(
+fn Slot.kept_or_trimmed(
   self,
   candidate: Candidate<Record>,
   name: Span?,
@@ -125,7 +141,7 @@ fn Slot.quotation_candidates(
   for fill in @fills_for(value.of(line), 1) {
     proof is_offered_for(self, line, value, 1, fill)
     found.append(
-      Candidate { phrase, value, fill }.with_quotation_cues(@shape, line, words, anchors)
+      Candidate { phrase, value, fill }.quotation_cue_choices(@shape, line, words, anchors)
     )
   }
 
@@ -137,7 +153,7 @@ fn is_pin_at(anchors: [Anchor], first: Size) -> Bool {
 }
 
 // Returns a quotation's candidate with each choice of its cues, attached or apart, including none.
-fn Candidate.with_quotation_cues(
+fn Candidate.quotation_cue_choices(
   self,
   shape: Shape,
   line: Str,
@@ -185,12 +201,12 @@ fn Candidate.with_quotation_cues(
   for after in or_no_cue(attached_after) {
     edge = if after > 0 { words[index + after].core.end } else { words[index].span.end }
     for before in befores {
-      found.append(@with_cues(shape, before, after).with_cue_words(shape, line, words, edge))
+      found.append(@with_cues(shape, before, after).cue_choices(shape, line, words, edge))
     }
 
     if opening is :own_word {
       bracketed = Candidate { ..self, phrase: Phrase { ..@phrase, first: index - 1 } }
-      cued = bracketed.with_cues(shape, 0, after).with_cue_words(shape, line, words, edge)
+      cued = bracketed.with_cues(shape, 0, after).cue_choices(shape, line, words, edge)
       found.append(
         cued.filter(one => one.phrase.first < index - 1 or is_pin_at(anchors, index - 1))
       )
