@@ -1,6 +1,6 @@
 // Finds every phrase of a line that a field could take.
 
-part candidate_rules, text_fields
+part candidate_rules, excuses, text_fields
 
 import ./cues { Cues }
 import ./names
@@ -103,18 +103,9 @@ pub fn find<Record>(
 
   var found = List<Candidate<Record>>()
   for field, slot in slots {
-    var of_field = slot.cued_candidates(field, line, words, anchors)
-
-    // Pins and negations come first, or a candidate could be dropped for a rival that they rule
-    // out.
-    of_field.retain(candidate => candidate.keeps(anchors))
-
-    // A pinned quotation has to take its closing punctuation, even if that's covered and not
-    // pinned.
-    of_field.retain(
-      candidate => candidate.heeds(negated, slot.shape, anchors)
-        or anchors.any(anchor => anchor.is_matched_by(candidate.phrase, line, words))
-    )
+    // Repeats are dropped last, or a candidate could give way to a rival that isn't admitted.
+    var of_field = slot.candidates(field, line, words, anchors)
+    of_field.retain(candidate => candidate.is_admitted(slot.shape, negated, line, words, anchors))
     found.append(without_repeats(of_field, negated, slot.shape))
   }
 
@@ -128,30 +119,22 @@ pub fn find<Record>(
   found
 }
 
-// Returns the field's candidates, apart from those that lack a cue which they need.
-pub fn Slot.cued_candidates(
+// Returns all of the field's candidates, including those that lack a cue or are negated.
+pub fn Slot.candidates(
   self,
   field: Size,
   line: Str,
   words: [Word],
   anchors: [Anchor],
 ) -> List<Candidate<Record>> {
-  var found = if @shape.is_text {
+  if @shape.is_text {
     @text_candidates(field, line, words, anchors)
   } else {
     @recognized_candidates(field, line, words)
   }
-
-  // A pin says what's meant as clearly as a cue does.
-  found.retain(
-    candidate => candidate.is_cued_enough(@shape)
-      or anchors.any(anchor => anchor.touches(candidate.phrase))
-  )
-
-  found
 }
 
-fn Candidate.is_cued_enough(self, shape: Shape) -> Bool {
+pub fn Candidate.is_cued_enough(self, shape: Shape) -> Bool {
   not @has_partial_cue and (@cue_count > 0 or not (shape.needs_cue or shape.is_text))
 }
 
@@ -159,8 +142,13 @@ fn Candidate.keeps(self, anchors: [Anchor]) -> Bool {
   anchors.all(anchor => anchor.allows(@phrase, @value))
 }
 
-fn Candidate.heeds(self, negated: Negations, shape: Shape, anchors: [Anchor]) -> Bool {
-  negated.allow(@phrase, if shape.is_text { @value } else { none }, anchors)
+fn Candidate.heeds(self, negated: Negations, shape: Shape) -> Bool {
+  negated.allow(@phrase, @text_value(shape))
+}
+
+// Returns the candidate's value if that's a text field's, since negations treat those differently.
+fn Candidate.text_value(self, shape: Shape) -> Span? {
+  if shape.is_text { @value } else { none }
 }
 
 // Returns the candidates of a field that has a vocabulary or recognizers.
@@ -234,6 +222,14 @@ fn Slot.values_in(
         end: last + 1 + after.further_words,
         field,
         score: @shape.value_score(word_count) + @shape.cues_score(cue_count, cue_words),
+      }
+
+      prove if are_laid_out(words, line) and before.is_whole_cue() {
+        @shape.leading.lie_between(line, words[phrase.first].span.start, value.start)
+      }
+
+      prove if are_laid_out(words, line) and after.is_whole_cue() {
+        @shape.trailing.lie_between(line, value.end, words[phrase.end - 1].span.end)
       }
 
       for fill in @fills_for(value.of(line), word_count) {
@@ -341,8 +337,7 @@ fn Shape.cues_score(self, cue_count: Size, word_count: Size) -> Int {
 }
 
 // Keeps only the best of a field's candidates that give the same words the same value, as when "$"
-// is a cue and a recognizer accepts "$5" too. One that a pin has freed from a negation comes last,
-// so that pinning a part doesn't replace it.
+// is a cue and a recognizer accepts "$5" too.
 fn without_repeats<Record>(
   candidates: [Candidate<Record>],
   negated: Negations,
@@ -357,9 +352,7 @@ fn without_repeats<Record>(
     candidate => (candidate.phrase.first, candidate.phrase.end)
   ) {
     group_start = kept.size
-    for candidate in rivals.sorted_by(
-      rival => (not rival.heeds(negated, shape, []), -rival.phrase.score)
-    ) {
+    for candidate in rivals.sorted_by(rival => rival.rank_among_repeats(negated, shape)) {
       prove any given in candidates { identical(given, candidate) }
       if kept[group_start..].all(other => other.fill != candidate.fill) { kept.push(candidate) }
     }

@@ -46,7 +46,8 @@ spec fn can_reach<Record>(
   word: Int,
 ) -> Bool {
   unpinned_candidates(slot, field, line, words) is some(found) and any candidate in found {
-    candidate.phrase.first == next
+    candidate.is_cued_enough(slot.shape)
+      and candidate.phrase.first == next
       and word < candidate.phrase.end
       and (word <= next or not slot.shape.is_text)
   }
@@ -59,7 +60,7 @@ fn unpinned_candidates<Record>(
   line: Str,
   words: [Word],
 ) -> List<Candidate<Record>>? {
-  slot.cued_candidates(field, line, words, [])
+  slot.candidates(field, line, words, [])
 }
 
 // Whether the negation whose own words run from `first` up to `next` is noted as covering `word`.

@@ -6,7 +6,6 @@ import ./candidates { Candidate, Slot }
 import ./characters { char_before }
 import ./cues { Cues }
 import ./paths { Phrase }
-import ./pins { Anchor }
 import ./punctuation { is_joining_sign, opening_of }
 import ./spans { Span }
 import ./words { Word }
@@ -118,7 +117,9 @@ fn phrase_ends<Record>(slots: [Slot<Record>], line: Str, words: [Word]) -> List<
       }
     }
 
-    all = slot.cued_candidates(field, line, words, []).map(candidate => candidate.phrase)
+    var cued = slot.candidates(field, line, words, [])
+    cued.retain(candidate => candidate.is_cued_enough(slot.shape))
+    all = cued.map(candidate => candidate.phrase)
     phrases = if slot.shape.is_text { shortest_at_each_word(all) } else { all }
     spec before = longest
     for done, Phrase { first, end, .. } in phrases {
@@ -162,16 +163,16 @@ fn shortest_at_each_word(phrases: [Phrase]) -> List<Phrase> {
 }
 
 // Says whether a field may take this phrase. `text_value` is its value, if that's a text field's.
-// A pin frees its own words, but not a cue beside them.
-pub fn Negations.allow(self, phrase: Phrase, text_value: Span?, anchors: [Anchor]) -> Bool {
-  claim if result {
-    @spare(phrase, text_value) or any anchor in anchors { anchor.touches(phrase) }
-  }
+pub fn Negations.allow(self, phrase: Phrase, text_value: Span?) -> Bool {
+  claim if result { @spare(phrase, text_value) }
 
-  @covering.is_empty() or every word in phrase.first..phrase.end {
-    @covering[word].all(negation => negation.is_part_of(phrase, text_value))
-      or anchors.any(anchor => anchor.first <= word < anchor.end)
-  }
+  @covering.is_empty()
+    or every word in phrase.first..phrase.end { @allow_word(word, phrase, text_value) }
+}
+
+// Says whether the phrase has the exception from each negation that covers this word of it.
+pub fn Negations.allow_word(self, word: Size, phrase: Phrase, text_value: Span?) -> Bool {
+  @covering.is_empty() or @covering[word].all(negation => negation.is_part_of(phrase, text_value))
 }
 
 // Says whether the phrase gives the negation a meaning of its own, as "not started" and "no 12"

@@ -1,5 +1,6 @@
 // Keeps pinned phrases in their fields. A reading has to cover every word, so it's enough to take
-// away each candidate that would use a pinned word in another way.
+// away each candidate that would use a pinned word in another way. What a pin lets a candidate do
+// is in excuses.stet.
 
 part pin_rules
 

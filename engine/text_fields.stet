@@ -60,6 +60,30 @@ fn Slot.name_candidates(
   words: [Word],
   anchors: [Anchor],
 ) -> List<Candidate<Record>> {
+  spec is_inside = if name is some(value) {
+    run.value.start <= value.start < value.end <= run.value.end
+  }
+
+  claim if @offers(line, run.value, run.fill) {
+    every candidate in result { @offers(line, candidate.value, candidate.fill) }
+  }
+
+  claim every candidate in result { candidate.phrase.field == run.phrase.field }
+  claim if is_unquoted(words, run.phrase.first, run.phrase.end) {
+    every candidate in result {
+      is_unquoted(words, candidate.phrase.first, candidate.phrase.end)
+    }
+  }
+
+  claim if are_laid_out(words, line)
+      and is_inside
+      and run.surrounds_value(words)
+      and run.counts_real_cues(@shape, line, words) {
+    every candidate in result {
+      candidate.surrounds_value(words) and candidate.counts_real_cues(@shape, line, words)
+    }
+  }
+
   choices = run.cue_choices(@shape, line, words, run.trailing_edge(words))
   if name == run.value { return choices }
 
@@ -72,7 +96,7 @@ fn Slot.name_candidates(
 }
 
 // Returns what's left of a candidate whose value has stray punctuation around `name`, or has no
-// name in it. Pinned words keep their punctuation.
+// name in it.
 fn Slot.kept_or_trimmed(
   self,
   candidate: Candidate<Record>,
@@ -90,14 +114,10 @@ fn Slot.kept_or_trimmed(
         and @offers(line, one.value, one.fill))
   }
 
+  ends = candidate.stray_ends(@shape, line, words, anchors)
   var found = List<Candidate<Record>>()
-  if anchors.first_where(anchor => anchor.touches(candidate.phrase)) is some(pin) {
-    found.push(candidate)
-
-    // The pin may be a part that was shown with the name, and it mustn't take that reading away.
-    is_whole_part = pin.is_matched_by(candidate.phrase, line, words)
-    if not (is_whole_part and candidate.is_cued_enough(@shape)) { return found }
-  }
+  if ends is not :trimmed { found.push(candidate) }
+  if ends is :kept { return found }
 
   value = name else return found
   for fill in @fills_for(value.of(line), word_count) {
@@ -135,7 +155,7 @@ fn Slot.quotation_candidates(
   // Its closing punctuation goes with it and scores nothing, unless that has a pin of its own.
   closing_end = end_with_closing(line, words, index)
   var end = index + 1
-  while end < closing_end and not is_pin_at(anchors, end) { end += 1 }
+  while end < closing_end and not begins_pin(anchors, end) { end += 1 }
 
   phrase = Phrase { first: index, end, field, score: @shape.value_score(1) }
   for fill in @fills_for(value.of(line), 1) {
@@ -146,10 +166,6 @@ fn Slot.quotation_candidates(
   }
 
   found
-}
-
-fn is_pin_at(anchors: [Anchor], first: Size) -> Bool {
-  anchors.any(anchor => anchor.first == first)
 }
 
 // Returns a quotation's candidate with each choice of its cues, attached or apart, including none.
@@ -208,7 +224,7 @@ fn Candidate.quotation_cue_choices(
       bracketed = Candidate { ..self, phrase: Phrase { ..@phrase, first: index - 1 } }
       cued = bracketed.with_cues(shape, 0, after).cue_choices(shape, line, words, edge)
       found.append(
-        cued.filter(one => one.phrase.first < index - 1 or is_pin_at(anchors, index - 1))
+        cued.filter(one => one.phrase.first < index - 1 or begins_pin(anchors, index - 1))
       )
     }
   }
@@ -237,21 +253,6 @@ fn Shape.cued_runs(self, line: Str, words: [Word]) -> List<(Size, Size)> {
         if first < index and words[first].ends_in_separator(line) { break }
         runs.push((first, index))
       }
-    }
-  }
-
-  runs
-}
-
-// Pinned words may run past separators and the limit. Those at either end may be cues.
-fn Shape.pinned_runs(self, anchor: Anchor, words: [Word]) -> List<(Size, Size)> {
-  claim every (first, last) in result { is_unquoted(words, first, last + 1) }
-
-  var runs = List<(Size, Size)>()
-  if anchor.has_quotation(words) { return runs }
-  for first in anchor.first..min(anchor.first + @leading.reach() + 1, anchor.end) {
-    for last in max(anchor.end - 1 - @trailing.reach(), first)..anchor.end {
-      runs.push((first, last))
     }
   }
 
