@@ -68,11 +68,10 @@ spec fn Form.heeds_negations(
       or every next in 0..line_words.size {
         every first in 0..next {
           every word in first..line_words.size {
-            if negations.typed_at(@listed_negations, line, line_words, first, next)
-                  is some(negation)
+            if @listed_negations.negation_between(line, line_words, first, next) is some(negation)
                 and negations.is_in_reach(@slots, line, line_words, next, word)
                 and part.span.overlaps(line_words[word].span) {
-              @has_exception(part, negation, line_words[first], line_words[next])
+              @has_exception(part, negation.span, line_words[first], line_words[next])
             }
           }
         }
@@ -99,7 +98,7 @@ spec fn Form.picks_nothing_after_a_negation(
   every part in parts {
     every next, word in line_words {
       every first in 0..next {
-        if negations.typed_at(@listed_negations, line, line_words, first, next) is not none
+        if @listed_negations.negation_between(line, line_words, first, next) is not none
             and part.span.start == word.span.start {
           part.field == @free_text_field
         }

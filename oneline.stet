@@ -5,9 +5,8 @@ pub module
 part fields, guarantees, readings, record_rules, proofs/read
 
 import ./engine/candidates { Candidate, Shape, Slot }
-import ./engine/cues { Cues }
 import ./engine/keys
-import ./engine/negations { Negations }
+import ./engine/negations { NegationList, Negations }
 import ./engine/numbers
 import ./engine/outlook { Quota, meet_quotas }
 import ./engine/paths { Phrase, is_cover }
@@ -76,7 +75,7 @@ pub type Form<Record: Owned + Copy> {
   free_text_field: Text,
   set_free_text: fn(edit Record, Text),
   slots: List<Slot<Record>> = [],
-  listed_negations: Cues = Cues.new(:leading),
+  listed_negations: NegationList = NegationList.new(),
   rules: List<Rule<Record>> = [],
   preferences: List<Preference<Record>> = [],
 }
@@ -124,7 +123,7 @@ pub fn Form.add<Record: Owned + Copy, Value: Owned + Copy + Equal>(
 pub fn Form.add_negations(edit self, phrases: [Str]) fails FormError {
   var listed = @listed_negations
   for phrase in phrases {
-    if not listed.add(phrase, must_stand_apart: true) { fail :unusable_phrase(phrase) }
+    if not listed.add(phrase) { fail :unusable_phrase(phrase) }
   }
 
   @listed_negations = listed

@@ -20,47 +20,72 @@ pub type Cues {
 
 pub fn Cues.new(side: Side) -> Cues { Cues { side } }
 
-// Returns false for a cue that could never match, because it's blank, would open a quotation or has
-// stray punctuation. With `must_stand_apart`, it isn't enough to match when attached.
-pub fn Cues.add(edit self, cue: Str, must_stand_apart: Bool = false) -> Bool {
-  (core, attached, apart) = match @side {
-    :leading => (punctuation.without_opening(unicode.trim(cue)), "{cue}1", "{cue} 1")
-    :trailing => (punctuation.without_closing(unicode.trim(cue)), "1{cue}", "1 {cue}")
-  }
+// Where a cue stands in relation to its value.
+pub table Placement | gap: Str {
+  attached          | ""
+  apart             | " "
+}
 
-  cue_key = key(core)
-  if cue_key.is_empty() or split(attached).any(word => word.is_quoted) { return false }
+// Returns false for a cue that could never match, because it's blank, would open a quotation or has
+// stray punctuation.
+pub fn Cues.add(edit self, cue: Str) -> Bool {
+  alone = Cues.of_one(@side, cue) else return false
+  if not alone.can_match(cue, :attached) and not alone.can_match(cue, :apart) { return false }
+  @add_all(alone)
+  true
+}
+
+pub fn Cues.add_all(edit self, others: Cues) {
+  @keys.add_all(others.keys)
+  @max_words = max(@max_words, others.max_words)
+  @max_chars = max(@max_chars, others.max_chars)
+}
+
+// Returns a set of just this cue, or none if it's blank or would open a quotation.
+pub fn Cues.of_one(side: Side, cue: Str) -> Cues? {
+  cue_key = key(match side {
+    :leading => punctuation.without_opening(unicode.trim(cue))
+    :trailing => punctuation.without_closing(unicode.trim(cue))
+  })
+
+  if cue_key.is_empty() or split(side.sample_line(cue, :attached)).any(word => word.is_quoted) {
+    return none
+  }
 
   // Away from its value, the mark in `" wide` would open a quotation, and hide the cue's words.
   word_count = split(cue.replace("'", "’").replace("‘", "’").replace(`"`, "”")).size
 
   // A label's sign may be a word of its own, as in "due = Friday".
-  sign_words = if @side is :leading { 1 } else { 0 }
-  alone = Cues {
-    side: @side,
+  sign_words = if side is :leading { 1 } else { 0 }
+  Cues {
+    side,
     keys: Set.of([cue_key]),
     max_words: word_count + sign_words,
     // This leaves room for accents that are typed apart from their letters, and for a colon.
     max_chars: unicode.nfd(cue_key).char_count() + 1,
   }
+}
 
-  can_attach = not must_stand_apart and alone.are_found_in(attached)
-  if not can_attach and not alone.are_found_in(apart) { return false }
+// Says whether these cues are found in a line that has just `cue` and a value. Whether a cue can
+// match depends on all the rules for splitting, punctuation and cutting a word, so it's tried on a
+// sample, and those rules aren't repeated here.
+pub fn Cues.can_match(self, cue: Str, placement: Placement) -> Bool {
+  sample = @side.sample_line(cue, placement)
+  words = split(sample)
+  @flank(sample, words, if @side is :leading { words.size - 1 } else { 0 })
+}
 
-  @keys.add(cue_key)
-  @max_words = max(@max_words, alone.max_words)
-  @max_chars = max(@max_chars, alone.max_chars)
-  true
+// The value is a digit, since a letter can be attached to one, as in "5kg", and a mark after one
+// doesn't open a quotation, as in `12"`.
+fn Side.sample_line(self, cue: Str, placement: Placement) -> Text {
+  match self {
+    :leading => "{cue}{placement.gap}1"
+    :trailing => "1{placement.gap}{cue}"
+  }
 }
 
 // Returns the most words that these cues can add to a value, with one attached and one apart.
 pub fn Cues.reach(self) -> Size { 2 * @max_words }
-
-// Says whether a sample has a cue for the value at its far end.
-fn Cues.are_found_in(self, sample: Str) -> Bool {
-  words = split(sample)
-  @flank(sample, words, if @side is :leading { words.size - 1 } else { 0 })
-}
 
 // Says whether the word with this index has a cue on this side, attached or apart.
 fn Cues.flank(self, line: Str, words: [Word], index: Size) -> Bool {

@@ -2,27 +2,31 @@
 
 part of negations
 
-// The span of the listed negation that begins in the word `first` and ends before the word `next`.
-pub spec fn typed_at(listed: Cues, line: Str, words: [Word], first: Int, next: Int) -> Span? {
-  if 0 <= first < next < words.size <= Size.max_items() and next - first <= listed.max_words {
-    span_in(listed, line, words[first..next])
+// The listed negation that begins in the word `first` and ends before the word `next`.
+pub spec fn NegationList.negation_between(
+  self,
+  line: Str,
+  words: [Word],
+  first: Int,
+  next: Int,
+) -> Negation? {
+  if 0 <= first < next < words.size <= Size.max_items() and next - first <= @cues.max_words {
+    Negation { first, next, span: try @negation_span(line, words[first..next]) }
   } else {
     none
   }
 }
 
-// Whether `typed` has the negation between these words, if there is one.
-spec fn is_among(
-  typed: [(Size, Size, Span)],
-  listed: Cues,
+// Whether `found` has the negation between these words, if there is one.
+spec fn NegationList.has_found_negation(
+  self,
+  found: [Negation],
   line: Str,
   words: [Word],
   first: Int,
   next: Int,
 ) -> Bool {
-  if typed_at(listed, line, words, first, next) is some(span) {
-    any one in typed { one.0 == first and one.1 == next and one.2 == span }
-  }
+  if @negation_between(line, words, first, next) is some(negation) { found.has(negation) }
 }
 
 // Whether some field has a phrase that begins at `next`, and doesn't end before `word`. Of a text
@@ -63,16 +67,13 @@ fn unpinned_candidates<Record>(
   slot.candidates(field, line, words, [])
 }
 
-// Whether the negation whose own words run from `first` up to `next` is noted as covering `word`.
-spec fn is_noted(covering: [List<Negation>], first: Int, next: Int, span: Span, word: Int) -> Bool {
-  covering.get(word) is some(noted) and any negation in noted {
-    negation.first == first and negation.next == next and negation.span == span
-  }
+spec fn has_negation_over(covering: [List<Negation>], negation: Negation, word: Int) -> Bool {
+  covering.get(word) is some(noted) and noted.has(negation)
 }
 
 pub spec fn Negations.are_complete<Record>(
   self,
-  listed: Cues,
+  listed: NegationList,
   slots: [Slot<Record>],
   line: Str,
   words: [Word],
@@ -80,9 +81,9 @@ pub spec fn Negations.are_complete<Record>(
   every next in 0..words.size {
     every first in 0..next {
       every word in first..words.size {
-        if typed_at(listed, line, words, first, next) is some(span)
+        if listed.negation_between(line, words, first, next) is some(negation)
             and is_in_reach(slots, line, words, next, word) {
-          is_noted(@covering, first, next, span, word)
+          has_negation_over(@covering, negation, word)
         }
       }
     }

@@ -10,66 +10,89 @@ import ./punctuation { is_joining_sign, opening_of }
 import ./spans { Span }
 import ./words { Word }
 
-// A negation's own words run from `first` up to `next`, and those that it covers up to `end`. Its
-// span leaves out any text that it's joined to, such as the label in "due:not".
-pub data Negation { first: Size, next: Size, end: Size, span: Span }
+// The negations that a form lists. Each is matched like a cue that stands apart before its value.
+pub type NegationList { cues: Cues = Cues.new(:leading) }
+
+pub fn NegationList.new() -> NegationList { NegationList {} }
+
+// Returns false for a phrase that could never match, as when it could only be an attached cue.
+pub fn NegationList.add(edit self, phrase: Str) -> Bool {
+  alone = Cues.of_one(:leading, phrase) else return false
+  if not alone.can_match(phrase, :apart) { return false }
+  @cues.add_all(alone)
+  true
+}
+
+// A negation as it's typed in a line. Its own words run from `first` up to `next`. Its span leaves
+// out any text that it's joined to, such as the label in "due:not".
+pub data Negation { first: Size, next: Size, span: Span }
 
 // The negations that cover each word of a line. It's empty if the line has none.
 pub type Negations { covering: List<List<Negation>> = [] }
 
 // Pins play no part here, or pinning "light" to the free text would bring back "blue".
-pub fn find<Record>(listed: Cues, slots: [Slot<Record>], line: Str, words: [Word]) -> Negations {
+pub fn find<Record>(
+  listed: NegationList,
+  slots: [Slot<Record>],
+  line: Str,
+  words: [Word],
+) -> Negations {
   claim result.are_complete(listed, slots, line, words)
 
-  typed = typed_in(listed, line, words)
+  typed = listed.negations_in(line, words)
   if typed.is_empty() { return Negations {} }
 
   ends = phrase_ends(slots, line, words)
   var covering = List.filled(words.size, List<Negation>())
-  for done, (first, next, span) in typed {
-    invariant covering.size == words.size and every one in typed[..done] {
-      every word in one.0..ends[one.1] {
-        if one.0 < one.1 < ends[one.1] { is_noted(covering, one.0, one.1, one.2, word) }
+  for done, negation in typed {
+    invariant covering.size == words.size and every earlier in typed[..done] {
+      every word in earlier.first..ends[earlier.next] {
+        if earlier.first < earlier.next < ends[earlier.next] {
+          has_negation_over(covering, earlier, word)
+        }
       }
     }
 
-    end = ends[next]
-    if end == next { continue }
+    end = ends[negation.next]
+    if end == negation.next { continue }
 
-    for word in first..end { covering[word].push(Negation { first, next, end, span }) }
+    for word in negation.first..end { covering[word].push(negation) }
   }
 
   Negations { covering }
 }
 
-// Returns the first word of each negation in the line, the word after it, and its span.
-fn typed_in(listed: Cues, line: Str, words: [Word]) -> List<(Size, Size, Span)> {
+// Returns each negation in the line that has a word after it.
+fn NegationList.negations_in(self, line: Str, words: [Word]) -> List<Negation> {
   claim every next in 0..words.size {
-    every first in 0..next { is_among(result, listed, line, words, first, next) }
+    every first in 0..next { @has_found_negation(result, line, words, first, next) }
   }
 
-  var typed = List<(Size, Size, Span)>()
+  var found = List<Negation>()
   for next in 0..words.size {
     invariant every earlier in 0..next {
-      every first in 0..earlier { is_among(typed, listed, line, words, first, earlier) }
+      every first in 0..earlier { @has_found_negation(found, line, words, first, earlier) }
     }
 
-    for first in max(next - listed.max_words, 0)..next {
+    for first in max(next - @cues.max_words, 0)..next {
       invariant every earlier in 0..=next {
         every done in 0..earlier {
-          if earlier < next or done < first { is_among(typed, listed, line, words, done, earlier) }
+          if earlier < next or done < first {
+            @has_found_negation(found, line, words, done, earlier)
+          }
         }
       }
 
-      if span_in(listed, line, words[first..next]) is some(span) { typed.push((first, next, span)) }
+      span = @negation_span(line, words[first..next]) else continue
+      found.push(Negation { first, next, span })
     }
   }
 
-  typed
+  found
 }
 
 // Returns the longest negation that has just these words, apart from any text that it's joined to.
-fn span_in(listed: Cues, line: Str, words: [Word]) -> Span? {
+fn NegationList.negation_span(self, line: Str, words: [Word]) -> Span? {
   claim if result is some(span) {
     (span.start == words[0].span.start or words[0].core.start < span.start < words[0].span.end)
       and span.end == words[words.size - 1].span.end
@@ -79,12 +102,12 @@ fn span_in(listed: Cues, line: Str, words: [Word]) -> Span? {
 
   first = words[0]
   end = words[words.size - 1].span.end
-  if listed.has(line[first.core.start..end]) { return Span { start: first.span.start, end } }
+  if @cues.has(line[first.core.start..end]) { return Span { start: first.span.start, end } }
 
   // Only the end of a long word could be a negation, and trying all of its signs would be slow.
-  earliest = max(first.core.start + 1, first.span.end - listed.max_chars * max_char_size)
+  earliest = max(first.core.start + 1, first.span.end - @cues.max_chars * max_char_size)
   for start in earliest..first.span.end {
-    if follows_joining_sign(line, start) and listed.has(line[start..end]) {
+    if follows_joining_sign(line, start) and @cues.has(line[start..end]) {
       return Span { start, end }
     }
   }
