@@ -208,28 +208,28 @@ spec fn Form.overfills_no_field(self, parts: [Part]) -> Bool {
   }
 }
 
-spec fn come_from<Record>(
+spec fn Form.come_from(
+  self,
   parts: [Part],
   found: [Candidate<Record>],
-  names: [Text],
   line_words: [Word],
 ) -> Bool {
   every part in parts {
-    any candidate in found { stands_for(part, candidate, names, line_words) }
+    any candidate in found { @stands_for(part, candidate, line_words) }
   }
 }
 
 // Whether `part` has the field, the stretch of the line and the value that `candidate` stands for.
-spec fn stands_for<Record>(
+spec fn Form.stands_for(
+  self,
   part: Part,
   candidate: Candidate<Record>,
-  names: [Text],
   line_words: [Word],
 ) -> Bool {
   phrase = candidate.phrase
-  phrase.field < names.size
+  phrase.field < @targets.size
     and phrase.end <= line_words.size
-    and part.field == names[phrase.field]
+    and part.field == @targets[phrase.field].name
     and part.span.start == line_words[phrase.first].span.start
     and part.span.end == line_words[phrase.end - 1].span.end
     and part.value == candidate.value

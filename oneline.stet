@@ -10,7 +10,7 @@ import ./engine/negations { NegationList, Negations }
 import ./engine/numbers
 import ./engine/outlook { Quota, meet_quotas }
 import ./engine/paths { Phrase, is_cover }
-import ./engine/pins as pinning
+import ./engine/pins as pinning { Anchor, Target }
 import ./engine/punctuation
 import ./engine/search { Cover, Search }
 import ./engine/solutions { Puzzle }
@@ -75,6 +75,7 @@ pub type Form<Record: Owned + Copy> {
   free_text_field: Text,
   set_free_text: fn(edit Record, Text),
   slots: List<Slot<Record>> = [],
+  targets: List<Target>,
   listed_negations: NegationList = NegationList.new(),
   rules: List<Rule<Record>> = [],
   preferences: List<Preference<Record>> = [],
@@ -84,6 +85,18 @@ pub type Form<Record: Owned + Copy> {
     slot.shape.name != @free_text_field
       and every i in 0..j { @slots[i].shape.name != slot.shape.name }
   }
+  // There's a target for each field, and then one for the free text.
+  claim @targets.size == @slots.size + 1
+    and @targets[@slots.size] == free_text_target(@free_text_field)
+  claim every field, slot in @slots { @targets.get(field) == field_target(slot.shape) }
+
+fn field_target(shape: Shape) -> Target {
+  Target { name: shape.name, quota: shape.quota, takes_quotations: shape.is_text }
+}
+
+fn free_text_target(name: Str) -> Target {
+  Target { name, quota: Quota { is_repeated: true }, takes_quotations: true }
+}
 
 type Rule<Record> { name: Text, holds: fn(Record) -> Bool }
 type Preference<Record> { name: Text, holds: fn(Record) -> Bool, penalty: u32 }
@@ -94,7 +107,7 @@ pub fn Form.new(
   free_text_field: Str,
   take set_free_text: fn(edit Record, Text),
 ) -> Form<Record> {
-  Form { blank, free_text_field, set_free_text }
+  Form { blank, free_text_field, set_free_text, targets: [free_text_target(free_text_field)] }
 }
 
 // Adds a field, whose values `set` puts in the record. Where readings with the same score first
@@ -114,7 +127,11 @@ pub fn Form.add<Record: Owned + Copy, Value: Owned + Copy + Equal>(
   }
 
   if field.mistake is some(mistake) { fail mistake }
-  if @field_names().has(field.shape.name) { fail :duplicate_field(field.shape.name) }
+  if @targets.any(target => target.name == field.shape.name) {
+    fail :duplicate_field(field.shape.name)
+  }
+
+  @targets.insert(@slots.size, field_target(field.shape))
   @slots.push(field.into_slot(set))
 }
 
@@ -242,9 +259,7 @@ pub fn Form.read(
       pinning.has_problem(
         pinning.BadPin { index, problem },
         pins,
-        @field_names(),
-        @quotas(),
-        @are_text(),
+        @targets,
         line,
         words.split(line),
       )
@@ -264,20 +279,13 @@ pub fn Form.read(
   claim if fails :out_of_steps(limit) { limit == max_steps }
 
   line_words = words.split(line)
-  anchors = pinning.anchor_all(
-    pins,
-    @field_names(),
-    @quotas(),
-    @are_text(),
-    line,
-    line_words,
-  ) catch bad {
+  anchors = pinning.anchor_all(pins, @targets, line, line_words) catch bad {
     fail :bad_pin(bad.index, bad.problem)
   }
 
   negated = negations.find(@listed_negations, @slots, line, line_words)
   found = candidates.find(@slots, line, line_words, anchors, negated)
-  proof name_the_fills(self, found, @field_names(), line)
+  proof name_the_fills(self, found, line)
   for index, anchor in anchors {
     if not anchor.is_free_text
         and not found.any(candidate => anchor.is_matched_by(candidate.phrase, line, line_words)) {
@@ -302,7 +310,7 @@ pub fn Form.read(
   }
 
   prove every reading in readings { @keeps_quoted_characters(reading.parts, line) } by {
-    quoted_text_is_kept(self, reading.parts, line, line_words, found, @field_names())
+    quoted_text_is_kept(self, reading.parts, line, line_words, found)
   }
 
   prove every reading in readings {
@@ -311,17 +319,7 @@ pub fn Form.read(
         @picks_nothing_after_a_negation(reading.parts, line, line_words)
       }
   } by {
-    negations_are_heeded(
-      self,
-      reading.parts,
-      line,
-      line_words,
-      found,
-      @field_names(),
-      negated,
-      pins,
-      anchors,
-    )
+    negations_are_heeded(self, reading.parts, line, line_words, found, negated, pins, anchors)
   }
 
   prove every reading in readings {
@@ -329,7 +327,7 @@ pub fn Form.read(
       if pin.field != @free_text_field { keep_phrase(reading.parts, line_words, pin) }
     }
   } by {
-    pinned_phrase_is_kept(reading.parts, line_words, found, @field_names(), pin, anchors[index])
+    pinned_phrase_is_kept(self, reading.parts, line_words, found, pin, anchors[index])
   }
 
   readings
@@ -350,10 +348,10 @@ fn Form.best_readings(
   }
 
   claim if succeeds {
-    every reading in result { come_from(reading.parts, found, @field_names(), line_words) }
+    every reading in result { @come_from(reading.parts, found, line_words) }
   }
 
-  claim if succeeds and @offers_all(found, @field_names(), line) {
+  claim if succeeds and @offers_all(found, line) {
     every reading in result { @record_matches_parts(reading.record, reading.parts, line) }
   }
 
@@ -423,14 +421,7 @@ fn Form.apply_preferences(self, edit reading: Reading<Record>) {
   }
 }
 
-// The free text comes last, as it does in the numbering of candidates.
-fn Form.field_names(self) -> List<Text> { @slots.map(slot => slot.shape.name) + [@free_text_field] }
-
-fn Form.quotas(self) -> List<Quota> {
-  @slots.map(slot => slot.shape.quota) + [Quota { is_repeated: true }]
-}
-
-fn Form.are_text(self) -> List<Bool> { @slots.map(slot => slot.shape.is_text) }
+fn Form.quotas(self) -> List<Quota> { @targets.map(target => target.quota) }
 
 fn Form.reading(
   self,
@@ -444,17 +435,14 @@ fn Form.reading(
     @fills_required_fields(result.parts) and @overfills_no_field(result.parts)
   }
 
-  claim if @offers_all(found, @field_names(), line) {
-    @record_matches_parts(result.record, result.parts, line)
-  }
+  claim if @offers_all(found, line) { @record_matches_parts(result.record, result.parts, line) }
 
   claim if words.are_in_order(line_words) and is_cover(phrases, cover.choices, line_words.size) {
     are_apart(result.parts) and hold_every_word(result.parts, line_words)
   }
 
-  claim come_from(result.parts, found, @field_names(), line_words)
+  claim @come_from(result.parts, found, line_words)
 
-  names = @field_names()
   var reading = Reading { record: @blank, score: cover.score, parts: [] }
   spec fills = cover.choices.map(choice => found.get(choice)?.fill)
   for index, choice in cover.choices {
@@ -462,7 +450,7 @@ fn Form.reading(
       and identical(record, reading.record)
     invariant reading.parts.size == index
     invariant every i, part in reading.parts {
-      stands_for(part, found[cover.choices[i]], names, line_words)
+      @stands_for(part, found[cover.choices[i]], line_words)
     }
 
     Candidate { phrase, value, fill, .. } = found[choice]
@@ -472,7 +460,7 @@ fn Form.reading(
       end: line_words[phrase.end - 1].span.end,
     }
 
-    reading.parts.push(Part { field: names[phrase.field], span, value })
+    reading.parts.push(Part { field: @targets[phrase.field].name, span, value })
   }
 
   leftover = reading.parts_of(@free_text_field)
@@ -481,7 +469,7 @@ fn Form.reading(
     @set_free_text(edit reading.record, free_text(line, leftover, ends_in_field))
   }
 
-  prove if @offers_all(found, names, line) { @are_fills_of(fills, reading.parts, line) }
+  prove if @offers_all(found, line) { @are_fills_of(fills, reading.parts, line) }
   prove @built_record(fills, reading.parts, line) is some(built)
     and identical(built, reading.record)
   reading

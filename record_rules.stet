@@ -30,10 +30,10 @@ spec fn Form.is_fill_of(
   any slot in @slots { slot.shape.name == field and slot.offers(line, value, fill) }
 }
 
-spec fn Form.offers_all(self, found: [Candidate<Record>], names: [Text], line: Str) -> Bool {
+spec fn Form.offers_all(self, found: [Candidate<Record>], line: Str) -> Bool {
   every candidate in found {
-    names.get(candidate.phrase.field) is some(field)
-      and @is_fill_of(candidate.fill, field, candidate.value, line)
+    @targets.get(candidate.phrase.field) is some(target)
+      and @is_fill_of(candidate.fill, target.name, candidate.value, line)
   }
 }
 
@@ -42,7 +42,9 @@ spec fn Form.built_record(self, fills: [(fn(edit Record))?], parts: [Part], line
   leftover = parts.filter(part => part.field == @free_text_field)
   if leftover.size == 0 { return record }
   text = joined(line, leftover, parts.last() != leftover.last(), leftover.size)
-  if text.size > 1 << 48 or not is_utf8(text) { return none }
+
+  // A proof's bytes can be any bytes, and any number of them, but the setter takes a real Text.
+  if text.size > Size.max_items() or not is_utf8(text) { return none }
   after_setter<Record, Text>(record, @set_free_text, text)
 }
 

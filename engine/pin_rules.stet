@@ -3,16 +3,11 @@
 part of pins
 
 // Whether the anchor has the pin's field, and just the words that the pin touches.
-pub spec fn Anchor.is_for(
-  self,
-  pin: Pin,
-  field_names: [Text],
-  quotas: [Quota],
-  words: [Word],
-) -> Bool {
-  field_names.get(@field) == pin.field
-    and @is_free_text == (@field == field_names.size - 1)
-    and quotas.get(@field)?.is_repeated == @is_repeated
+pub spec fn Anchor.is_for(self, pin: Pin, targets: [Target], words: [Word]) -> Bool {
+  targets.get(@field) is some(target)
+    and target.name == pin.field
+    and @is_free_text == (@field == targets.size - 1)
+    and target.quota.is_repeated == @is_repeated
     and @fits(words)
     and every index, word in words { word.span.overlaps(pin.span) == (@first <= index < @end) }
 }
@@ -27,26 +22,26 @@ pub spec fn Anchor.fits(self, words: [Word]) -> Bool {
 pub spec fn has_problem(
   bad: BadPin,
   pins: [Pin],
-  field_names: [Text],
-  quotas: [Quota],
-  are_text: [Bool],
+  targets: [Target],
   line: Str,
   words: [Word],
 ) -> Bool {
   pin = pins.get(bad.index) else return false
   match bad.problem {
-    :unknown_field => not field_names.has(pin.field)
+    :unknown_field => every target in targets { target.name != pin.field }
     :outside_line => pin.span.end > line.size
     :no_words => every word in words { not word.span.overlaps(pin.span) }
-    :quoted => field_names.last() != pin.field
+    :quoted => not is_for_free_text(pin, targets)
       and (any word in words { word.is_quoted and word.span.overlaps(pin.span) })
       and (has_several_words(pin, words)
-        or any field, name in field_names { name == pin.field and are_text.get(field) == false })
-    :conflict => any earlier in 0..bad.index {
-      clash(pins[earlier], pin, field_names, quotas, words)
-    }
+        or any target in targets { target.name == pin.field and not target.takes_quotations })
+    :conflict => any earlier in 0..bad.index { clash(pins[earlier], pin, targets, words) }
     :not_a_value => false
   }
+}
+
+spec fn is_for_free_text(pin: Pin, targets: [Target]) -> Bool {
+  targets.last() is some(free_text) and free_text.name == pin.field
 }
 
 spec fn has_several_words(pin: Pin, words: [Word]) -> Bool {
@@ -56,14 +51,14 @@ spec fn has_several_words(pin: Pin, words: [Word]) -> Bool {
 }
 
 // Pins clash if they put a word in two fields or two phrases, or two phrases in a single field.
-spec fn clash(a: Pin, b: Pin, field_names: [Text], quotas: [Quota], words: [Word]) -> Bool {
+spec fn clash(a: Pin, b: Pin, targets: [Target], words: [Word]) -> Bool {
   if any word in words { word.span.overlaps(a.span) and word.span.overlaps(b.span) } {
     a.field != b.field
-      or (field_names.last() != a.field
+      or (not is_for_free_text(a, targets)
         and any word in words { word.span.overlaps(a.span) != word.span.overlaps(b.span) })
   } else {
     a.field == b.field
-      and any field, quota in quotas { field_names.get(field) == a.field and not quota.is_repeated }
+      and any target in targets { target.name == a.field and not target.quota.is_repeated }
   }
 }
 
@@ -86,8 +81,8 @@ spec fn Anchor.is_compatible_with(self, other: Anchor) -> Bool {
   }
 }
 
-pub spec fn are_distinct(names: [Text]) -> Bool {
-  every j, name in names {
-    every i in 0..j { names[i] != name }
+pub spec fn are_distinct(targets: [Target]) -> Bool {
+  every j, target in targets {
+    every i in 0..j { targets[i].name != target.name }
   }
 }

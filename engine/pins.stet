@@ -24,6 +24,10 @@ pub table PinProblem | message: Str {
 
 pub data BadPin { index: Size, problem: PinProblem }
 
+// A field or the free text, as somewhere for words to go. A form numbers its targets in the order
+// that its fields were added, with the free text last.
+pub data Target { name: Text, quota: Quota, takes_quotations: Bool }
+
 // A pin in terms of the numbers of its field and its words. Its span is that of the whole words.
 pub data Anchor {
   field: Size,
@@ -34,23 +38,15 @@ pub data Anchor {
   is_repeated: Bool,
 }
 
-// The free text is the last of the fields. `are_text` says which of the others are text fields.
-pub fn anchor_all(
-  pins: [Pin],
-  field_names: [Text],
-  quotas: [Quota],
-  are_text: [Bool],
-  line: Str,
-  words: [Word],
-) -> List<Anchor> fails BadPin {
-  spec is_well_formed = are_in_order(words) and are_distinct(field_names)
-  claim if is_well_formed and fails bad {
-    has_problem(bad, pins, field_names, quotas, are_text, line, words)
-  }
+pub fn anchor_all(pins: [Pin], targets: [Target], line: Str, words: [Word]) -> List<Anchor>
+    fails BadPin {
+  spec is_well_formed =
+    are_in_order(words) and are_distinct(targets) and targets.last()?.takes_quotations == true
+  claim if is_well_formed and fails bad { has_problem(bad, pins, targets, line, words) }
 
   claim if is_well_formed and succeeds {
     result.size == pins.size
-      and every index, pin in pins { result[index].is_for(pin, field_names, quotas, words) }
+      and every index, pin in pins { result[index].is_for(pin, targets, words) }
   }
 
   claim if is_well_formed and succeeds { are_compatible(result) }
@@ -58,9 +54,7 @@ pub fn anchor_all(
   var anchors = List<Anchor>()
   for index, pin in pins {
     if pin.span.end > line.size { fail BadPin { index, problem: :outside_line } }
-    anchor = pin.anchor(field_names, quotas, are_text, words) catch problem {
-      fail BadPin { index, problem }
-    }
+    anchor = pin.anchor(targets, words) catch problem { fail BadPin { index, problem } }
 
     if anchors.any(earlier => earlier.contradicts(anchor)) {
       fail BadPin { index, problem: :conflict }
@@ -72,23 +66,21 @@ pub fn anchor_all(
   anchors
 }
 
-fn Pin.anchor(self, field_names: [Text], quotas: [Quota], are_text: [Bool], words: [Word]) -> Anchor
-    fails PinProblem {
-  claim if are_in_order(words) and succeeds { result.is_for(self, field_names, quotas, words) }
+fn Pin.anchor(self, targets: [Target], words: [Word]) -> Anchor fails PinProblem {
+  claim if are_in_order(words) and succeeds { result.is_for(self, targets, words) }
 
-  field = field_names.find(@field) else fail :unknown_field
+  field = targets.find_where(target => target.name == @field) else fail :unknown_field
   first = words.find_where(word => word.span.overlaps(@span)) else fail :no_words
   last = words.find_last_where(word => word.span.overlaps(@span)) else panic("one word overlaps")
 
-  is_free_text = field == field_names.size - 1
-  if not is_free_text
-      and not are_text[field]
-      and words[first..last + 1].any(word => word.is_quoted) {
+  target = targets[field]
+  if not target.takes_quotations and words[first..last + 1].any(word => word.is_quoted) {
     fail :quoted
   }
 
   span = Span { start: words[first].span.start, end: words[last].span.end }
-  Anchor { field, first, end: last + 1, span, is_free_text, is_repeated: quotas[field].is_repeated }
+  is_free_text = field == targets.size - 1
+  Anchor { field, first, end: last + 1, span, is_free_text, is_repeated: target.quota.is_repeated }
 }
 
 fn Anchor.contradicts(self, other: Anchor) -> Bool {

@@ -5,12 +5,10 @@ part of oneline
 proof fn name_the_fills<Record: Owned + Copy>(
   form: Form<Record>,
   found: [Candidate<Record>],
-  names: [Text],
   line: Str,
 ) {
-  require names == form.slots.map(slot => slot.shape.name) + [form.free_text_field]
   require every candidate in found { candidate.is_offered(form.slots, line) }
-  claim form.offers_all(found, names, line)
+  claim form.offers_all(found, line)
 }
 
 proof fn from_words_to_characters(parts: [Part], line: Str, line_words: [Word], pins: [Pin]) {
@@ -26,17 +24,14 @@ proof fn quoted_text_is_kept<Record: Owned + Copy>(
   line: Str,
   line_words: [Word],
   found: [Candidate<Record>],
-  names: [Text],
 ) {
-  require names == form.slots.map(slot => slot.shape.name) + [form.free_text_field],
-    words.are_laid_out(line_words, line),
-    words.hold_text_before(line_words, line, line.size)
+  require words.are_laid_out(line_words, line), words.hold_text_before(line_words, line, line.size)
   require every word in line_words { word.marks_quoted_text(line) }
-  require hold_every_word(parts, line_words), come_from(parts, found, names, line_words)
+  require hold_every_word(parts, line_words), form.come_from(parts, found, line_words)
   require every candidate in found {
     phrase = candidate.phrase
-    candidate.holds_value(line_words, names.size - 1)
-      and (phrase.field == names.size - 1
+    candidate.holds_value(line_words, form.slots.size)
+      and (phrase.field == form.slots.size
         or words.is_unquoted(line_words, phrase.first, phrase.end)
         or (form.slots.get(phrase.field)?.shape.is_text == true
           and candidate.keeps_quotations_whole(line_words)))
@@ -46,15 +41,15 @@ proof fn quoted_text_is_kept<Record: Owned + Copy>(
   claim form.keeps_quoted_characters(parts, line)
 }
 
-proof fn pinned_phrase_is_kept<Record>(
+proof fn pinned_phrase_is_kept<Record: Owned + Copy>(
+  form: Form<Record>,
   parts: [Part],
   line_words: [Word],
   found: [Candidate<Record>],
-  names: [Text],
   pin: Pin,
-  anchor: pinning.Anchor,
+  anchor: Anchor,
 ) {
-  require words.are_in_order(line_words), come_from(parts, found, names, line_words)
+  require words.are_in_order(line_words), form.come_from(parts, found, line_words)
   require anchor.fits(line_words), not anchor.is_free_text
   require every index, word in line_words {
     word.span.overlaps(pin.span) == (anchor.first <= index < anchor.end)
@@ -70,17 +65,16 @@ proof fn negations_are_heeded<Record: Owned + Copy>(
   line: Str,
   line_words: [Word],
   found: [Candidate<Record>],
-  names: [Text],
   negated: Negations,
   pins: [Pin],
-  anchors: [pinning.Anchor],
+  anchors: [Anchor],
 ) {
-  require names == form.slots.map(slot => slot.shape.name) + [form.free_text_field]
-  require words.are_in_order(line_words), come_from(parts, found, names, line_words)
+  require words.are_in_order(line_words), form.come_from(parts, found, line_words)
   require negated.are_complete(form.listed_negations, form.slots, line, line_words)
   require anchors.size == pins.size,
     every index, anchor in anchors {
-      names.get(anchor.field) == pins[index].field
+      form.targets.get(anchor.field) is some(target)
+        and target.name == pins[index].field
         and anchor.fits(line_words)
         and every at, word in line_words {
           word.span.overlaps(pins[index].span) == (anchor.first <= at < anchor.end)
@@ -119,18 +113,13 @@ spec fn puzzle_of<Record>(
 }
 
 // Whether a phrase is the first that begins at a pin, other than a pin to the free text.
-spec fn is_first_for_pin(phrase: Phrase, phrases: [Phrase], anchors: [pinning.Anchor]) -> Bool {
+spec fn is_first_for_pin(phrase: Phrase, phrases: [Phrase], anchors: [Anchor]) -> Bool {
   (any anchor in anchors { not anchor.is_free_text and anchor.first == phrase.first })
     and phrases.first_where(other => other.first == phrase.first) == phrase
 }
 
 // Whether a phrase is the first for a pin, or is a word of free text that no such phrase holds.
-spec fn is_fallback(
-  phrase: Phrase,
-  phrases: [Phrase],
-  anchors: [pinning.Anchor],
-  free_text: Int,
-) -> Bool {
+spec fn is_fallback(phrase: Phrase, phrases: [Phrase], anchors: [Anchor], free_text: Int) -> Bool {
   if phrase.field == free_text {
     phrase.end == phrase.first + 1 and every other in phrases {
       not (other.holds(phrase.first) and is_first_for_pin(other, phrases, anchors))
@@ -144,10 +133,10 @@ spec fn is_fallback(
 proof fn pins_leave_a_solution<Record>(
   found: [Candidate<Record>],
   line_words: [Word],
-  anchors: [pinning.Anchor],
+  anchors: [Anchor],
   quotas: [Quota],
 ) {
-  require found.size <= 1 << 48  // This is true of any list that code can hold.
+  require found.size <= Size.max_items()  // This is true of any list that code can hold.
   require every candidate in found { candidate.phrase.end <= line_words.size }
   require quotas.last()?.is_repeated == true, pinning.are_compatible(anchors)
   require candidates.offer_free_words(found, line_words.size, anchors, quotas.size - 1)
