@@ -123,6 +123,12 @@ spec fn keep_pins(parts: [Part], line_words: [Word], pins: [Pin]) -> Bool {
   }
 }
 
+spec fn Form.keeps_pinned_phrases(self, parts: [Part], line_words: [Word], pins: [Pin]) -> Bool {
+  every pin in pins {
+    pin.field == @free_text_field or keep_phrase(parts, line_words, pin)
+  }
+}
+
 // Whether a part that has any of the pinned words has them all, and takes its value from among
 // them.
 spec fn keep_phrase(parts: [Part], line_words: [Word], pin: Pin) -> Bool {
@@ -237,6 +243,30 @@ spec fn Form.stands_for(
 
 spec fn Form.has_field(self, name: Str) -> Bool {
   name == @free_text_field or any slot in @slots { slot.shape.name == name }
+}
+
+// Whether the pin with this index has this problem. Which words are values is only tested.
+spec fn Form.can_refuse_pin(
+  self,
+  index: Size,
+  problem: PinProblem,
+  pins: [Pin],
+  line: Str,
+  line_words: [Word],
+) -> Bool {
+  if problem is :not_a_value {
+    pins.get(index) is some(pin) and any slot in @slots { slot.shape.name == pin.field }
+  } else {
+    pinning.has_problem(pinning.BadPin { index, problem }, pins, @targets, line, line_words)
+  }
+}
+
+spec fn Form.requires_field(self, name: Str) -> Bool {
+  any slot in @slots { slot.shape.name == name and slot.shape.quota.is_required }
+}
+
+spec fn Form.has_required_field(self) -> Bool {
+  any slot in @slots { slot.shape.quota.is_required }
 }
 
 spec fn Form.can_break_rule(self, name: Str) -> Bool {

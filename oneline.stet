@@ -167,114 +167,48 @@ pub fn Form.read(
   max_readings: Count = 5,
   max_steps: Size = 1_000_000,
 ) -> List<Reading<Record>> fails ReadError {
+  spec shown = if succeeds { result } else { [] }
+  spec typed = words.split(line)
+
   // No word is used twice, and none is lost.
-  claim if succeeds {
-    every reading in result { are_apart(reading.parts) }
-  }
+  claim every reading in shown { are_apart(reading.parts) }
+  claim every reading in shown { hold_every_word(reading.parts, typed) }
+  claim every reading in shown { hold_every_character(reading.parts, line) }
+  claim every reading in shown { keep_leftovers_whole(reading.parts, typed, @free_text_field) }
 
-  claim if succeeds {
-    every reading in result { hold_every_word(reading.parts, words.split(line)) }
-  }
+  // A quotation is only ever free text or all of a text field's value.
+  claim every reading in shown { @keeps_quotations(reading.parts, typed) }
+  claim every reading in shown { @keeps_quoted_characters(reading.parts, line) }
 
-  // A quotation is only ever free text or all of a text field's value, and a pinned word is only
-  // ever in its field.
-  claim if succeeds {
-    every reading in result { @keeps_quotations(reading.parts, words.split(line)) }
-  }
-
-  claim if succeeds {
-    every reading in result { keep_pins(reading.parts, words.split(line), pins) }
-  }
-
-  // The same rules hold of the line's characters, however it's split into words.
-  claim if succeeds {
-    every reading in result {
-      hold_every_character(reading.parts, line)
-        and @keeps_quoted_characters(reading.parts, line)
-        and keep_pinned_characters(reading.parts, line, pins)
-    }
-  }
+  // A pinned phrase is only ever in its field, isn't split, and gives the value.
+  claim every reading in shown { keep_pins(reading.parts, typed, pins) }
+  claim every reading in shown { keep_pinned_characters(reading.parts, line, pins) }
+  claim every reading in shown { @keeps_pinned_phrases(reading.parts, typed, pins) }
 
   // A text field takes nothing without its cue or a pin.
-  claim if succeeds {
-    every reading in result { @fills_no_text_field_unasked(reading.parts, line, pins) }
+  claim every reading in shown { @fills_no_text_field_unasked(reading.parts, line, pins) }
+
+  // A negated phrase stays out of the fields, unless a pin or the exception puts it in one. And
+  // whatever a negation is taken to cover, what directly follows it is never picked for me.
+  claim every reading in shown { @heeds_negations(reading.parts, line, typed, pins) }
+  claim if pins.is_empty() {
+    every reading in shown { @picks_nothing_after_a_negation(reading.parts, line, typed) }
   }
 
-  // A negated phrase stays out of the fields, unless a pin or the exception puts it in one.
-  claim if succeeds {
-    every reading in result {
-      @heeds_negations(reading.parts, line, words.split(line), pins)
-    }
-  }
+  // Each value comes from its own part's stretch of the line, and reaches its setter.
+  claim every reading in shown { hold_their_values(reading.parts, line) }
+  claim every reading in shown { @record_matches_parts(reading.record, reading.parts, line) }
 
-  // Whatever a negation is taken to cover, what directly follows it is never picked for me.
-  claim if succeeds and pins.is_empty() {
-    every reading in result {
-      @picks_nothing_after_a_negation(reading.parts, line, words.split(line))
-    }
-  }
-
-  // Each value comes from its own part's stretch of the line.
-  claim if succeeds {
-    every reading in result { hold_their_values(reading.parts, line) }
-  }
-
-  // A leftover word loses nothing but its quotation marks.
-  claim if succeeds {
-    every reading in result {
-      keep_leftovers_whole(reading.parts, words.split(line), @free_text_field)
-    }
-  }
-
-  // Each part's value reaches its setter, and the free text is the leftover words in order.
-  claim if succeeds {
-    every reading in result { @record_matches_parts(reading.record, reading.parts, line) }
-  }
-
+  // The readings meet the form's constraints, and the best comes first.
+  claim every reading in shown { @obeys_rules(reading.record) }
+  claim every reading in shown { @fills_required_fields(reading.parts) }
+  claim every reading in shown { @overfills_no_field(reading.parts) }
   claim if succeeds { 1 <= result.size <= max_readings and are_best_first(result) }
-  claim if succeeds {
-    every reading in result { @obeys_rules(reading.record) }
-  }
 
-  claim if succeeds {
-    every reading in result {
-      @fills_required_fields(reading.parts) and @overfills_no_field(reading.parts)
-    }
-  }
-
-  // A pinned phrase isn't split, and its value comes from the pinned words.
-  claim if succeeds {
-    every reading in result {
-      every pin in pins {
-        pin.field == @free_text_field or keep_phrase(reading.parts, words.split(line), pin)
-      }
-    }
-  }
-
-  // A pin is only refused for a problem that it has. Which words are values is only tested.
-  claim if fails :bad_pin(index, problem) {
-    if problem is :not_a_value {
-      pins.get(index) is some(pin) and any slot in @slots { slot.shape.name == pin.field }
-    } else {
-      pinning.has_problem(
-        pinning.BadPin { index, problem },
-        pins,
-        @targets,
-        line,
-        words.split(line),
-      )
-    }
-  }
-
-  // Otherwise only a required field, a rule or the limit on steps can get a line refused.
-  claim if fails :missing(name) {
-    any slot in @slots { slot.shape.name == name and slot.shape.quota.is_required }
-  }
-
-  claim if fails :required_fields_overlap {
-    any slot in @slots { slot.shape.quota.is_required }
-  }
-
+  // Only a bad pin, a required field, a rule or the limit on steps can get a line refused.
+  claim if fails :bad_pin(index, problem) { @can_refuse_pin(index, problem, pins, line, typed) }
+  claim if fails :missing(name) { @requires_field(name) }
+  claim if fails :required_fields_overlap { @has_required_field() }
   claim if fails :broken_rule(name) { @can_break_rule(name) }
   claim if fails :out_of_steps(limit) { limit == max_steps }
 
@@ -285,52 +219,38 @@ pub fn Form.read(
 
   negated = negations.find(@listed_negations, @slots, line, line_words)
   found = candidates.find(@slots, line, line_words, anchors, negated)
-  proof name_the_fills(self, found, line)
+  check_pinned_phrases(anchors, found, line, line_words)
+  @check_required_fields(found)
+
+  proof pins_leave_a_solution(found, line_words, anchors, @quotas())
+  readings = @best_readings(line, line_words, found, max_readings, max_steps)
+  proof guarantees_follow(self, readings, line, line_words, pins, anchors, negated, found)
+  readings
+}
+
+// Fails if the words that are pinned to a field aren't one of its phrases.
+fn check_pinned_phrases<Record>(
+  anchors: [Anchor],
+  found: [Candidate<Record>],
+  line: Str,
+  line_words: [Word],
+) fails ReadError {
   for index, anchor in anchors {
     if not anchor.is_free_text
         and not found.any(candidate => anchor.is_matched_by(candidate.phrase, line, line_words)) {
       fail :bad_pin(index, anchor.mismatch(line_words))
     }
   }
+}
 
+// Fails if a required field has no phrase at all.
+fn Form.check_required_fields(self, found: [Candidate<Record>]) fails ReadError {
   for field, slot in @slots {
     if slot.shape.quota.is_required
         and not found.any(candidate => candidate.phrase.field == field) {
       fail :missing(slot.shape.name)
     }
   }
-
-  proof pins_leave_a_solution(found, line_words, anchors, @quotas())
-  readings = @best_readings(line, line_words, found, max_readings, max_steps)
-  prove every reading in readings { keep_pins(reading.parts, line_words, pins) }
-  prove every reading in readings {
-    hold_every_character(reading.parts, line) and keep_pinned_characters(reading.parts, line, pins)
-  } by {
-    from_words_to_characters(reading.parts, line, line_words, pins)
-  }
-
-  prove every reading in readings { @keeps_quoted_characters(reading.parts, line) } by {
-    quoted_text_is_kept(self, reading.parts, line, line_words, found)
-  }
-
-  prove every reading in readings {
-    @heeds_negations(reading.parts, line, line_words, pins)
-      and if pins.is_empty() {
-        @picks_nothing_after_a_negation(reading.parts, line, line_words)
-      }
-  } by {
-    negations_are_heeded(self, reading.parts, line, line_words, found, negated, pins, anchors)
-  }
-
-  prove every reading in readings {
-    every index, pin in pins {
-      if pin.field != @free_text_field { keep_phrase(reading.parts, line_words, pin) }
-    }
-  } by {
-    pinned_phrase_is_kept(self, reading.parts, line_words, found, pin, anchors[index])
-  }
-
-  readings
 }
 
 fn Form.best_readings(

@@ -2,32 +2,27 @@
 
 part of oneline
 
-proof fn name_the_fills<Record: Owned + Copy>(
+// Takes what each step of `read` claims of its own result, and says what follows for the readings.
+proof fn guarantees_follow<Record: Owned + Copy>(
   form: Form<Record>,
-  found: [Candidate<Record>],
-  line: Str,
-) {
-  require every candidate in found { candidate.is_offered(form.slots, line) }
-  claim form.offers_all(found, line)
-}
-
-proof fn from_words_to_characters(parts: [Part], line: Str, line_words: [Word], pins: [Pin]) {
-  require words.hold_text_before(line_words, line, line.size)
-  require hold_every_word(parts, line_words), keep_pins(parts, line_words, pins)
-  claim hold_every_character(parts, line)
-  claim keep_pinned_characters(parts, line, pins)
-}
-
-proof fn quoted_text_is_kept<Record: Owned + Copy>(
-  form: Form<Record>,
-  parts: [Part],
+  readings: [Reading<Record>],
   line: Str,
   line_words: [Word],
+  pins: [Pin],
+  anchors: [Anchor],
+  negated: Negations,
   found: [Candidate<Record>],
 ) {
+  // The words
   require words.are_laid_out(line_words, line), words.hold_text_before(line_words, line, line.size)
   require every word in line_words { word.marks_quoted_text(line) }
-  require hold_every_word(parts, line_words), form.come_from(parts, found, line_words)
+
+  // The anchors
+  require anchors.size == pins.size,
+    every index, pin in pins { anchors[index].is_for(pin, form.targets, line_words) }
+
+  // The candidates
+  require every candidate in found { candidate.is_offered(form.slots, line) }
   require every candidate in found {
     phrase = candidate.phrase
     candidate.holds_value(line_words, form.slots.size)
@@ -37,26 +32,64 @@ proof fn quoted_text_is_kept<Record: Owned + Copy>(
           and candidate.keeps_quotations_whole(line_words)))
   }
 
-  claim form.keeps_quotations(parts, line_words)
-  claim form.keeps_quoted_characters(parts, line)
-}
-
-proof fn pinned_phrase_is_kept<Record: Owned + Copy>(
-  form: Form<Record>,
-  parts: [Part],
-  line_words: [Word],
-  found: [Candidate<Record>],
-  pin: Pin,
-  anchor: Anchor,
-) {
-  require words.are_in_order(line_words), form.come_from(parts, found, line_words)
-  require anchor.fits(line_words), not anchor.is_free_text
-  require every index, word in line_words {
-    word.span.overlaps(pin.span) == (anchor.first <= index < anchor.end)
+  require every candidate in found {
+    every anchor in anchors { anchor.allows(candidate.phrase, candidate.value) }
   }
 
-  require every candidate in found { anchor.allows(candidate.phrase, candidate.value) }
-  claim keep_phrase(parts, line_words, pin)
+  require form.offers_nothing_negated(found, line, line_words, anchors, negated)
+
+  // The search
+  require every reading in readings {
+    hold_every_word(reading.parts, line_words) and form.come_from(reading.parts, found, line_words)
+  }
+
+  claim form.offers_all(found, line)
+  claim every reading in readings { hold_every_character(reading.parts, line) }
+  claim every reading in readings { form.keeps_quotations(reading.parts, line_words) }
+  claim every reading in readings { form.keeps_quoted_characters(reading.parts, line) }
+  claim every reading in readings { keep_pins(reading.parts, line_words, pins) }
+  claim every reading in readings { keep_pinned_characters(reading.parts, line, pins) }
+  claim every reading in readings { form.keeps_pinned_phrases(reading.parts, line_words, pins) }
+  claim every reading in readings { form.heeds_negations(reading.parts, line, line_words, pins) }
+  claim if pins.size == 0 {
+    every reading in readings {
+      form.picks_nothing_after_a_negation(reading.parts, line, line_words)
+    }
+  }
+
+  prove every reading in readings {
+    form.heeds_negations(reading.parts, line, line_words, pins)
+      and if pins.size == 0 {
+        form.picks_nothing_after_a_negation(reading.parts, line, line_words)
+      }
+  } by {
+    negations_are_heeded(form, reading.parts, line, line_words, pins, anchors, negated, found)
+  }
+}
+
+// Whether every negation was found, and only a pin or the exception got a candidate past one.
+spec fn Form.offers_nothing_negated(
+  self,
+  found: [Candidate<Record>],
+  line: Str,
+  line_words: [Word],
+  anchors: [Anchor],
+  negated: Negations,
+) -> Bool {
+  negated.are_complete(@listed_negations, @slots, line, line_words)
+    and (every candidate in found {
+      if @slots.get(candidate.phrase.field) is some(slot) {
+        negated.spare(candidate.phrase, if slot.shape.is_text { candidate.value } else { none })
+          or any anchor in anchors { anchor.touches(candidate.phrase) }
+      }
+    })
+    and if anchors.size == 0 {
+      every candidate in found {
+        first = candidate.phrase.first
+        candidate.phrase.field == @slots.size
+          or negations.is_in_reach(@slots, line, line_words, first, first)
+      }
+    }
 }
 
 proof fn negations_are_heeded<Record: Owned + Copy>(
@@ -64,42 +97,19 @@ proof fn negations_are_heeded<Record: Owned + Copy>(
   parts: [Part],
   line: Str,
   line_words: [Word],
-  found: [Candidate<Record>],
-  negated: Negations,
   pins: [Pin],
   anchors: [Anchor],
+  negated: Negations,
+  found: [Candidate<Record>],
 ) {
   require words.are_in_order(line_words), form.come_from(parts, found, line_words)
-  require negated.are_complete(form.listed_negations, form.slots, line, line_words)
   require anchors.size == pins.size,
-    every index, anchor in anchors {
-      form.targets.get(anchor.field) is some(target)
-        and target.name == pins[index].field
-        and anchor.fits(line_words)
-        and every at, word in line_words {
-          word.span.overlaps(pins[index].span) == (anchor.first <= at < anchor.end)
-        }
-    }
-
+    every index, anchor in anchors { anchor.is_for(pins[index], form.targets, line_words) }
   require every candidate in found {
     every anchor in anchors { anchor.allows(candidate.phrase, candidate.value) }
   }
 
-  require every candidate in found {
-    if form.slots.get(candidate.phrase.field) is some(slot) {
-      negated.spare(candidate.phrase, if slot.shape.is_text { candidate.value } else { none })
-        or any anchor in anchors { anchor.touches(candidate.phrase) }
-    }
-  }
-
-  require if anchors.size == 0 {
-    every candidate in found {
-      first = candidate.phrase.first
-      candidate.phrase.field == form.slots.size
-        or negations.is_in_reach(form.slots, line, line_words, first, first)
-    }
-  }
-
+  require form.offers_nothing_negated(found, line, line_words, anchors, negated)
   claim form.heeds_negations(parts, line, line_words, pins)
   claim if pins.size == 0 { form.picks_nothing_after_a_negation(parts, line, line_words) }
 }
