@@ -224,10 +224,6 @@ fn Slot.values_in(
         score: @shape.value_score(word_count) + @shape.cues_score(cue_count, cue_words),
       }
 
-      prove if are_laid_out(words, line) and before.is_whole_cue() {
-        @shape.leading.lie_between(line, words[phrase.first].span.start, value.start)
-      }
-
       prove if are_laid_out(words, line) and after.is_whole_cue() {
         @shape.trailing.lie_between(line, value.end, words[phrase.end - 1].span.end)
       }
